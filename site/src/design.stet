@@ -1,0 +1,70 @@
+// The choices that a cooling team makes. All the rest is worked out from these.
+import json { Json }
+import ./names { Arm, Site, max_halls, max_machines }
+
+// A liter of water a second carries about 25 kW when it warms by 6 °C.
+pub const kw_per_liter = 25
+
+pub type MachineCount = Int where 1 <= it <= max_machines
+pub type Kilowatts = Int where 1 <= it <= 99_999, "Enter a whole number from 1 to 99,999."
+pub type LitersPerSecond = Int where 1 <= it <= 9_999, "Enter a whole number from 1 to 9,999."
+
+pub table Layout | label: Str {
+  ring           | "Ring"
+  branching      | "Branching"
+}
+
+// Where valves go, unless someone has chosen otherwise for a site.
+pub table Pattern | label: Str {
+  bare            | "No valves"
+  machines        | "At machines only"
+  single          | "One between tees"
+  double          | "Two between tees"
+}
+
+table pattern_fits(pattern: Pattern, arm: Arm) -> Bool {
+  :bare   | _       => false
+  _       | :branch => true
+  :single | :after  => true
+  :double | _       => true
+  _       | _       => false
+}
+
+pub data Design {
+  layout: Layout,
+  chillers: MachineCount,
+  chiller_kw: Kilowatts,
+  pumps: MachineCount,
+  pump_flow: LitersPerSecond,
+  hall_loads: List<Kilowatts>,
+  pattern: Pattern,
+  // The sites that have a valve where the pattern has none, or none where it has one.
+  exceptions: List<Site> = [],
+} where 1 <= hall_loads.size <= max_halls
+
+pub Design is Json
+
+pub fn Design.pump_kw(self) -> Size { @pump_flow * kw_per_liter }
+
+pub fn Design.load(self) -> Int { @hall_loads.sum(load => Int(load)) }
+
+pub fn Design.chillers_needed(self) -> Int { @load().ceil_div(@chiller_kw) }
+
+pub fn Design.pumps_needed(self) -> Int { @load().ceil_div(@pump_kw()) }
+
+pub fn Design.has_valve(self, site: Site) -> Bool {
+  pattern_fits(@pattern, site.arm) != @exceptions.has(site)
+}
+
+pub fn Design.set_valve(edit self, site: Site, is_fitted: Bool) {
+  claim @has_valve(site) == is_fitted
+  claim every other: Site { other == site or @has_valve(other) == old @has_valve(other) }
+
+  @exceptions.retain(other => other != site)
+  if pattern_fits(@pattern, site.arm) != is_fitted { @exceptions.push(site) }
+}
+
+pub fn Design.set_pattern(edit self, pattern: Pattern) {
+  @pattern = pattern
+  @exceptions.clear()
+}
