@@ -1,6 +1,7 @@
 // Plants and names for the other tests to share.
 import ./design { Design }
 import ./names { Arm, End, Item, Site, Tee, Unit }
+import ./plant { Plant }
 
 // Two of its three chillers and two of its three pumps carry the 1,800 kW, and it has every valve.
 pub const sound = Design {
@@ -14,3 +15,7 @@ pub const sound = Design {
 }
 
 pub fn site(unit: Unit, end: End, arm: Arm) -> Site { Site { tee: Tee { unit, end }, arm } }
+
+pub fn tagged(plant: Plant, tag: Str) -> Item {
+  plant.items().first_where(item => item.tag() == tag) else panic("nothing has that tag")
+}

@@ -1,0 +1,72 @@
+// Finds the nearest valves that shut off a part, and all that's lost inside them.
+import ./groups { are_joined, group_parts }
+import ./names { Item }
+import ./plant { Joint, Plant }
+
+// `lost` says for each of the plant's parts whether it's inside the `closed` valves.
+pub data Isolation { lost: List<Bool>, closed: List<Joint> }
+
+pub fn Isolation.nothing(plant: Plant) -> Isolation {
+  Isolation { lost: List.filled(plant.parts.size, false), closed: [] }
+}
+
+// The parts that have to be dry before work on an item can start. A valve can't isolate itself, so
+// it needs the parts on both of its sides.
+pub fn parts_to_drain(plant: Plant, item: Item) -> List<Size> {
+  claim every position in result { position < plant.parts.size }
+  claim every position, part in plant.parts {
+    if item is :part(wanted) { result.has(position) == (part == wanted) }
+  }
+
+  claim every joint in plant.joints {
+    if item == :valve(joint.site) { result.has(joint.a) and result.has(joint.b) }
+  }
+
+  var found = List<Size>()
+  match item {
+    :part(wanted) => for position, part in plant.parts {
+      if part == wanted { found.push(position) }
+    }
+    :valve(site) => for joint in plant.joints {
+      if joint.site == site { found.extend([joint.a, joint.b]) }
+    }
+  }
+
+  found
+}
+
+pub fn open_joints(plant: Plant) -> List<Joint> {
+  plant.joints.filter(joint => not joint.has_valve)
+}
+
+pub spec fn isolates(plant: Plant, item: Item, isolation: Isolation) -> Bool {
+  lost = isolation.lost
+  drained = parts_to_drain(plant, item)
+
+  lost.size == plant.parts.size
+    and (every part in drained { lost[part] })
+    // Water can't get in, since every way in has a valve that's closed.
+    and (every joint in plant.joints {
+      if lost[joint.a] != lost[joint.b] { joint.has_valve and isolation.closed.has(joint) }
+    })
+    // No other valve is closed.
+    and (every joint in isolation.closed {
+      plant.joints.has(joint) and lost[joint.a] != lost[joint.b]
+    })
+    // They're the nearest, since all that's lost can be reached without passing any valve.
+    and (every part in 0..lost.size {
+      if lost[part] {
+        any start in drained { are_joined(open_joints(plant), start, part) }
+      }
+    })
+}
+
+pub fn isolate(plant: Plant, item: Item) -> Isolation {
+  claim isolates(plant, item, result)
+
+  groups = group_parts(plant.parts.size, open_joints(plant))
+  drained = parts_to_drain(plant, item)
+  lost = groups.map(group => drained.any(part => groups[part] == group))
+  closed = plant.joints.filter(joint => lost[joint.a] != lost[joint.b])
+  Isolation { lost, closed }
+}
