@@ -1,0 +1,154 @@
+// Works out how much cooling each hall still gets when some parts are lost.
+import ./groups { are_joined, group_parts }
+import ./plant { Joint, Machine, Plant }
+
+// One way for water to go round the plant. `hall` is the position of the cooler's hall.
+pub data Circuit { pump: Machine, chiller: Machine, cooler: Machine, hall: Size }
+
+pub data Flow { circuit: Circuit, kw: Size }
+
+pub fn Circuit.passes(self, machine: Machine) -> Bool {
+  @pump == machine or @chiller == machine or @cooler == machine
+}
+
+pub spec fn total_through(flows: [Flow], machine: Machine) -> Int {
+  flows.sum(flow => if flow.circuit.passes(machine) { Int(flow.kw) } else { 0 })
+}
+
+pub spec fn total_to(flows: [Flow], hall: Int) -> Int {
+  flows.sum(flow => if flow.circuit.hall == hall { Int(flow.kw) } else { 0 })
+}
+
+pub fn carried(flows: [Flow], machine: Machine) -> Int {
+  claim result == total_through(flows, machine)
+
+  var total = 0
+  for flow in flows {
+    if flow.circuit.passes(machine) { total += flow.kw }
+  }
+
+  total
+}
+
+pub fn received(flows: [Flow], hall: Int) -> Int {
+  claim result == total_to(flows, hall)
+
+  var total = 0
+  for flow in flows {
+    if flow.circuit.hall == hall { total += flow.kw }
+  }
+
+  total
+}
+
+fn survives(lost: [Bool], part: Size) -> Bool { lost.get(part) == false }
+
+// A machine is no use without both of its tees.
+pub fn can_run(machine: Machine, lost: [Bool]) -> Bool {
+  survives(lost, machine.part) and survives(lost, machine.inlet) and survives(lost, machine.outlet)
+}
+
+// The joints along the mains that water can still pass.
+pub fn live_mains(plant: Plant, lost: [Bool]) -> List<Joint> {
+  plant.joints.filter(
+    joint => joint.site.arm != :branch and survives(lost, joint.a) and survives(lost, joint.b)
+  )
+}
+
+pub spec fn is_intact(plant: Plant, lost: [Bool], circuit: Circuit) -> Bool {
+  Circuit { pump, chiller, cooler, hall } = circuit
+  mains = live_mains(plant, lost)
+
+  plant.pumps.has(pump)
+    and plant.chillers.has(chiller)
+    and hall < plant.halls.size
+    and plant.halls[hall].coolers.has(cooler)
+    and can_run(pump, lost)
+    and can_run(chiller, lost)
+    and can_run(cooler, lost)
+    and are_joined(mains, pump.outlet, chiller.inlet)
+    and are_joined(mains, chiller.outlet, cooler.inlet)
+    and are_joined(mains, cooler.outlet, pump.inlet)
+}
+
+// The circuits that touch nothing that's lost, with the first hall's first.
+pub fn intact_circuits(plant: Plant, lost: [Bool]) -> List<Circuit> {
+  claim every circuit in result { is_intact(plant, lost, circuit) }
+
+  groups = group_parts(plant.parts.size, live_mains(plant, lost))
+  var circuits = List<Circuit>()
+  for hall in 0..plant.halls.size {
+    for cooler in plant.halls[hall].coolers {
+      if not can_run(cooler, lost) { continue }
+      for chiller in plant.chillers {
+        if not can_run(chiller, lost) or not feeds(groups, chiller, cooler) { continue }
+        for pump in plant.pumps {
+          if can_run(pump, lost) and feeds(groups, cooler, pump) and feeds(groups, pump, chiller) {
+            circuits.push(Circuit { pump, chiller, cooler, hall })
+          }
+        }
+      }
+    }
+  }
+
+  circuits
+}
+
+fn feeds(groups: [Int], from: Machine, to: Machine) -> Bool {
+  groups[from.outlet] == groups[to.inlet]
+}
+
+// The plant could really run like this: each flow has a whole circuit, and nothing is overloaded.
+pub spec fn is_workable(plant: Plant, lost: [Bool], flows: [Flow]) -> Bool {
+  (every flow in flows { is_intact(plant, lost, flow.circuit) })
+    and (every machine: Machine { total_through(flows, machine) <= machine.rating })
+}
+
+spec fn is_full(plant: Plant, flows: [Flow], circuit: Circuit) -> Bool {
+  total_to(flows, circuit.hall) >= (plant.halls.get(circuit.hall)?.load else 0)
+    or total_through(flows, circuit.pump) >= circuit.pump.rating
+    or total_through(flows, circuit.chiller) >= circuit.chiller.rating
+    or total_through(flows, circuit.cooler) >= circuit.cooler.rating
+}
+
+// How much more a circuit could usefully carry.
+fn room_on(plant: Plant, flows: [Flow], circuit: Circuit) -> Int {
+  require circuit.hall < plant.halls.size
+
+  wanted = plant.halls[circuit.hall].load - received(flows, circuit.hall)
+  in_plant = min(unused(flows, circuit.pump), unused(flows, circuit.chiller))
+  min(wanted, min(in_plant, unused(flows, circuit.cooler)))
+}
+
+fn unused(flows: [Flow], machine: Machine) -> Int { machine.rating - carried(flows, machine) }
+
+// Fills each circuit in turn. So the last machines stand by when there's plenty, and the last halls
+// go short when there isn't.
+fn fill(plant: Plant, circuits: [Circuit]) -> List<Flow> {
+  require every circuit in circuits { circuit.hall < plant.halls.size }
+  claim every flow in result { circuits.has(flow.circuit) }
+  claim every machine: Machine { total_through(result, machine) <= machine.rating }
+  claim every index, hall in plant.halls { total_to(result, index) <= hall.load }
+
+  // No hall is left short while a circuit to it has room.
+  claim every circuit in circuits { is_full(plant, result, circuit) }
+
+  var flows = List<Flow>()
+  for done, circuit in circuits {
+    invariant every flow in flows { circuits.has(flow.circuit) }
+    invariant every machine: Machine { total_through(flows, machine) <= machine.rating }
+    invariant every index, hall in plant.halls { total_to(flows, index) <= hall.load }
+    invariant every filled in circuits[..done] { is_full(plant, flows, filled) }
+
+    kw = room_on(plant, flows, circuit)
+    if kw > 0 { flows.push(Flow { circuit, kw }) }
+  }
+
+  flows
+}
+
+pub fn share_cooling(plant: Plant, lost: [Bool]) -> List<Flow> {
+  claim is_workable(plant, lost, result)
+
+  fill(plant, intact_circuits(plant, lost))
+}

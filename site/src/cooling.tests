@@ -1,0 +1,107 @@
+import ./design { Design }
+import ./isolation { isolate }
+import ./pipework { build }
+import ./samples { Sketch, sound, tagged }
+
+fn shares(plant: Plant, lost: [Bool]) -> List<Int> {
+  flows = share_cooling(plant, lost)
+  List.filled_by(plant.halls.size, hall => received(flows, hall))
+}
+
+fn during_repair(design: Design, tag: Str) -> List<Int> {
+  plant = build(design)
+  shares(plant, isolate(plant, tagged(plant, tag)).lost)
+}
+
+test "a spare takes over, and without one the last halls go short" {
+  expect during_repair(sound, "CH1") == [700, 600, 500]
+  expect during_repair(Design { ..sound, chillers: 2 }, "CH1") == [700, 300, 0]
+  expect during_repair(Design { ..sound, pumps: 2 }, "P2") == [700, 250, 0]
+}
+
+test "water goes the other way round a ring, but a branch is cut off" {
+  branching = Design { ..sound, layout: :branching }
+  expect during_repair(sound, "SP-A2") == [700, 600, 500]
+  expect during_repair(branching, "SP-A2") == [700, 600, 0]
+  expect during_repair(branching, "SP-CH1") == [0, 600, 0]
+}
+
+test "a hall gets nothing if its water can't return" {
+  expect during_repair(Design { ..sound, layout: :branching }, "RP-A2") == [700, 600, 0]
+}
+
+test "each side of a cut main has only its own chillers" {
+  // CH1 is left with halls A and C, while CH2 and CH3 have only B.
+  expect during_repair(Design { ..sound, layout: :branching }, "SP-CH2") == [700, 600, 300]
+}
+
+test "a chiller whose tee is lost can't run, though it's outside the valves" {
+  expect during_repair(Design { ..sound, pattern: :single }, "V-CH2-6") == [700, 300, 0]
+}
+
+// A model that knows nothing of groups or circuits. It pushes water from part to part, and can take
+// back an earlier choice to make room, so it would find any cooling that share_cooling misses.
+type Model { room: List<Map<Int, Int>> }
+
+fn Model.new(plant: Plant, lost: [Bool]) -> Model {
+  var model = Model { room: List.filled(plant.parts.size, Map<Int, Int>()) }
+  for joint in plant.joints {
+    if joint.site.arm == :branch or lost[joint.a] or lost[joint.b] { continue }
+    model.room[joint.a][joint.b] = 1_000_000
+    model.room[joint.b][joint.a] = 1_000_000
+  }
+
+  for machine in plant.pumps + plant.chillers {
+    if is_whole(machine, lost) { model.room[machine.inlet][machine.outlet] = machine.rating }
+  }
+
+  model
+}
+
+fn is_whole(machine: Machine, lost: [Bool]) -> Bool {
+  not (lost[machine.part] or lost[machine.inlet] or lost[machine.outlet])
+}
+
+fn Model.push(edit self, from: Int, to: Int, most: Int, edit seen: Set<Int>) -> Int {
+  if from == to { return most }
+  seen.add(from)
+  for next, room in copy @room[from] {
+    if room == 0 or seen.has(next) { continue }
+    pushed = @push(next, to, min(most, room), edit seen)
+    if pushed == 0 { continue }
+    @room[from][next] = room - pushed
+    @room[next].get_or_insert(from, 0) += pushed
+    return pushed
+  }
+
+  0
+}
+
+fn Model.serve(edit self, load: Int, coolers: [Machine]) -> Int {
+  var served = 0
+  for cooler in coolers {
+    while served < load {
+      var seen = Set<Int>()
+      pushed = @push(cooler.outlet, cooler.inlet, load - served, edit seen)
+      if pushed == 0 { break }
+      served += pushed
+    }
+  }
+
+  served
+}
+
+test "each hall gets as much as a flow model can find for it" (sketch: Sketch) {
+  set_time_limit(120s)
+  plant = build(sketch.design())
+  items = plant.items()
+  for index in Int(sketch.seed) % 9..items.size by 9 {
+    lost = isolate(plant, items[index]).lost
+    var model = Model(plant, lost), expected = List<Int>()
+    for hall in plant.halls {
+      expected.push(model.serve(hall.load, hall.coolers.filter(it => is_whole(it, lost))))
+    }
+
+    expect shares(plant, lost) == expected
+  }
+}
