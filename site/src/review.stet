@@ -1,0 +1,59 @@
+// Tries every repair, and says whether the plant is maintainable.
+import ./cooling { Flow, is_workable, received, share_cooling, total_to }
+import ./isolation { Isolation, isolate, isolates }
+import ./names { Item }
+import ./plant { Plant }
+
+// `is_safe` says that every hall stays cool, so the repair can be done while the plant is running.
+pub data Repair { item: Item, isolation: Isolation, flows: List<Flow>, is_safe: Bool }
+
+pub spec fn cools_every_hall(plant: Plant, flows: [Flow]) -> Bool {
+  every index, hall in plant.halls { total_to(flows, index) >= hall.load }
+}
+
+pub spec fn is_true_to(plant: Plant, repair: Repair) -> Bool {
+  isolates(plant, repair.item, repair.isolation)
+    and is_workable(plant, repair.isolation.lost, repair.flows)
+    and repair.is_safe == cools_every_hall(plant, repair.flows)
+}
+
+pub fn plan_repair(plant: Plant, item: Item) -> Repair {
+  claim result.item == item and is_true_to(plant, result)
+
+  // Nobody is told to rely on the very machine that they're taking apart.
+  claim every flow in result.flows {
+    every machine in [flow.circuit.pump, flow.circuit.chiller, flow.circuit.cooler] {
+      if plant.parts.get(machine.part) is some(part) { item != :part(part) }
+    }
+  }
+
+  isolation = isolate(plant, item)
+  flows = share_cooling(plant, isolation.lost)
+  Repair { item, isolation, flows, is_safe: is_enough(plant, flows) }
+}
+
+pub fn is_enough(plant: Plant, flows: [Flow]) -> Bool {
+  claim result == cools_every_hall(plant, flows)
+
+  for index, hall in plant.halls {
+    if received(flows, index) < hall.load { return false }
+  }
+
+  true
+}
+
+// `blocked` has those of the repairs that can't be done while running.
+pub data Review { repairs: List<Repair>, blocked: List<Repair> }
+
+pub fn Review.is_maintainable(self) -> Bool { @blocked.is_empty() }
+
+pub fn review_plant(plant: Plant) -> Review {
+  claim result.repairs.map(repair => repair.item) == plant.items()
+  claim every repair in result.repairs { is_true_to(plant, repair) }
+  claim result.blocked == result.repairs.filter(repair => not repair.is_safe)
+  claim result.is_maintainable()
+    == (every repair in result.repairs { cools_every_hall(plant, repair.flows) })
+
+  repairs = plant.items().map(item => plan_repair(plant, item))
+  Review { blocked: repairs.filter(repair => not repair.is_safe), repairs }
+}
