@@ -3,7 +3,12 @@
 
 @palette { color: #0e7fc0; gray: cool }
 
-:root { --font-size: 14px; --radius: 8px }
+:root {
+  --font-size: 14px;
+  --radius: 8px;
+  --good: light-dark(#0b7048, #5fd9a4);
+  --bad: light-dark(#b91f32, #ff8791);
+}
 
 .app { max-width: 120rem; margin-inline: auto; padding: 0 1.25rem 3rem }
 
@@ -11,3 +16,42 @@
 .masthead hgroup { margin-inline-end: auto }
 .masthead h1 { margin: 0; font-size: 1.35rem }
 .masthead p { margin: 0; color: var(--muted-foreground) }
+
+.bench {
+  display: grid;
+  grid-template: "settings board findings" / 15.5rem minmax(0, 1fr) 19rem;
+  align-items: start;
+  gap: 1.25rem;
+}
+
+.bench > .board { grid-area: board }
+.bench h2 { margin: 0; font-size: 1rem }
+
+.settings { grid-area: settings; display: grid; gap: 0.9rem 2rem }
+.settings section { display: grid; align-content: start; gap: 0.45rem; padding-top: 0.7rem; border-top: 1px solid var(--border) }
+.settings header, .setting { display: flex; align-items: center; justify-content: space-between; gap: 0.5rem; font-weight: normal }
+.settings small { color: var(--muted-foreground) }
+.settings .segmented { display: flex; width: 100% }
+.settings .segmented button { flex: 1 }
+.setting .input { width: 7rem }
+.setting input { min-width: 0; text-align: end }
+.setting select { width: 11.5rem }
+.stepper { display: flex; align-items: center }
+.stepper output { width: 2rem; font-weight: 650; text-align: center }
+
+.findings { grid-area: findings; display: grid; gap: 1rem }
+.findings p { margin: 0 }
+
+.verdict { --tone: var(--bad); padding: 0.9rem 1rem; border-radius: 12px; background: color-mix(in srgb, var(--tone) 11%, transparent) }
+.verdict.passes { --tone: var(--good) }
+.verdict h2 { display: flex; align-items: center; gap: 0.5rem; margin-bottom: 0.2rem; color: var(--tone); font-size: 1.25rem }
+
+@media screen and (max-width: 75rem) {
+  .bench { grid-template: "board findings" "settings findings" 1fr / minmax(0, 1fr) 18rem }
+  .settings { grid-template-columns: repeat(auto-fit, minmax(15rem, 1fr)) }
+}
+
+@media screen and (max-width: 52rem) {
+  .app { padding-inline: 0.75rem }
+  .bench { grid-template: "board" "findings" "settings" / minmax(0, 1fr) }
+}

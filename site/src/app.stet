@@ -1,4 +1,6 @@
 import ./drawing { Drawing }
+import ./settings { Settings }
+import ./verdict { Verdict }
 
 view Page() {
   <div class="app">
@@ -10,6 +12,8 @@ view Page() {
     </header>
     <main class="bench">
       <section class="board" aria-label="Drawing"><Drawing/></section>
+      <aside class="findings" aria-label="Findings"><Verdict/></aside>
+      <Settings/>
     </main>
   </div>
 }

@@ -68,3 +68,11 @@ pub fn Design.set_pattern(edit self, pattern: Pattern) {
   @pattern = pattern
   @exceptions.clear()
 }
+
+// A new hall starts with the load of the one before it.
+pub fn Design.set_hall_count(edit self, count: Int) {
+  require 1 <= count <= max_halls
+
+  loads = copy @hall_loads
+  @hall_loads = List.filled_by(count, hall => loads[min(hall, loads.size - 1)])
+}

@@ -1,0 +1,154 @@
+// The controls for the plant's machines, halls and pipes.
+import icons { Icon }
+import ./design { Layout, Pattern }
+import ./names { hall_letter, max_halls, max_machines }
+import ./workspace { change }
+
+pub view Settings() {
+  <aside class="settings" aria-label="Design">
+    <PipeSettings/>
+    <ChillerSettings/>
+    <PumpSettings/>
+    <HallSettings/>
+  </aside>
+}
+
+view PipeSettings() {
+  design = workspace.design
+
+  <section>
+    <header><h2>"Pipework"</h2></header>
+    <div class="segmented" role="group" aria-label="Layout">
+      for layout in Layout.all {
+        <button aria-pressed={design.layout == layout} on.click={change(it => it.layout = layout)}>
+          {layout.label}
+        </button>
+      }
+    </div>
+    <label class="setting">
+      "Valves"
+      <select value={design.pattern} on.change={change(it => it.set_pattern(value))}>
+        for pattern in Pattern.all { <option value={pattern.name}>{pattern.label}</option> }
+      </select>
+    </label>
+  </section>
+}
+
+view ChillerSettings() {
+  design = workspace.design
+
+  <section>
+    <header><h2>"Chillers"</h2><Spares count={design.chillers - design.chillers_needed()}/></header>
+    <div class="setting">
+      <Stepper
+        noun="chiller"
+        count={design.chillers}
+        most={max_machines}
+        on.step={change(it => it.chillers = value)}
+      />
+      "×"
+      <span class="input">
+        <input
+          aria-label="Chiller size in kW"
+          inputmode="numeric"
+          value={design.chiller_kw}
+          on.change={change(it => it.chiller_kw = value)}
+        />
+        "kW"
+      </span>
+    </div>
+  </section>
+}
+
+view PumpSettings() {
+  design = workspace.design
+
+  <section>
+    <header><h2>"Pumps"</h2><Spares count={design.pumps - design.pumps_needed()}/></header>
+    <div class="setting">
+      <Stepper
+        noun="pump"
+        count={design.pumps}
+        most={max_machines}
+        on.step={change(it => it.pumps = value)}
+      />
+      "×"
+      <span class="input">
+        <input
+          aria-label="Pump size in L/s"
+          inputmode="numeric"
+          value={design.pump_flow}
+          on.change={change(it => it.pump_flow = value)}
+        />
+        "L/s"
+      </span>
+    </div>
+    <small>"Each moves {design.pump_kw().with_commas()} kW, at a 6 °C rise."</small>
+  </section>
+}
+
+view HallSettings() {
+  design = workspace.design
+
+  <section>
+    <header><h2>"Server halls"</h2></header>
+    <div class="setting">
+      <Stepper
+        noun="hall"
+        count={design.hall_loads.size}
+        most={max_halls}
+        on.step={change(it => it.set_hall_count(value))}
+      />
+      <span class="muted">"{design.load().with_commas()} kW in all"</span>
+    </div>
+    for hall, load in design.hall_loads key hall {
+      <label class="setting">
+        "Hall {hall_letter(hall)}"
+        <span class="input">
+          <input
+            aria-label="Hall {hall_letter(hall)} load in kW"
+            inputmode="numeric"
+            value={load}
+            on.change={change(it => it.hall_loads[hall] = value)}
+          />
+          "kW"
+        </span>
+      </label>
+    }
+    <small>
+      "Either of a hall's two coolers can carry it. When cooling is short, hall A is served first."
+    </small>
+  </section>
+}
+
+view Stepper(noun: Str, count: Int, most: Int, on.step: Int) {
+  <span class="stepper">
+    <button
+      class="icon"
+      aria-label="Remove a {noun}"
+      disabled={count <= 1}
+      on.click={on.step(count - 1)}
+    >
+      <Icon name={icons.minus}/>
+    </button>
+    <output aria-label="Number of {noun}s">{count}</output>
+    <button
+      class="icon"
+      aria-label="Add a {noun}"
+      disabled={count >= most}
+      on.click={on.step(count + 1)}
+    >
+      <Icon name={icons.plus}/>
+    </button>
+  </span>
+}
+
+view Spares(count: Int) {
+  if count > 0 {
+    <span class="badge success">{count.with_noun("spare", "spares")}</span>
+  } else if count == 0 {
+    <span class="badge warning">"No spare"</span>
+  } else {
+    <span class="badge danger">"{(-count).with_commas()} too few"</span>
+  }
+}

@@ -1,0 +1,47 @@
+import test_tabs { css, open_tab }
+import ./steps { enter, verdict }
+
+with test_tabs
+
+test "a second valve between tees makes the first plant maintainable, but only as a ring" {
+  tab = open_tab("/")
+
+  // It has 70 parts and 56 valves, of which 16 are between a machine and its spare.
+  expect verdict(tab) == "Not maintainable: 16 of 126 repairs can't be done while running."
+  tab.type("Valves", "Two between tees")
+  expect verdict(tab) == "Maintainable: All 154 repairs can be done while running."
+  tab.click("Branching")
+  expect verdict(tab).starts_with("Not maintainable")
+  expect tab.count(css(".drawing .valve")) == 78
+}
+
+test "the spares follow the sizes and the loads" {
+  tab = open_tab("/")
+  expect tab.texts(css(".settings .badge")) == ["1 spare", "1 spare"]
+  enter(tab, "Hall C load in kW", "701")
+  expect tab.is_visible("2,401 kW in all")
+  expect tab.texts(css(".settings .badge")) == ["No spare", "1 spare"]
+  enter(tab, "Pump size in L/s", "20")
+  enter(tab, "Chiller size in kW", "2500")
+  expect tab.texts(css(".settings .badge")) == ["2 spares", "2 too few"]
+  expect tab.is_visible("Each moves 500 kW, at a 6 °C rise.")
+}
+
+test "machines and halls are redrawn as they're added and removed, within their limits" {
+  tab = open_tab("/")
+  for _ in 0..3 { tab.click("Add a chiller") }
+  for _ in 0..2 { tab.click("Remove a pump") }
+  for _ in 0..3 { tab.click("Remove a hall") }
+  expect tab.texts(css(".drawing .tag")).join(" ") == "CH1 CH2 CH3 CH4 CH5 CH6 P1 A1 A2"
+  for label in ["Add a chiller", "Remove a pump", "Remove a hall"] { expect tab.is_disabled(label) }
+  tab.click("Add a hall")
+  expect tab.value("Hall B load in kW") == "700"
+}
+
+test "a size that makes no sense leaves the plant as it was" {
+  tab = open_tab("/")
+  for typed in ["", "0", "-5", "big", "100000"] {
+    enter(tab, "Chiller size in kW", typed)
+    expect tab.texts(css(".caption text")).has("3 × 1,200 kW")
+  }
+}

@@ -1,0 +1,17 @@
+// Says whether the plant is maintainable.
+import icons { Icon }
+import ./workspace
+
+pub view Verdict() {
+  review = workspace.review
+
+  <div class="verdict" class.passes={review.is_maintainable()} role="status">
+    if review.is_maintainable() {
+      <h2><Icon name={icons.shield_check}/>"Maintainable"</h2>
+      <p>"All {review.repairs.size} repairs can be done while running."</p>
+    } else {
+      <h2><Icon name={icons.triangle_alert}/>"Not maintainable"</h2>
+      <p>"{review.blocked.size} of {review.repairs.size} repairs can't be done while running."</p>
+    }
+  </div>
+}
