@@ -30,8 +30,8 @@
 .weld { fill: var(--water) }
 
 /* These make thin things easy to hit, and light up to mark them. */
-.halo { stroke: transparent; stroke-width: 20; transition: stroke 0.15s }
-.spot { fill: transparent; transition: fill 0.15s }
+.halo { stroke: var(--glow, transparent); stroke-width: 20; transition: stroke 0.15s }
+.spot { fill: var(--glow, transparent); transition: fill 0.15s }
 
 .valve { fill: var(--paper); stroke: var(--ink); stroke-width: 1.6; stroke-linejoin: round }
 .body { fill: var(--panel); stroke: var(--ink); stroke-width: 1.6 }
@@ -41,3 +41,38 @@
 .walls { fill: color-mix(in srgb, var(--panel) 45%, var(--paper)); stroke: color-mix(in srgb, var(--faint) 45%, var(--paper)) }
 .rack { fill: var(--paper); stroke: var(--faint) }
 .lights { stroke: var(--supply); stroke-width: 2 }
+
+.board > header, .key { display: flex; flex-wrap: wrap; align-items: center; gap: 0.3rem 1rem; margin: 0; padding: 0.6rem 1rem; color: var(--faint) }
+.board > header p { margin: 0 }
+.key { min-height: 3rem; padding-inline-end: 8rem; font-size: 0.8rem; list-style: none }
+.key li { display: flex; align-items: center; gap: 0.3rem; margin: 0 }
+.key svg { width: 1.5rem; height: 1.5rem }
+
+/* The zoom buttons go beside the key, where they can't cover a valve. */
+.board .zoomable { overflow: visible }
+.board .zoomable-buttons { bottom: -2.5rem }
+
+.total .figure { fill: var(--supply); font-size: 46px; font-weight: 300 }
+.short .figure, .short .reading { fill: var(--trouble) }
+.short .walls { fill: color-mix(in srgb, var(--trouble) 16%, var(--paper)); stroke: var(--trouble) }
+.short .lights { stroke: var(--trouble) }
+.board .duty { font-size: 14px }
+.running .blade { fill: var(--supply) }
+.cut-off .body { fill: var(--paper); stroke: var(--faint); stroke-dasharray: 4 4 }
+
+.piece { cursor: pointer; outline: none }
+.blocked { --glow: color-mix(in srgb, var(--trouble) 50%, transparent) }
+.blocked .body { stroke: var(--trouble); stroke-width: 2.5 }
+.repairing .blocked { --glow: color-mix(in srgb, var(--trouble) 22%, transparent) }
+.board .lost { --glow: color-mix(in srgb, var(--isolated) 16%, transparent) }
+.board .selected { --glow: color-mix(in srgb, var(--isolated) 50%, transparent) }
+.piece:is(:hover, :focus-visible) { --glow: color-mix(in srgb, var(--ink) 35%, transparent) }
+.piece:is(:hover, :focus-visible) .body { stroke-width: 3.5 }
+
+.lost :is(.line, .body, .valve) { stroke: var(--isolated) }
+.lost :is(.weld, .duty) { fill: var(--isolated) }
+.lost .body { fill: color-mix(in srgb, var(--isolated) 20%, var(--paper)) }
+.closed .valve { fill: var(--isolated); stroke: var(--ink) }
+.lock { pointer-events: none }
+.lock circle { fill: var(--isolated); stroke: var(--paper); stroke-width: 2 }
+.lock text { fill: #0b1c30; font-size: 13px; font-weight: 700 }

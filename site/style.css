@@ -1,5 +1,6 @@
 @import "stet/look";
 @import "./board.css";
+@import "./permit.css";
 
 @palette { color: #0e7fc0; gray: cool }
 
@@ -33,8 +34,8 @@
 .settings small { color: var(--muted-foreground) }
 .settings .segmented { display: flex; width: 100% }
 .settings .segmented button { flex: 1 }
-.setting .input { width: 7rem }
-.setting input { min-width: 0; text-align: end }
+.setting .input { width: 7rem; padding-inline-end: 0.6rem; color: var(--muted-foreground) }
+.setting input { color: var(--foreground); min-width: 0; text-align: end }
 .setting select { width: 11.5rem }
 .stepper { display: flex; align-items: center }
 .stepper output { width: 2rem; font-weight: 650; text-align: center }
@@ -45,6 +46,11 @@
 .verdict { --tone: var(--bad); padding: 0.9rem 1rem; border-radius: 12px; background: color-mix(in srgb, var(--tone) 11%, transparent) }
 .verdict.passes { --tone: var(--good) }
 .verdict h2 { display: flex; align-items: center; gap: 0.5rem; margin-bottom: 0.2rem; color: var(--tone); font-size: 1.25rem }
+.verdict button { margin-top: 0.6rem }
+
+.introduction { padding-inline: 0.25rem; color: var(--muted-foreground) }
+.introduction h2 { color: var(--foreground) }
+.introduction ol { display: grid; gap: 0.5rem; margin-block: 0.6rem; padding-inline-start: 1.2rem }
 
 @media screen and (max-width: 75rem) {
   .bench { grid-template: "board findings" "settings findings" 1fr / minmax(0, 1fr) 18rem }

@@ -1,4 +1,7 @@
-import ./drawing { Drawing }
+import widgets/tooltips
+import ./board { Board }
+import ./permit { Permit }
+import ./workspace
 import ./settings { Settings }
 import ./verdict { Verdict }
 
@@ -11,9 +14,25 @@ view Page() {
       </hgroup>
     </header>
     <main class="bench">
-      <section class="board" aria-label="Drawing"><Drawing/></section>
-      <aside class="findings" aria-label="Findings"><Verdict/></aside>
+      <Board/>
+      <aside class="findings" aria-label="Findings">
+        <Verdict/>
+        if workspace.repair is some(repair) { <Permit repair={repair}/> } else { <Introduction/> }
+      </aside>
       <Settings/>
     </main>
+    <tooltips.Tooltips/>
   </div>
+}
+
+view Introduction() {
+  <section class="introduction">
+    <h2>"How it's checked"</h2>
+    <ol>
+      <li>"Each machine, pipe, tee and valve is taken out in turn. Valves wear out too."</li>
+      <li>"The nearest valves round it are closed, and everything inside them counts as lost."</li>
+      <li>"What's left has to pump water through a chiller to every hall, and back again."</li>
+    </ol>
+    <p>"The plant is maintainable only if every hall gets its full load every time."</p>
+  </section>
 }

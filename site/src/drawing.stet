@@ -1,65 +1,30 @@
 // The drawing of the plant.
-import ./names { End, HallIndex, Item, Main, Site, Tee, Unit, hall_letter }
+import ./backdrop { Backdrop }
+import ./names { End, Item, Main, Site, Tee, Unit }
 import ./pipework { pipes_along, tees_along }
-import ./plant { Machine }
 import ./sheet { is_upright, path_through }
-import ./symbols { MachineSymbol, Racks, ValveSymbol }
+import ./symbols { Line, MachineSymbol, ValveSymbol }
+import ./wording { describe }
 import ./workspace
 
 pub view Drawing() {
   <svg
     class="drawing"
+    class.repairing={workspace.repair is not none}
     viewBox="0 0 {workspace.sheet.width} {workspace.sheet.height}"
     role="group"
     aria-label="Pipework"
   >
-    <Captions/>
-    for hall in 0..workspace.plant.halls.size { <Room hall={hall}/> }
+    <Backdrop/>
     for main in Main.all { <Pipes main={main}/> }
     for machine in workspace.plant.machines() key machine.unit.tag() {
-      <Equipment machine={machine}/>
+      <Equipment unit={machine.unit}/>
     }
     for joint in workspace.plant.valves() key joint.site.tag() { <Valve site={joint.site}/> }
+    for index, joint in workspace.isolation.closed key index {
+      <Lock site={joint.site} number={index + 1}/>
+    }
   </svg>
-}
-
-view Captions() {
-  (sheet, design) = (workspace.sheet, workspace.design)
-  (pumped, supply) = (sheet.frame(:pumped), sheet.frame(:supply))
-
-  <g class="caption" transform="translate({sheet.machine_at(:pump(0)).x} {supply.top - 44})">
-    <text class="heading">"Pumps"</text>
-    <text y="20">"{design.pumps} × {design.pump_flow.with_commas()} L/s"</text>
-  </g>
-  <g class="caption" transform="translate({sheet.machine_at(:chiller(0)).x} {supply.top - 44})">
-    <text class="heading">"Chillers"</text>
-    <text y="20">"{design.chillers} × {design.chiller_kw.with_commas()} kW"</text>
-  </g>
-
-  middle = (pumped.left + pumped.right) / 2
-
-  <text class="main-name returning" x={middle} y={sheet.frame(:returning).top + 22}>"Return"</text>
-  <text class="main-name pumped" transform="translate({middle} {sheet.height / 2}) rotate(-90)">
-    "Pumped"
-  </text>
-  <text
-    class="main-name supply"
-    transform="translate({supply.left + 28} {sheet.height / 2}) rotate(-90)"
-  >
-    "Supply"
-  </text>
-}
-
-view Room(hall: HallIndex) {
-  middle = workspace.sheet.hall_at(hall)
-  load = workspace.plant.halls.get(hall)?.load else return
-
-  <g class="room" transform="translate({middle.x} {middle.y})">
-    <rect class="walls" x="-98" y="-46" width="196" height="92" rx="8"/>
-    <text class="heading" y="-27">"Hall {hall_letter(hall)}"</text>
-    <Racks/>
-    <text class="reading" y="30">"{load.with_commas()} kW"</text>
-  </g>
 }
 
 view Pipes(main: Main) {
@@ -84,18 +49,24 @@ view Junction(tee: Tee) {
   </Piece>
 }
 
-view Equipment(machine: Machine) {
-  middle = workspace.sheet.machine_at(machine.unit)
+view Equipment(unit: Unit) {
+  middle = workspace.sheet.machine_at(unit)
+  duty = workspace.duties.get(unit) else return
 
-  <Piece item={:part(:machine(machine.unit))}>
+  <Piece item={:part(:machine(unit))}>
     for end in End.all {
-      tee = Tee { unit: machine.unit, end }
+      tee = Tee { unit, end }
       <g class={tee.main().name}>
         <Line path={path_through([middle, workspace.sheet.site_at(Site { tee, arm: :branch })])}/>
       </g>
     }
-    <g class="machine" transform="translate({middle.x} {middle.y})">
-      <MachineSymbol unit={machine.unit}/>
+    <g
+      class.running={duty is :running(_)}
+      class.cut-off={duty == :cut_off}
+      transform="translate({middle.x} {middle.y})"
+    >
+      <MachineSymbol unit={unit}/>
+      if unit is not :cooler(_, _) { <text class="duty" y="36">{duty.label()}</text> }
     </g>
   </Piece>
 }
@@ -103,19 +74,49 @@ view Equipment(machine: Machine) {
 view Valve(site: Site) {
   middle = workspace.sheet.site_at(site)
 
-  <Piece item={:valve(site)}>
-    <g transform="translate({middle.x} {middle.y})">
-      <ValveSymbol is_upright={is_upright(site)}/>
-    </g>
+  <Piece
+    item={:valve(site)}
+    class.closed={workspace.isolation.closed.any(joint => joint.site == site)}
+    transform="translate({middle.x} {middle.y})"
+  >
+    <ValveSymbol is_upright={is_upright(site)}/>
   </Piece>
 }
 
-view Line(path: Str) {
-  <path class="halo" d={path}/>
-  <path class="line" d={path}/>
+// A closed valve's number in the plan for the repair.
+view Lock(site: Site, number: Int) {
+  middle = workspace.sheet.label_at(site)
+
+  <g class="lock" transform="translate({middle.x} {middle.y})">
+    <circle r="10"/><text>{number}</text>
+  </g>
 }
 
-// All that's drawn for one item.
-view Piece(item: Item, children: view()) {
-  <g class="piece" aria-label={item.tag()}>children()</g>
+// All that's drawn for one item. Tab stops only at the machines, as there are hundreds of the rest.
+view Piece(item: Item, children: view(), ...g) {
+  live label = "{item.tag()}: {describe(item)}"
+  live is_selected = workspace.selected == item
+
+  fn pick() {
+    workspace.select(if @is_selected { none } else { item })
+  }
+
+  <g
+    class="piece"
+    class.selected={@is_selected}
+    class.lost={workspace.lost_items.has(item)}
+    class.blocked={workspace.blocked_items.has(item)}
+    role="button"
+    tabindex={if item is :part(:machine(_)) { 0 } else { -1 }}
+    aria-label={@label}
+    aria-pressed={@is_selected}
+    data-tip={@label}
+    on.click={pick()}
+    on.keydown.enter={pick()}
+    on.keydown.space.prevent={pick()}
+    on.dblclick={event.stop_propagation()}
+    ...
+  >
+    children()
+  </g>
 }

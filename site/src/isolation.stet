@@ -70,3 +70,28 @@ pub fn isolate(plant: Plant, item: Item) -> Isolation {
   closed = plant.joints.filter(joint => lost[joint.a] != lost[joint.b])
   Isolation { lost, closed }
 }
+
+// The parts that are lost, and the valves that have those on both sides.
+pub fn items_inside(plant: Plant, isolation: Isolation) -> List<Item> {
+  require isolation.lost.size == plant.parts.size
+  claim every position, part in plant.parts {
+    if isolation.lost[position] { result.has(:part(part)) }
+  }
+
+  claim every joint in plant.joints {
+    if joint.has_valve and isolation.lost[joint.a] and isolation.lost[joint.b] {
+      result.has(:valve(joint.site))
+    }
+  }
+
+  var inside = List<Item>()
+  for position, part in plant.parts {
+    if isolation.lost[position] { inside.push(:part(part)) }
+  }
+
+  for joint in plant.valves() {
+    if isolation.lost[joint.a] and isolation.lost[joint.b] { inside.push(:valve(joint.site)) }
+  }
+
+  inside
+}

@@ -16,6 +16,8 @@ pub const sound = Design {
   pattern: :double,
 }
 
+pub const largest = Design { ..sound, chillers: 6, pumps: 6, hall_loads: List.filled(6, 700) }
+
 pub fn site(unit: Unit, end: End, arm: Arm) -> Site { Site { tee: Tee { unit, end }, arm } }
 
 pub fn tagged(plant: Plant, tag: Str) -> Item {

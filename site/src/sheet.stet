@@ -1,7 +1,7 @@
 // Where everything goes on the drawing. Each main follows a rectangle. The return main's is outside
 // the other two, and the machines bridge the gaps between them, so no two pipes ever cross.
 import ./design { Design }
-import ./names { HallIndex, Main, Site, Tee, Unit }
+import ./names { Arm, HallIndex, Main, Site, Tee, Unit }
 import ./pipework { is_north }
 
 const margin = 28
@@ -41,6 +41,8 @@ fn Point.moved(self, heading: Heading, distance: Int) -> Point {
 
 fn Heading.turned_right(self) -> Heading { Heading.all[(Int(self) + 1) % 4] }
 
+fn Heading.opposite(self) -> Heading { @turned_right().turned_right() }
+
 // Which way a main runs at a tee, going clockwise.
 fn heading_at(tee: Tee) -> Heading {
   match (tee.unit, tee.end) {
@@ -50,8 +52,21 @@ fn heading_at(tee: Tee) -> Heading {
   }
 }
 
+// The machines are inside the return main, and outside the other two.
+fn branch_heading(tee: Tee) -> Heading {
+  inward = heading_at(tee).turned_right()
+  if tee.main() == :returning { inward } else { inward.opposite() }
+}
+
 // Whether the pipe at a site runs up and down the sheet.
 pub fn is_upright(site: Site) -> Bool { (heading_at(site.tee).dx == 0) != (site.arm == :branch) }
+
+// The point of the compass that one of a tee's arms along the main is on.
+pub fn side_of_tee(tee: Tee, arm: Arm) -> Text {
+  ahead = heading_at(tee)
+  side = if arm == :after { ahead } else { ahead.opposite() }
+  side.name
+}
 
 pub data Frame { left: Int, top: Int, right: Int, bottom: Int }
 
@@ -124,8 +139,17 @@ pub fn Sheet.site_at(self, site: Site) -> Point {
   match site.arm {
     :before => middle.moved(heading, -arm_length)
     :after => middle.moved(heading, arm_length)
-    :branch if site.tee.main() == :returning => middle.moved(heading.turned_right(), arm_length)
-    :branch => middle.moved(heading.turned_right(), -arm_length)
+    :branch => middle.moved(branch_heading(site.tee), arm_length)
+  }
+}
+
+// A clear spot beside a valve. Along a main, that's on the side away from the tee's machine.
+pub fn Sheet.label_at(self, site: Site) -> Point {
+  (valve, heading, toward) = (@site_at(site), heading_at(site.tee), branch_heading(site.tee))
+  if site.arm == :branch {
+    valve.moved(heading, 19).moved(toward, 4)
+  } else {
+    valve.moved(toward, -18)
   }
 }
 

@@ -1,5 +1,7 @@
 // Steps and readings for the page tests to share.
 import test_tabs { BrowserTab, css }
+import ./pipework { build }
+import ./samples { largest }
 
 pub fn enter(tab: BrowserTab, field: Str, text: Str) {
   tab.type(field, text)
@@ -7,3 +9,24 @@ pub fn enter(tab: BrowserTab, field: Str, text: Str) {
 }
 
 pub fn verdict(tab: BrowserTab) -> Text { tab.texts(css(".verdict h2, .verdict p")).join(": ") }
+
+pub fn piece(tag: Str) -> Text { css(".drawing {labeled(tag)}") }
+
+fn labeled(tag: Str) -> Text { "[aria-label^=\"{tag}:\"]" }
+
+pub fn pick(tab: BrowserTab, tag: Str) { tab.click(piece(tag)) }
+
+// The sorted tags of the things in the drawing that match a selector, once for each time they're
+// drawn.
+pub fn drawn(tab: BrowserTab, selector: Str) -> List<Text> {
+  every_tag = build(largest).items().map(item => item.tag()).sorted()
+  drawn_among(tab, selector, every_tag)
+}
+
+// A tab can count its elements but can't list their labels, so this looks for them by halves.
+fn drawn_among(tab: BrowserTab, selector: Str, tags: [Text]) -> List<Text> {
+  count = tab.count(css(".drawing {selector}:is({tags.map(tag => labeled(tag)).join(",")})"))
+  if count == 0 or tags.size == 1 { return List.filled(count, tags[0]) }
+  half = tags.size / 2
+  drawn_among(tab, selector, tags[..half]) + drawn_among(tab, selector, tags[half..])
+}

@@ -1,5 +1,10 @@
-// The drawing's symbols, each of which is centered on the origin.
+// The drawing's symbols. All but a line are centered on the origin.
 import ./names { Unit }
+
+pub view Line(path: Str) {
+  <path class="halo" d={path}/>
+  <path class="line" d={path}/>
+}
 
 pub view ValveSymbol(is_upright: Bool = false) {
   <circle class="spot" r="14"/>

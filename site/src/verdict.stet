@@ -12,6 +12,10 @@ pub view Verdict() {
     } else {
       <h2><Icon name={icons.triangle_alert}/>"Not maintainable"</h2>
       <p>"{review.blocked.size} of {review.repairs.size} repairs can't be done while running."</p>
+      <button on.click={workspace.select_next_blocked()}>
+        if workspace.repair?.is_safe == false { "Show the next one" } else { "Show me one" }
+        <Icon name={icons.arrow_right}/>
+      </button>
     }
   </div>
 }

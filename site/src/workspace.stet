@@ -1,14 +1,41 @@
-// The page's state: the design, and all that follows from it.
+// The page's state: the design, the item that's being repaired, and all that follows from them.
+import ./cooling { intact_circuits, share_cooling }
 import ./design { Design }
+import ./duty { duty_of }
 import ./examples { first_design }
+import ./isolation { Isolation, items_inside }
+import ./names { Item }
 import ./pipework { build }
 import ./review { review_plant }
 import ./sheet { Sheet }
 
 pub var design = first_design
+pub var selected: Item? = none
 
 pub live plant = build(@design)
 pub live sheet = Sheet(@design)
 pub live review = review_plant(@plant)
+pub live blocked_items = Set.of(@review.blocked.map(blocked => blocked.item))
+
+// The drawing shows the plant during this repair, or running as usual if there's none.
+pub live repair = @review.repairs.first_where(it => it.item == @selected)
+pub live isolation = @repair?.isolation else Isolation.nothing(@plant)
+pub live flows = share_cooling(@plant, @isolation.lost)
+pub live lost_items = Set.of(items_inside(@plant, @isolation))
+live circuits = intact_circuits(@plant, @isolation.lost)
+
+pub live duties = Map.of(
+  @plant.machines(),
+  machine => (machine.unit, duty_of(machine, @isolation.lost, @circuits, @flows)),
+)
 
 pub fn change(make_change: fn(edit Design)) { make_change(edit @design) }
+
+pub fn select(item: Item?) { @selected = item }
+
+// Goes to the next of the repairs that can't be done while running, and round to the first again.
+pub fn select_next_blocked() {
+  at = @review.blocked.find_where(it => it.item == @selected) else -1
+  next = @review.blocked.get(at + 1) else @review.blocked.first() else return
+  @selected = next.item
+}

@@ -1,0 +1,36 @@
+.permit { display: grid; gap: 0.75rem; padding: 0.9rem 1rem; border: 1px solid var(--border); border-radius: 12px; background: var(--card) }
+.permit header { display: flex; align-items: start; justify-content: space-between }
+.permit h3 { margin: 0 0 0.35rem; color: var(--muted-foreground); font-size: 0.8rem }
+.permit ul, .permit ol { margin: 0; padding: 0; list-style: none }
+.permit li { margin: 0 }
+.permit code { font-size: 0.75rem; white-space: nowrap }
+
+.outcome { color: var(--bad); font-weight: 650 }
+.outcome.passes { color: var(--good) }
+
+.meters { display: grid; grid-template-columns: auto 1fr auto; gap: 0.2rem 0.6rem }
+.meters li { display: grid; grid-column: 1 / -1; grid-template-columns: subgrid; align-items: center }
+.meters .number { text-align: end }
+.meters .short { color: var(--bad) }
+.meter { height: 0.45rem; overflow: hidden; border-radius: 1rem; background: color-mix(in srgb, var(--bad) 30%, transparent) }
+.meter span { display: block; height: 100%; background: var(--primary); transition: width 0.3s }
+
+.to-close { display: grid; gap: 0.3rem; counter-reset: valve; font-size: 0.8rem }
+.to-close li { display: flex; align-items: center; gap: 0.4rem; counter-increment: valve }
+.to-close li::before {
+  content: counter(valve);
+  flex: 0 0 1.2rem;
+  border-radius: 50%;
+  background: #ffc933;
+  color: #0b1c30;
+  font-weight: 700;
+  line-height: 1.2rem;
+  text-align: center;
+}
+
+.tags { display: flex; flex-wrap: wrap; gap: 0.25rem }
+
+@media screen {
+  .tags { max-height: 6.5rem; overflow-y: auto }
+  .to-close { max-height: 13rem; overflow-y: auto }
+}

@@ -1,0 +1,73 @@
+import test_tabs { css, open_tab }
+import ./steps { drawn, enter, pick }
+
+with test_tabs
+
+test "isolating a chiller closes its two valves, and starts the spare" {
+  tab = open_tab("/")
+  expect tab.texts(css(".duty")) == ["100%", "84%", "standby", "100%", "76%", "standby"]
+  pick(tab, "CH1")
+  expect tab.is_visible("Can be done while running")
+  expect tab.texts(css(".to-close span")) == ["CH1 inlet valve", "CH1 outlet valve"]
+  expect drawn(tab, ".closed") == ["V-CH1-1", "V-CH1-2"]
+  expect drawn(tab, ".lost") == ["CH1"]
+  expect tab.texts(css(".duty")) == ["isolated", "100%", "84%", "100%", "76%", "standby"]
+}
+
+test "the plan and the drawing agree about a repair that leaves halls short" {
+  tab = open_tab("/")
+  pick(tab, "V-CH2-6")
+  expect tab.is_visible("Supply valve north of CH2")
+    and tab.is_visible("Can't be done while running")
+  closed: List<Text> = ["V-CH1-2", "V-CH2-2", "V-CH3-6", "V-CH1-6"]
+  expect tab.texts(css(".to-close code")) == closed
+  expect drawn(tab, ".closed") == closed.sorted()
+  expect tab.texts(css(".lock text")) == ["1", "2", "3", "4"]
+  expect tab.texts(css(".also-lost li")) == ["ST-CH1", "ST-CH2", "SP-CH3", "SP-CH2"]
+  expect drawn(tab, ".lost") == ["SP-CH2", "SP-CH3", "ST-CH1", "ST-CH2", "V-CH2-6"]
+  expect tab.texts(css(".left-idle li")) == ["CH1", "CH2"]
+  expect tab.texts(css(".meters .number"))
+    == ["700 of 700 kW", "500 of 600 kW", "0 of 500 kW", "0 of 400 kW"]
+  expect tab.texts(css(".meters .short b")) == ["Hall B", "Hall C", "Hall D"]
+  expect tab.texts(css(".room.short .heading")) == ["Hall B", "Hall C", "Hall D"]
+  expect tab.texts(css(".room .reading")) == ["700 kW", "gets 83%", "gets 0%", "gets 0%"]
+  expect tab.texts(css(".total text"))
+    == ["Repairing V-CH2-6", "1,200 kW", "delivered, of 2,200 needed"]
+}
+
+test "the drawing marks the blocked repairs, and a button goes round them all" {
+  tab = open_tab("/")
+  marked = drawn(tab, ".blocked")
+  var visited = List<Text>()
+  for _ in 0..17 {
+    tab.click(css(".verdict button"))
+    visited.append(drawn(tab, ".selected"))
+  }
+
+  expect marked.size == 16 and visited[..16].sorted() == marked and visited[16] == visited[0]
+}
+
+test "with no valves, the whole plant has to be drained" {
+  tab = open_tab("/")
+  tab.type("Valves", "No valves")
+  pick(tab, "P1")
+  expect tab.is_visible("No valves can shut this off, so the whole plant has to be drained.")
+  expect drawn(tab, ".lost").size == 70
+}
+
+test "a plan follows the design, and goes when its part does" {
+  tab = open_tab("/")
+  pick(tab, "CH3")
+  enter(tab, "Chiller size in kW", "1099")
+  expect tab.texts(css(".meters .short .number")) == ["398 of 400 kW"]
+  tab.click("Remove a chiller")
+  expect tab.count(css(".permit")) == 0 and drawn(tab, ".lost").is_empty()
+}
+
+test "picking a part again reopens its valves, as the plan's button does" {
+  tab = open_tab("/")
+  pick(tab, "P2")
+  expect tab.is_visible("Repairing P2")
+  if each(true, false) { pick(tab, "P2") } else { tab.click("Reopen the valves") }
+  expect not tab.is_visible("Repairing P2") and drawn(tab, ".closed").is_empty()
+}
