@@ -76,3 +76,14 @@
 .lock { pointer-events: none }
 .lock circle { fill: var(--isolated); stroke: var(--paper); stroke-width: 2 }
 .lock text { fill: #0b1c30; font-size: 13px; font-weight: 700 }
+
+.current { fill: none; stroke: white; stroke-width: 2.5; stroke-linecap: round; stroke-dasharray: 2 14; pointer-events: none }
+
+@media (prefers-reduced-motion: no-preference) {
+  .current { animation: drift 0.7s linear infinite }
+  .current.backward { animation-direction: reverse }
+  .running .fan { animation: turn 2s linear infinite }
+}
+
+@keyframes drift { to { stroke-dashoffset: -16 } }
+@keyframes turn { to { transform: rotate(1turn) } }

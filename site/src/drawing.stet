@@ -1,5 +1,6 @@
 // The drawing of the plant.
 import ./backdrop { Backdrop }
+import ./currents { currents }
 import ./names { End, Item, Main, Site, Tee, Unit }
 import ./pipework { pipes_along, tees_along }
 import ./sheet { is_upright, path_through }
@@ -35,7 +36,19 @@ view Pipes(main: Main) {
       </Piece>
     }
     for tee in tees_along(workspace.design, main) key tee.unit.tag() { <Junction tee={tee}/> }
+    <Currents main={main}/>
   </g>
+}
+
+view Currents(main: Main) {
+  for current in currents(workspace.design, main, workspace.lost_items, workspace.flows)
+      key current.from.unit.tag() {
+    <path
+      class="current"
+      class.backward={not current.is_clockwise}
+      d={path_through(workspace.sheet.tee_to_tee(current.from, current.to))}
+    />
+  }
 }
 
 view Junction(tee: Tee) {
@@ -56,9 +69,11 @@ view Equipment(unit: Unit) {
   <Piece item={:part(:machine(unit))}>
     for end in End.all {
       tee = Tee { unit, end }
-      <g class={tee.main().name}>
-        <Line path={path_through([middle, workspace.sheet.site_at(Site { tee, arm: :branch })])}/>
-      </g>
+      stub = path_through([middle, workspace.sheet.site_at(Site { tee, arm: :branch })])
+      <g class={tee.main().name}><Line path={stub}/></g>
+      if duty is :running(_) {
+        <path class="current" class.backward={end == :inlet} d={stub}/>
+      }
     }
     <g
       class.running={duty is :running(_)}

@@ -71,3 +71,13 @@ test "picking a part again reopens its valves, as the plan's button does" {
   if each(true, false) { pick(tab, "P2") } else { tab.click("Reopen the valves") }
   expect not tab.is_visible("Repairing P2") and drawn(tab, ".closed").is_empty()
 }
+
+test "the water in the drawing turns round when its usual way is shut" {
+  tab = open_tab("/")
+
+  // This is the supply pipe that runs north from CH2 to CH1.
+  pipe = css(".supply .current[d='M444 334L444 250']")
+  expect tab.attribute(pipe, "class") == "current"
+  pick(tab, "V-A1-1")
+  expect tab.attribute(pipe, "class") == "current backward"
+}

@@ -154,7 +154,7 @@ pub fn Sheet.label_at(self, site: Site) -> Point {
 }
 
 // The corners that a main turns between one tee and the next.
-pub fn Sheet.corners(self, from: Tee, to: Tee) -> List<Point> {
+fn Sheet.corners(self, from: Tee, to: Tee) -> List<Point> {
   var corners = List<Point>(), heading = heading_at(from)
   while heading != heading_at(to) {
     corners.push(@frame(from.main()).corner_ahead(heading))
@@ -165,8 +165,11 @@ pub fn Sheet.corners(self, from: Tee, to: Tee) -> List<Point> {
 }
 
 pub fn Sheet.pipe_line(self, from: Tee, to: Tee) -> List<Point> {
-  var line = @corners(from, to)
-  line.insert(0, @site_at(Site { tee: from, arm: :after }))
-  line.push(@site_at(Site { tee: to, arm: :before }))
-  line
+  (start, end) = (Site { tee: from, arm: :after }, Site { tee: to, arm: :before })
+  [@site_at(start)] + @corners(from, to) + [@site_at(end)]
+}
+
+// The same line, carried on to the middle of each tee.
+pub fn Sheet.tee_to_tee(self, from: Tee, to: Tee) -> List<Point> {
+  [@tee_at(from)] + @corners(from, to) + [@tee_at(to)]
 }
