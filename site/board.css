@@ -43,6 +43,9 @@
 .lights { stroke: var(--supply); stroke-width: 2 }
 
 .board > header, .key { display: flex; flex-wrap: wrap; align-items: center; gap: 0.3rem 1rem; margin: 0; padding: 0.6rem 1rem; color: var(--faint) }
+.board .segmented, .board button { background: var(--panel); color: var(--ink) }
+.board button:hover { background: color-mix(in srgb, var(--ink) 12%, var(--panel)) }
+.board button[aria-pressed="true"] { background: var(--ink); color: var(--paper) }
 .board > header p { margin: 0 }
 .key { min-height: 3rem; padding-inline-end: 8rem; font-size: 0.8rem; list-style: none }
 .key li { display: flex; align-items: center; gap: 0.3rem; margin: 0 }
@@ -60,19 +63,20 @@
 .running .blade { fill: var(--supply) }
 .cut-off .body { fill: var(--paper); stroke: var(--faint); stroke-dasharray: 4 4 }
 
-.piece { cursor: pointer; outline: none }
+.piece, .socket { cursor: pointer; outline: none }
 .blocked { --glow: color-mix(in srgb, var(--trouble) 50%, transparent) }
 .blocked .body { stroke: var(--trouble); stroke-width: 2.5 }
 .repairing .blocked { --glow: color-mix(in srgb, var(--trouble) 22%, transparent) }
 .board .lost { --glow: color-mix(in srgb, var(--isolated) 16%, transparent) }
 .board .selected { --glow: color-mix(in srgb, var(--isolated) 50%, transparent) }
-.piece:is(:hover, :focus-visible) { --glow: color-mix(in srgb, var(--ink) 35%, transparent) }
+.board :is(.piece, .socket):is(:hover, :focus-visible) { --glow: color-mix(in srgb, var(--ink) 35%, transparent) }
 .piece:is(:hover, :focus-visible) .body { stroke-width: 3.5 }
 
 .lost :is(.line, .body, .valve) { stroke: var(--isolated) }
 .lost :is(.weld, .duty) { fill: var(--isolated) }
 .lost .body { fill: color-mix(in srgb, var(--isolated) 20%, var(--paper)) }
 .closed .valve { fill: var(--isolated); stroke: var(--ink) }
+.vacancy { fill: var(--panel); stroke: var(--ink); stroke-width: 1.4 }
 .lock { pointer-events: none }
 .lock circle { fill: var(--isolated); stroke: var(--paper); stroke-width: 2 }
 .lock text { fill: #0b1c30; font-size: 13px; font-weight: 700 }

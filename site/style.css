@@ -17,6 +17,7 @@
 .masthead hgroup { margin-inline-end: auto }
 .masthead h1 { margin: 0; font-size: 1.35rem }
 .masthead p { margin: 0; color: var(--muted-foreground) }
+.toolbar { --gap: 0.15rem }
 
 .bench {
   display: grid;

@@ -1,17 +1,22 @@
+import widgets/shortcuts
 import widgets/tooltips
 import ./board { Board }
 import ./permit { Permit }
-import ./workspace
 import ./settings { Settings }
+import ./toolbar { Toolbar, commands, run }
 import ./verdict { Verdict }
+import ./workspace
 
 view Page() {
-  <div class="app">
+  var keys = shortcuts.Listener()
+
+  <div class="app" on.keydown={if @keys.press(event, commands) is some(command) { run(command) }}>
     <header class="masthead">
       <hgroup>
         <h1>"Cooling Plant With Spares"</h1>
         <p>"Can you repair any one part without a server hall going warm?"</p>
       </hgroup>
+      <Toolbar/>
     </header>
     <main class="bench">
       <Board/>

@@ -1,12 +1,31 @@
 // The drawing in its frame, with its key.
+import icons { Icon }
 import extra/zoomable { Zoomable }
 import ./drawing { Drawing }
 import ./symbols { Line, ValveSymbol }
 
 pub view Board() {
+  var is_fitting = false
+
   <section id="board" class="board dark" aria-label="Drawing">
-    <header><p>"Pick any machine, pipe, tee or valve to isolate it."</p></header>
-    <Zoomable label="The plant" most={4.0}><Drawing/></Zoomable>
+    <header>
+      <div class="segmented" role="group" aria-label="What a click does">
+        <button aria-pressed={not @is_fitting} on.click={@is_fitting = false}>
+          <Icon name={icons.wrench}/>"Try a repair"
+        </button>
+        <button aria-pressed={@is_fitting} on.click={@is_fitting = true}>
+          <Icon name={icons.circle_plus}/>"Fit valves"
+        </button>
+      </div>
+      <p>
+        if @is_fitting {
+          "Pick a + to fit a valve, or a valve to take it out."
+        } else {
+          "Pick any machine, pipe, tee or valve."
+        }
+      </p>
+    </header>
+    <Zoomable label="The plant" most={4.0}><Drawing is_fitting={@is_fitting}/></Zoomable>
     <ul class="key">
       <KeyEntry label="Open valve"><ValveSymbol/></KeyEntry>
       <KeyEntry label="Closed valve"><g class="closed"><ValveSymbol/></g></KeyEntry>

@@ -8,7 +8,7 @@ import ./symbols { Line, MachineSymbol, ValveSymbol }
 import ./wording { describe }
 import ./workspace
 
-pub view Drawing() {
+pub view Drawing(is_fitting: Bool) {
   <svg
     class="drawing"
     class.repairing={workspace.repair is not none}
@@ -22,6 +22,11 @@ pub view Drawing() {
       <Equipment unit={machine.unit}/>
     }
     for joint in workspace.plant.valves() key joint.site.tag() { <Valve site={joint.site}/> }
+    if is_fitting {
+      for joint in workspace.plant.joints key joint.site.tag() {
+        <Socket site={joint.site} has_valve={joint.has_valve}/>
+      }
+    }
     for index, joint in workspace.isolation.closed key index {
       <Lock site={joint.site} number={index + 1}/>
     }
@@ -96,6 +101,34 @@ view Valve(site: Site) {
   >
     <ValveSymbol is_upright={is_upright(site)}/>
   </Piece>
+}
+
+// It lies over a site, and fits a valve there or takes it out.
+view Socket(site: Site, has_valve: Bool) {
+  fn toggle() {
+    workspace.change(design => design.set_valve(site, not design.has_valve(site)))
+  }
+
+  middle = workspace.sheet.site_at(site)
+
+  <g
+    class="socket"
+    transform="translate({middle.x} {middle.y})"
+    role="checkbox"
+    tabindex="0"
+    aria-label="Fit {site.tag()}: {describe(:valve(site))}"
+    aria-checked={has_valve}
+    data-tip="{if has_valve { "Take out" } else { "Fit" }} {site.tag()}"
+    on.click={toggle()}
+    on.keydown.space.prevent={toggle()}
+    on.dblclick={event.stop_propagation()}
+  >
+    <circle class="spot" r="14"/>
+    if not has_valve {
+      <circle class="vacancy" r="9"/>
+      <path class="vacancy" d="M-4 0H4M0 -4V4"/>
+    }
+  </g>
 }
 
 // A closed valve's number in the plan for the repair.

@@ -15,6 +15,8 @@ pub view Settings() {
 
 view PipeSettings() {
   design = workspace.design
+  is_by_hand = workspace.plant.joints.any(joint => design.exceptions.has(joint.site))
+  followed: Pattern? = if is_by_hand { none } else { design.pattern }
 
   <section>
     <header><h2>"Pipework"</h2></header>
@@ -27,7 +29,11 @@ view PipeSettings() {
     </div>
     <label class="setting">
       "Valves"
-      <select value={design.pattern} on.change={change(it => it.set_pattern(value))}>
+      <select
+        value={followed}
+        on.change={if value is some(pattern) { change(it => it.set_pattern(pattern)) }}
+      >
+        if is_by_hand { <option value="">"Chosen one by one"</option> }
         for pattern in Pattern.all { <option value={pattern.name}>{pattern.label}</option> }
       </select>
     </label>

@@ -16,6 +16,8 @@ fn labeled(tag: Str) -> Text { "[aria-label^=\"{tag}:\"]" }
 
 pub fn pick(tab: BrowserTab, tag: Str) { tab.click(piece(tag)) }
 
+pub fn toggle_valve(tab: BrowserTab, tag: Str) { tab.click(css(".socket{labeled("Fit {tag}")}")) }
+
 // The sorted tags of the things in the drawing that match a selector, once for each time they're
 // drawn.
 pub fn drawn(tab: BrowserTab, selector: Str) -> List<Text> {

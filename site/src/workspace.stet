@@ -1,4 +1,5 @@
 // The page's state: the design, the item that's being repaired, and all that follows from them.
+import extra/undo
 import ./cooling { intact_circuits, share_cooling }
 import ./design { Design }
 import ./duty { duty_of }
@@ -10,6 +11,7 @@ import ./review { review_plant }
 import ./sheet { Sheet }
 
 pub var design = first_design
+pub var history = undo.History<Design>.new()
 pub var selected: Item? = none
 
 pub live plant = build(@design)
@@ -29,7 +31,11 @@ pub live duties = Map.of(
   machine => (machine.unit, duty_of(machine, @isolation.lost, @circuits, @flows)),
 )
 
-pub fn change(make_change: fn(edit Design)) { make_change(edit @design) }
+pub fn change(make_change: fn(edit Design)) { @history.change(edit @design, make_change) }
+
+pub fn undo_change() { @history.undo(edit @design) }
+
+pub fn redo_change() { @history.redo(edit @design) }
 
 pub fn select(item: Item?) { @selected = item }
 

@@ -1,0 +1,48 @@
+import test_tabs { css, open_tab }
+import ./steps { drawn, pick, toggle_valve, verdict }
+
+with test_tabs
+
+test "fitting a second valve unblocks the repair that's showing" {
+  tab = open_tab("/")
+  pick(tab, "V-CH2-6")
+  tab.click("Fit valves")
+  toggle_valve(tab, "V-CH1-5")
+  expect drawn(tab, ".closed") == ["V-CH1-5", "V-CH2-2", "V-CH3-6"]
+  expect tab.is_visible("Can be done while running")
+  expect verdict(tab).contains(" 15 of 127 ")
+}
+
+test "taking a valve out widens an isolation, and a second click puts it back" {
+  tab = open_tab("/")
+  tab.click("Fit valves")
+  pick(tab, "CH1")
+  toggle_valve(tab, "V-CH1-2")
+  expect drawn(tab, ".closed") == ["V-CH1-1", "V-CH1-6", "V-CH2-6"]
+  expect tab.value("Valves") == ""
+  toggle_valve(tab, "V-CH1-2")
+  expect drawn(tab, ".closed") == ["V-CH1-1", "V-CH1-2"]
+  expect tab.value("Valves") == "single"
+}
+
+test "choosing the same pattern again takes back what was set by hand" {
+  tab = open_tab("/")
+  tab.click("Fit valves")
+  toggle_valve(tab, "V-P1-1")
+  expect tab.count(css(".drawing .valve")) == 55
+  tab.type("Valves", "One between tees")
+  expect tab.count(css(".drawing .valve")) == 56
+}
+
+test "the keyboard can fit a valve, take it out again, and isolate a machine" {
+  tab = open_tab("/")
+  tab.click("Fit valves")
+  tab.press_in(css(".socket[aria-label^='Fit V-CH1-5']"), "space")
+  expect tab.count(css(".drawing .valve")) == 57
+  tab.press("space")
+  expect tab.count(css(".drawing .valve")) == 56
+  tab.press_in("P1: Pump 1", "enter")
+  expect tab.is_visible("Repairing P1")
+  tab.press("escape")
+  expect tab.is_visible("All valves open")
+}

@@ -1,0 +1,43 @@
+// The buttons along the top of the page, and the keyboard's shortcuts.
+import icons { Icon }
+import widgets/shortcuts { Command }
+import ./workspace
+
+pub type Action = undo | redo | reopen
+
+pub const commands = [
+  Command { id: Action.undo, label: "Undo", keys: "mod+z" },
+  Command { id: Action.redo, label: "Redo", keys: "mod+shift+z" },
+  Command { id: Action.reopen, label: "Reopen the valves", keys: "escape" },
+]
+
+pub fn run(command: Action) {
+  match command {
+    :undo => workspace.undo_change()
+    :redo => workspace.redo_change()
+    :reopen => workspace.select(none)
+  }
+}
+
+pub view Toolbar() {
+  <div class="row toolbar">
+    <button
+      class="ghost icon"
+      aria-label="Undo"
+      data-tip="Undo"
+      disabled={not workspace.history.can_undo()}
+      on.click={run(:undo)}
+    >
+      <Icon name={icons.undo_2}/>
+    </button>
+    <button
+      class="ghost icon"
+      aria-label="Redo"
+      data-tip="Redo"
+      disabled={not workspace.history.can_redo()}
+      on.click={run(:redo)}
+    >
+      <Icon name={icons.redo_2}/>
+    </button>
+  </div>
+}

@@ -1,0 +1,18 @@
+import test_tabs { css, open_tab }
+
+with test_tabs
+
+test "changes can be undone and redone, by the buttons or the keys" {
+  tab = open_tab("/")
+  tab.click("Ring")
+  expect tab.is_disabled("Undo")
+  tab.click("Add a chiller")
+  tab.click("Remove a hall")
+  tab.click("Undo")
+  expect tab.texts(css("output")) == ["4", "3", "4"]
+  tab.press("control+z")
+  expect tab.texts(css("output")) == ["3", "3", "4"] and tab.is_disabled("Undo")
+  tab.press("control+shift+z")
+  tab.click("Redo")
+  expect tab.texts(css("output")) == ["4", "3", "3"] and tab.is_disabled("Redo")
+}
