@@ -9,13 +9,16 @@ pub data Machine { unit: Unit, part: Size, inlet: Size, outlet: Size, rating: Si
 
 pub data Hall { load: Size, coolers: List<Machine> }
 
+// Every joint is between two of its parts, and has a site to itself.
 pub data Plant {
   parts: List<Part>,
   joints: List<Joint>,
   pumps: List<Machine>,
   chillers: List<Machine>,
   halls: List<Hall>,
-} where joints.all(joint => joint.a < parts.size and joint.b < parts.size)
+}
+  where joints.all(joint => joint.a < parts.size and joint.b < parts.size)
+    and joints.all(joint => joints.count(other => other.site == joint.site) == 1)
 
 pub fn Plant.valves(self) -> List<Joint> { @joints.filter(joint => joint.has_valve) }
 
@@ -26,8 +29,11 @@ pub fn Plant.machines(self) -> List<Machine> {
 // Everything that may need repair, which includes the valves themselves.
 pub fn Plant.items(self) -> List<Item> {
   claim every part in @parts { result.has(:part(part)) }
-  claim every joint in @joints {
-    if joint.has_valve { result.has(:valve(joint.site)) }
+  claim every joint in @valves() { result.count(item => item == :valve(joint.site)) == 1 }
+  claim every item in result {
+    if item is :valve(site) {
+      any joint in @valves() { joint.site == site }
+    }
   }
 
   @parts.map(part => Item.part(part)) + @valves().map(joint => Item.valve(joint.site))
