@@ -21,7 +21,7 @@
 
 .bench {
   display: grid;
-  grid-template: "settings board findings" / 15.5rem minmax(0, 1fr) 19rem;
+  grid-template: "settings board findings" "reports reports reports" / 15.5rem minmax(0, 1fr) 19rem;
   align-items: start;
   gap: 1.25rem;
 }
@@ -53,12 +53,17 @@
 .introduction h2 { color: var(--foreground) }
 .introduction ol { display: grid; gap: 0.5rem; margin-block: 0.6rem; padding-inline-start: 1.2rem }
 
+.reports { grid-area: reports }
+.reports [role="tabpanel"] { padding-top: 0.9rem }
+.reports .link { font-weight: 600 }
+.valve-list { display: block; max-width: 34rem; max-height: 4.5em; overflow-y: auto; white-space: normal }
+
 @media screen and (max-width: 75rem) {
-  .bench { grid-template: "board findings" "settings findings" 1fr / minmax(0, 1fr) 18rem }
+  .bench { grid-template: "board findings" "settings findings" 1fr "reports reports" / minmax(0, 1fr) 18rem }
   .settings { grid-template-columns: repeat(auto-fit, minmax(15rem, 1fr)) }
 }
 
 @media screen and (max-width: 52rem) {
   .app { padding-inline: 0.75rem }
-  .bench { grid-template: "board" "findings" "settings" / minmax(0, 1fr) }
+  .bench { grid-template: "board" "findings" "settings" "reports" / minmax(0, 1fr) }
 }

@@ -2,6 +2,7 @@ import widgets/shortcuts
 import widgets/tooltips
 import ./board { Board }
 import ./permit { Permit }
+import ./reports { Reports }
 import ./settings { Settings }
 import ./toolbar { Toolbar, commands, run }
 import ./verdict { Verdict }
@@ -25,6 +26,7 @@ view Page() {
         if workspace.repair is some(repair) { <Permit repair={repair}/> } else { <Introduction/> }
       </aside>
       <Settings/>
+      <Reports/>
     </main>
     <tooltips.Tooltips/>
   </div>

@@ -86,7 +86,11 @@ pub fn build(design: Design) -> Plant {
   claim result.halls.size == design.hall_loads.size
   claim every index, hall in result.halls { hall.load == design.hall_loads[index] }
 
-  var builder = Builder { design }
+  // The machines are the first parts, so that they head the schedule.
+  var units = chillers(design) + pumps(design)
+  for hall in 0..design.hall_loads.size { units.append(coolers(hall)) }
+  var builder = Builder { design, parts: units.map(unit => Part.machine(unit)) }
+
   built_chillers = builder.add_machines(chillers(design), design.chiller_kw)
   built_pumps = builder.add_machines(pumps(design), design.pump_kw())
 

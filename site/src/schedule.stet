@@ -1,4 +1,5 @@
 // The equipment schedule, which has a line for everything that's drawn.
+import csv
 import fields
 import ./cooling { received }
 import ./design { kw_per_liter }
@@ -84,4 +85,27 @@ fn rating_of(plant: Plant, item: Item) -> Text {
   } else {
     "{machine.rating.with_commas()} kW"
   }
+}
+
+const headings: List<Text> = [
+  "Tag",
+  "Kind",
+  "Description",
+  "Size",
+  "Valves to close",
+  "Repair while running",
+  "Halls left short",
+  "Short by (kW)",
+]
+
+fn Entry.cells(self) -> List<Text> {
+  answer = if @is_safe { "Yes" } else { "No" }
+  [@tag, @kind, @description, @rating, @to_close, answer, @short_halls, "{@shortfall}"]
+}
+
+pub fn to_csv(entries: [Entry]) -> Text {
+  var writer = csv.Writer.for_people(',')
+  writer.write_row(headings)
+  for entry in entries { writer.write_row(entry.cells()) }
+  writer.take_text()
 }

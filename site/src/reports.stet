@@ -1,0 +1,98 @@
+// The two results: the repairs that can't be done while running, and the equipment schedule.
+import browser
+import icons { Icon }
+import extra/data_table { Column, DataTable, column }
+import widgets/tabs
+import ./schedule { Entry, to_csv }
+import ./workspace
+
+table Report | title: Str {
+  blocked    | "Can't be done while running"
+  schedule   | "Equipment schedule"
+}
+
+const blocked_columns = [
+  column("tag", "Tag"),
+  column("kind", "Kind", filter: true),
+  column("description", "Description"),
+  column("to_close", "Valves to close", sortable: false, searchable: false),
+  column("short_halls", "Halls left short", searchable: false),
+  column("shortfall", "Short by", searchable: false),
+]
+
+const schedule_columns = [
+  column("tag", "Tag"),
+  column("kind", "Kind", filter: true),
+  column("description", "Description"),
+  column("rating", "Size", sortable: false),
+  column("to_close", "Valves to close", sortable: false, searchable: false),
+  column("is_safe", "Repair while running", searchable: false),
+]
+
+live entries = schedule.entries_for(workspace.plant, workspace.review.repairs)
+live blocked_entries = @entries.filter(entry => not entry.is_safe)
+
+pub view Reports() {
+  var open = Report.blocked
+
+  <section class="reports" aria-label="Results">
+    <tabs.Tabs
+      id="reports"
+      aria-label="Results"
+      items={Report.all}
+      selected={@open}
+      on.select={@open = value}
+    >
+      view label(report) {
+        "{report.title} ({if report == :blocked { @blocked_entries.size } else { @entries.size }})"
+      }
+    </tabs.Tabs>
+    <tabs.Panel id="reports">
+      if @open == :schedule {
+        <Listing report={:schedule} rows={@entries} columns={schedule_columns}/>
+      } else if @blocked_entries.is_empty() {
+        <p class="empty">
+          "Nothing needs a shutdown. Every repair leaves each hall its full cooling."
+        </p>
+      } else {
+        <Listing
+          report={:blocked}
+          rows={@blocked_entries}
+          columns={blocked_columns}
+          order="-shortfall"
+        />
+      }
+    </tabs.Panel>
+  </section>
+}
+
+view Listing(report: Report, rows: List<Entry>, columns: [Column], order: Str = "") {
+  live table = data_table.table(rows, entry => entry.tag, columns, default_sort: order)
+
+  <DataTable table={@table} label={report.title}>
+    view buttons() {
+      <button on.click={Files.download(File([to_csv(rows)], "cooling-plant-{report.name}.csv"))}>
+        <Icon name={icons.download}/>"Download all as CSV"
+      </button>
+    }
+    view cell(entry, field) {
+      match field {
+        "tag" => <ShowButton entry={entry}/>
+        "to_close" => <span class="valve-list">{entry.to_close}</span>
+        "shortfall" => "{entry.shortfall.with_commas()} kW"
+        "is_safe" if entry.is_safe => <span class="status success">"Yes"</span>
+        "is_safe" => <span class="status danger">"No"</span>
+        else => "{@table.cell_text(entry, field)}"
+      }
+    }
+  </DataTable>
+}
+
+view ShowButton(entry: Entry) {
+  fn show() {
+    workspace.select(entry.item)
+    Window.scroll_into_view("board")
+  }
+
+  <button class="link" aria-label="Show {entry.tag}" on.click={show()}>{entry.tag}</button>
+}

@@ -1,0 +1,58 @@
+import test_tabs { BrowserTab, css, open_tab }
+import ./steps { drawn, toggle_valve }
+
+with test_tabs
+
+fn open_schedule(tab: BrowserTab) { tab.click(css("[role=tab]", showing: "Equipment schedule")) }
+
+fn tags_on_every_page(tab: BrowserTab) -> List<Text> {
+  var tags = tab.texts(css(".reports tbody button"))
+  while tab.count("Next page") == 1 and tab.is_enabled("Next page") {
+    tab.click("Next page")
+    tags.append(tab.texts(css(".reports tbody button")))
+  }
+
+  tags.sorted()
+}
+
+test "everything that's drawn is in the schedule exactly once" {
+  set_time_limit(120s)
+  tab = open_tab("/")
+  tab.click(each("Ring", "Branching"))
+  tab.click("Fit valves")
+  for tag in ["V-CH1-5", "V-P2-1", "V-D1-3"] { toggle_valve(tab, tag) }
+  tab.click("Remove a hall")
+  open_schedule(tab)
+  listed = tags_on_every_page(tab)
+  expect listed == drawn(tab, ".piece") and Set.of(listed).size == listed.size
+  expect listed.count(tag => tag.starts_with("V-")) == tab.count(css(".drawing .valve"))
+  expect listed.has("V-CH1-5") and not listed.has("V-P2-1") and not listed.has("V-D1-3")
+}
+
+test "the blocked repairs are those marked on the drawing, with the worst first" {
+  tab = open_tab("/")
+  expect tab.texts(css("[role=tab]"))
+    == ["Can't be done while running (16)", "Equipment schedule (126)"]
+  expect tags_on_every_page(tab) == drawn(tab, ".blocked")
+  rows = tab.texts(css(".reports tbody tr"))
+  expect rows[0]
+    == "V-CH1-4 Valve Pumped valve south of CH1 V-CH1-1, V-CH2-1, V-P1-6, V-CH2-4 B, C, D 1,000 kW"
+  expect rows[15].ends_with(" D 400 kW")
+  tab.click("Show V-CH1-4")
+  expect drawn(tab, ".selected") == ["V-CH1-4"]
+  tab.type("Valves", "Two between tees")
+  expect tab.has_text(css(".reports"), "Nothing needs a shutdown.")
+}
+
+test "a search for a valve finds its own line, and the download still has them all" {
+  tab = open_tab("/")
+  open_schedule(tab)
+  expect tab.texts(css(".reports tbody tr"))[0]
+    == "CH1 Chiller Chiller 1 1,200 kW V-CH1-1, V-CH1-2 Yes"
+  tab.type("Search", "V-A1-4")
+  expect tab.texts(css(".reports tbody :is(button, .status)")) == ["V-A1-4", "No"]
+  tab.click("Download all as CSV")
+  text = tab.downloads()[0].text().replace("\"", "")
+  expect text.lines().size == 1 + 126
+  expect text.lines()[4] == "P1,Pump,Pump 1,50 L/s,V-P1-1, V-P1-2,Yes,,0"
+}
