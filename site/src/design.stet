@@ -9,6 +9,9 @@ pub type MachineCount = Int where 1 <= it <= max_machines
 pub type Kilowatts = Int where 1 <= it <= 99_999, "Enter a whole number from 1 to 99,999."
 pub type LitersPerSecond = Int where 1 <= it <= 9_999, "Enter a whole number from 1 to 9,999."
 
+// Five of the largest machines can carry six of the largest halls, so any design can be mended.
+pub type HallLoad = Int where 1 <= it <= 50_000, "Enter a whole number from 1 to 50,000."
+
 pub table Layout | label: Str {
   ring           | "Ring"
   branching      | "Branching"
@@ -36,7 +39,7 @@ pub data Design {
   chiller_kw: Kilowatts,
   pumps: MachineCount,
   pump_flow: LitersPerSecond,
-  hall_loads: List<Kilowatts>,
+  hall_loads: List<HallLoad>,
   pattern: Pattern,
   // The sites that have a valve where the pattern has none, or none where it has one.
   exceptions: List<Site> = [],

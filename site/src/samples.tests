@@ -1,6 +1,6 @@
 // Plants and names for the other tests to share.
 import random
-import ./design { Design, Kilowatts, Layout, MachineCount }
+import ./design { Design, HallLoad, Layout, MachineCount }
 import ./names { Arm, End, HallIndex, Item, Site, Tee, Unit }
 import ./pipework { build }
 import ./plant { Plant }
@@ -46,7 +46,7 @@ pub fn Sketch.design(self) -> Design {
     chiller_kw: @chiller_size * 100,
     pumps: @pumps,
     pump_flow: @pump_size * 4,
-    hall_loads: List.filled_by(@last_hall + 1, _ => Kilowatts(100 + 100 * rng.below(5))),
+    hall_loads: List.filled_by(@last_hall + 1, _ => HallLoad(100 + 100 * rng.below(5))),
     pattern: :double,
   }
 

@@ -1,5 +1,7 @@
 // Describes things in a cooling team's words.
+import ./design { Design }
 import ./names { Item, Unit, hall_letter }
+import ./pipework { build }
 import ./sheet { side_of_tee }
 
 pub fn describe(item: Item) -> Text {
@@ -21,4 +23,35 @@ fn describe_machine(unit: Unit) -> Text {
     :chiller(index) => "Chiller {index + 1}"
     :cooler(hall, index) => "Hall {hall_letter(hall)} cooler {index + 1}"
   }
+}
+
+// Says what a remedy adds to a design, as in "close the mains into rings and add 1 pump".
+pub fn describe_remedy(before: Design, after: Design) -> Text {
+  var steps = List<Text>()
+  if after.layout != before.layout { steps.push("close the mains into rings") }
+  if after.chillers > before.chillers {
+    steps.push("add {(after.chillers - before.chillers).with_noun("chiller", "chillers")}")
+  }
+
+  if after.chiller_kw > before.chiller_kw {
+    steps.push("use {after.chiller_kw.with_commas()} kW chillers")
+  }
+
+  if after.pumps > before.pumps {
+    steps.push("add {(after.pumps - before.pumps).with_noun("pump", "pumps")}")
+  }
+
+  if after.pump_flow > before.pump_flow {
+    steps.push("use {after.pump_flow.with_commas()} L/s pumps")
+  }
+
+  // A new machine or pipe comes with the valves of the pattern, and these are beyond those.
+  match build(after).valves().filter(joint => not before.has_valve(joint.site)) {
+    [] => {}
+    [only] => steps.push("fit {only.site.tag()} ({describe(:valve(only.site))})")
+    several => steps.push("fit {several.size} extra valves")
+  }
+
+  last = steps.pop() else return "change nothing"
+  if steps.is_empty() { last } else { "{steps.join(", ")} and {last}" }
 }

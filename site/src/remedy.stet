@@ -1,0 +1,107 @@
+// Suggests changes to a design. Each search starts from a plant that has everything, and takes back
+// whatever turns out not to be needed. Its answer is then judged as any other design would be.
+import ./design { Design, kw_per_liter }
+import ./names { Item, Site, max_machines }
+import ./pipework { build }
+import ./review { plan_repair, review_plant }
+
+// Returns the design with what it needs for this repair to be done while running.
+pub fn allow_repair(design: Design, item: Item) -> Design {
+  claim allows(result, item)
+
+  // The dearest things are the first to be taken back.
+  var better = with_rings_and_spares(design)
+  better.set_pattern(:double)
+  keep_if_it_allows(
+    item,
+    Design { ..better, chillers: design.chillers, chiller_kw: design.chiller_kw },
+    edit better,
+  )
+  keep_if_it_allows(
+    item,
+    Design { ..better, pumps: design.pumps, pump_flow: design.pump_flow },
+    edit better,
+  )
+  keep_if_it_allows(item, Design { ..better, layout: design.layout }, edit better)
+
+  nearest = plan_repair(build(better), item).isolation.closed.map(joint => joint.site)
+  added = nearest.filter(site => not design.has_valve(site))
+  better = with_valves(
+    Design { ..better, pattern: design.pattern, exceptions: design.exceptions },
+    added,
+    true,
+  )
+  for site in added {
+    keep_if_it_allows(item, with_valves(better, [site], false), edit better)
+  }
+
+  if not allows(better, item) {
+    panic("rings, spares and the nearest valves allow any repair")
+  }
+
+  better
+}
+
+fn allows(design: Design, item: Item) -> Bool { plan_repair(build(design), item).is_safe }
+
+fn keep_if_it_allows(item: Item, take trial: Design, edit best: Design) {
+  if allows(trial, item) { best = trial }
+}
+
+// Returns the design with what it needs for every repair. Nothing is taken out of it.
+pub fn make_maintainable(design: Design) -> Design {
+  claim is_maintainable(result)
+
+  better = with_rings_and_spares(design)
+  added = build(better).joints.filter(joint => not joint.has_valve).map(joint => joint.site)
+  without_unneeded(with_valves(better, added, true), added)
+}
+
+// Takes valves out of a maintainable design until it needs every one that's left. Another choice of
+// valves might be smaller still.
+pub fn trim_valves(design: Design) -> Design {
+  claim is_maintainable(result)
+
+  // People expect a machine to have valves of its own, so those go last.
+  sites = build(design).valves().map(joint => joint.site)
+  without_unneeded(design, sites.sorted_by(site => site.arm == :branch))
+}
+
+fn is_maintainable(design: Design) -> Bool { review_plant(build(design)).is_maintainable() }
+
+fn without_unneeded(design: Design, sites: [Site]) -> Design {
+  claim is_maintainable(result)
+
+  var lean = design
+  for site in sites {
+    trial = with_valves(lean, [site], false)
+    if allows_repairs_near(trial, site) { lean = trial }
+  }
+
+  if not is_maintainable(lean) { panic("only valves that no repair needs were taken out") }
+  lean
+}
+
+// Taking a valve out affects only the parts that it now lets water between, and their valves.
+fn allows_repairs_near(design: Design, site: Site) -> Bool {
+  plant = build(design)
+  merged = plan_repair(plant, :part(:tee(site.tee)))
+  merged.is_safe
+    and merged.isolation.closed.all(joint => plan_repair(plant, :valve(joint.site)).is_safe)
+}
+
+fn with_valves(take design: Design, sites: [Site], is_fitted: Bool) -> Design {
+  for site in sites { design.set_valve(site, is_fitted) }
+  design
+}
+
+// Machines are only made larger if there's no room for enough of the present size.
+fn with_rings_and_spares(take design: Design) -> Design {
+  least_kw = design.load().ceil_div(max_machines - 1)
+  design.layout = :ring
+  design.chiller_kw = max(design.chiller_kw, least_kw)
+  design.pump_flow = max(design.pump_flow, least_kw.ceil_div(kw_per_liter))
+  design.chillers = max(design.chillers, design.chillers_needed() + 1)
+  design.pumps = max(design.pumps, design.pumps_needed() + 1)
+  design
+}

@@ -1,0 +1,51 @@
+import ./samples { Sketch, largest, sound, tagged }
+import ./wording { describe_remedy }
+
+fn advice(design: Design, tag: Str) -> Text {
+  describe_remedy(design, allow_repair(design, tagged(build(design), tag)))
+}
+
+test "the advice for a repair names only what that repair needs" {
+  poor = Design { ..sound, layout: :branching, chillers: 2, pumps: 2, pattern: :single }
+  expect advice(poor, "CH1") == "add 1 chiller"
+  expect advice(poor, "P1") == "add 1 pump"
+  expect advice(poor, "ST-C1") == "close the mains into rings"
+  expect advice(poor, "V-C1-4")
+    == "close the mains into rings and fit V-C2-3 (Supply valve west of C2)"
+  expect advice(poor, "A1") == "change nothing"
+}
+
+test "the smallest plant can be made to carry the largest load" {
+  tiny = Design {
+    ..largest,
+    chillers: 1,
+    chiller_kw: 1,
+    pumps: 1,
+    pump_flow: 1,
+    hall_loads: List.filled(6, 50_000),
+  }
+
+  expect describe_remedy(tiny, make_maintainable(tiny))
+    == "add 5 chillers, use 60,000 kW chillers, add 5 pumps and use 2,400 L/s pumps"
+}
+
+fn only_adds(before: Design, after: Design) -> Bool {
+  kept = Set.of(build(after).items())
+  after.hall_loads == before.hall_loads and build(before).items().all(item => kept.has(item))
+}
+
+test "there's a remedy for any design, and it takes nothing away" (sketch: Sketch) {
+  set_time_limit(120s)
+  design = sketch.design()
+  items = build(design).items()
+  expect only_adds(design, allow_repair(design, items[sketch.seed % items.size]))
+  expect only_adds(design, make_maintainable(design))
+}
+
+test "a trimmed plant needs every valve that it has left" {
+  set_time_limit(120s)
+  lean = trim_valves(Design { ..sound, chillers: each(3, 5) })
+  for joint in build(lean).valves() {
+    expect not is_maintainable(with_valves(lean, [joint.site], false))
+  }
+}
