@@ -15,6 +15,9 @@
 .meter { height: 0.45rem; overflow: hidden; border-radius: 1rem; background: color-mix(in srgb, var(--bad) 30%, transparent) }
 .meter span { display: block; height: 100%; background: var(--primary); transition: width 0.3s }
 
+.advice { display: flex; align-items: center; justify-content: space-between; gap: 0.6rem; padding: 0.5rem 0.6rem; border-radius: var(--radius); background: color-mix(in srgb, var(--primary) 10%, transparent); font-size: 0.8rem }
+.advice button { flex: none; border: 1px solid var(--border); background: var(--card) }
+
 .to-close { display: grid; gap: 0.3rem; counter-reset: valve; font-size: 0.8rem }
 .to-close li { display: flex; align-items: center; gap: 0.4rem; counter-increment: valve }
 .to-close li::before {

@@ -41,7 +41,7 @@
 .stepper { display: flex; align-items: center }
 .stepper output { width: 2rem; font-weight: 650; text-align: center }
 
-.findings { grid-area: findings; display: grid; gap: 1rem }
+.findings { grid-area: findings; display: grid; gap: 1rem; outline: none }
 .findings p { margin: 0 }
 
 .verdict { --tone: var(--bad); padding: 0.9rem 1rem; border-radius: 12px; background: color-mix(in srgb, var(--tone) 11%, transparent) }

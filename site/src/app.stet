@@ -1,4 +1,5 @@
 import widgets/shortcuts
+import widgets/toasts
 import widgets/tooltips
 import ./board { Board }
 import ./permit { Permit }
@@ -21,13 +22,14 @@ view Page() {
     </header>
     <main class="bench">
       <Board/>
-      <aside class="findings" aria-label="Findings">
+      <aside class="findings" aria-label="Findings" tabindex="-1">
         <Verdict/>
         if workspace.repair is some(repair) { <Permit repair={repair}/> } else { <Introduction/> }
       </aside>
       <Settings/>
       <Reports/>
     </main>
+    <toasts.ToastList/>
     <tooltips.Tooltips/>
   </div>
 }

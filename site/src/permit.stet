@@ -1,5 +1,6 @@
 // The plan for one repair: what to close, what goes with it, and how the halls fare.
 import icons { Icon }
+import ./advice { RepairAdvice }
 import ./cooling { received }
 import ./isolation { items_inside }
 import ./names { Item, hall_letter }
@@ -25,6 +26,7 @@ pub view Permit(repair: Repair) {
       if repair.is_safe { "Can be done while running" } else { "Can't be done while running" }
     </p>
     <HallMeters repair={repair}/>
+    if not repair.is_safe { <RepairAdvice item={repair.item}/> }
     <ValvesToClose repair={repair}/>
     <Tags class="also-lost" heading="Lost along with it" items={@also_lost}/>
     <Tags class="left-idle" heading="Outside the valves, but cut off" items={@cut_off}/>

@@ -40,7 +40,7 @@ test "the drawing marks the blocked repairs, and a button goes round them all" {
   marked = drawn(tab, ".blocked")
   var visited = List<Text>()
   for _ in 0..17 {
-    tab.click(css(".verdict button"))
+    tab.click(css(".verdict .primary"))
     visited.append(drawn(tab, ".selected"))
   }
 

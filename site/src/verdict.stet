@@ -1,5 +1,6 @@
 // Says whether the plant is maintainable.
 import icons { Icon }
+import ./advice { MendButton, TrimButton }
 import ./workspace
 
 pub view Verdict() {
@@ -9,13 +10,16 @@ pub view Verdict() {
     if review.is_maintainable() {
       <h2><Icon name={icons.shield_check}/>"Maintainable"</h2>
       <p>"All {review.repairs.size} repairs can be done while running."</p>
+      <TrimButton/>
     } else {
       <h2><Icon name={icons.triangle_alert}/>"Not maintainable"</h2>
       <p>"{review.blocked.size} of {review.repairs.size} repairs can't be done while running."</p>
-      <button on.click={workspace.select_next_blocked()}>
-        if workspace.repair?.is_safe == false { "Show the next one" } else { "Show me one" }
-        <Icon name={icons.arrow_right}/>
-      </button>
+      <div class="row">
+        <button class="primary" on.click={workspace.select_next_blocked()}>
+          if workspace.repair?.is_safe == false { "Show the next" } else { "Show me one" }
+        </button>
+        <MendButton/>
+      </div>
     }
   </div>
 }

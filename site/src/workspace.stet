@@ -33,6 +33,8 @@ pub live duties = Map.of(
 
 pub fn change(make_change: fn(edit Design)) { @history.change(edit @design, make_change) }
 
+pub fn replace_design(next: Design) { change(it => it = next) }
+
 pub fn undo_change() { @history.undo(edit @design) }
 
 pub fn redo_change() { @history.redo(edit @design) }

@@ -1,0 +1,46 @@
+// Offers the remedies.
+import icons { Icon }
+import widgets/toasts
+import ./names { Item }
+import ./remedy { allow_repair, make_maintainable, trim_valves }
+import ./wording { describe_remedy }
+import ./workspace
+
+pub view RepairAdvice(item: Item) {
+  live better = allow_repair(workspace.design, item)
+
+  <div class="advice">
+    <p>"To allow it, {describe_remedy(workspace.design, @better)}."</p>
+    <button class="small" on.click={workspace.replace_design(@better)}>"Do that"</button>
+  </div>
+}
+
+pub view MendButton() {
+  fn mend() {
+    better = make_maintainable(workspace.design)
+    toasts.show("The fix was to {describe_remedy(workspace.design, better)}.")
+    workspace.replace_design(better)
+  }
+
+  <button on.click={mend()}>"Fix them all"</button>
+}
+
+pub view TrimButton() {
+  fn trim() {
+    before = workspace.plant.valves().size
+    workspace.replace_design(trim_valves(workspace.design))
+    saved = before - workspace.plant.valves().size
+    toasts.show(
+      if saved == 0 {
+        "It needs every valve that it has."
+      } else {
+        "Took out {saved} of the {before} valves."
+      }
+    )
+  }
+
+  // It takes the place of MendButton, so it may get the second half of a double click.
+  <button on.click={if event.click_count < 2 { trim() }}>
+    <Icon name={icons.scissors}/>"Take out unneeded valves"
+  </button>
+}

@@ -1,0 +1,45 @@
+import test_tabs { css, open_tab }
+import ./steps { pick, verdict }
+
+with test_tabs
+
+test "following the advice allows the repair" {
+  tab = open_tab("/")
+  pick(tab, "V-CH2-6")
+  expect tab.texts(css(".advice p")) == ["To allow it, fit V-CH1-5 (Supply valve south of CH1)."]
+  tab.click("Do that")
+  expect tab.is_visible("Can be done while running") and not tab.is_visible("Do that")
+  expect verdict(tab).contains(" 15 of 127 ")
+}
+
+test "fixing them all is one step, which says what it did" {
+  tab = open_tab("/")
+  tab.click("Branching")
+  tab.click("Remove a pump")
+  before = verdict(tab)
+  tab.click("Fix them all")
+  expect tab.is_visible(
+    "The fix was to close the mains into rings, add 1 pump and fit 16 extra valves."
+  )
+  expect verdict(tab) == "Maintainable: All 142 repairs can be done while running."
+  tab.click("Undo")
+  expect verdict(tab) == before
+}
+
+test "unneeded valves can be taken out, but only once" {
+  tab = open_tab("/")
+  tab.type("Valves", "Two between tees")
+  tab.click("Take out unneeded valves")
+  left = tab.count(css(".drawing .valve"))
+  expect left < 84 and tab.is_visible("Took out {84 - left} of the 84 valves.")
+  expect verdict(tab) == "Maintainable: All {70 + left} repairs can be done while running."
+  tab.click("Take out unneeded valves")
+  expect tab.is_visible("It needs every valve that it has.")
+}
+
+test "a double click on the fix doesn't go on to press the button that takes its place" {
+  tab = open_tab("/")
+  tab.resize(1440, 900)
+  tab.double_click("Fix them all")
+  expect tab.count(css(".drawing .valve")) == 56 + 16
+}
