@@ -1,6 +1,8 @@
 // The buttons along the top of the page, and the keyboard's shortcuts.
 import icons { Icon }
+import widgets/menus
 import widgets/shortcuts { Command }
+import ./examples { Example }
 import ./workspace
 
 pub type Action = undo | redo | reopen
@@ -39,5 +41,20 @@ pub view Toolbar() {
     >
       <Icon name={icons.redo_2}/>
     </button>
+    <Examples/>
   </div>
+}
+
+view Examples() {
+  fn open(example: Example) {
+    workspace.select(none)
+    workspace.replace_design(example.design())
+  }
+
+  <menus.Menu class="ghost">
+    view label() { "Examples" <Icon name={icons.chevron_down}/> }
+    for example in Example.all {
+      <menus.MenuItem on.click={open(example)}>{example.title}</menus.MenuItem>
+    }
+  </menus.Menu>
 }

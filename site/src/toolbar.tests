@@ -16,3 +16,15 @@ test "changes can be undone and redone, by the buttons or the keys" {
   tab.click("Redo")
   expect tab.texts(css("output")) == ["4", "3", "3"] and tab.is_disabled("Redo")
 }
+
+test "an example replaces the plant, and Undo brings that back" {
+  tab = open_tab("/")
+  tab.click("Add a pump")
+  tab.click("Show me one")
+  tab.click("Examples")
+  tab.click("A maintainable campus")
+  expect tab.texts(css("output")) == ["5", "4", "6"]
+  expect tab.is_visible("Maintainable") and tab.is_visible("All valves open")
+  tab.click("Undo")
+  expect tab.texts(css("output")) == ["3", "4", "4"]
+}

@@ -1,4 +1,5 @@
 // The page's state: the design, the item that's being repaired, and all that follows from them.
+import storage
 import extra/undo
 import ./cooling { intact_circuits, share_cooling }
 import ./design { Design }
@@ -10,10 +11,13 @@ import ./pipework { build }
 import ./review { review_plant }
 import ./sheet { Sheet }
 
-pub var design = first_design
 pub var history = undo.History<Design>.new()
 pub var selected: Item? = none
 
+// Undo would erase what another tab has done, so a change there ends this tab's history.
+live saved = storage.slot("design", first_design, on.outside_change: @history.clear())
+
+pub live design = @saved.value
 pub live plant = build(@design)
 pub live sheet = Sheet(@design)
 pub live review = review_plant(@plant)
@@ -31,13 +35,23 @@ pub live duties = Map.of(
   machine => (machine.unit, duty_of(machine, @isolation.lost, @circuits, @flows)),
 )
 
-pub fn change(make_change: fn(edit Design)) { @history.change(edit @design, make_change) }
+pub fn change(make_change: fn(edit Design)) {
+  var next = copy @design
+  @history.change(edit next, make_change)
+  @saved.set(next)
+}
 
 pub fn replace_design(next: Design) { change(it => it = next) }
 
-pub fn undo_change() { @history.undo(edit @design) }
+pub fn undo_change() {
+  var next = copy @design
+  if @history.undo(edit next) { @saved.set(next) }
+}
 
-pub fn redo_change() { @history.redo(edit @design) }
+pub fn redo_change() {
+  var next = copy @design
+  if @history.redo(edit next) { @saved.set(next) }
+}
 
 pub fn select(item: Item?) { @selected = item }
 
