@@ -66,6 +66,29 @@ table valve_number(end: End, arm: Arm) -> Int {
 
 pub fn Site.tag(self) -> Text { "V-{@tee.unit.tag()}-{valve_number(@tee.end, @arm)}" }
 
+pub fn Site.from_tag(tag: Str) -> Site? {
+  for unit in every_unit() {
+    for end in End.all {
+      for arm in Arm.all {
+        site = Site { tee: Tee { unit, end }, arm }
+        if site.tag() == tag { return site }
+      }
+    }
+  }
+
+  none
+}
+
+fn every_unit() -> List<Unit> {
+  var units = List<Unit>()
+  for index in 0..max_machines { units.extend([Unit.pump(index), Unit.chiller(index)]) }
+  for hall in 0..max_halls {
+    for index in 0..coolers_per_hall { units.push(:cooler(hall, index)) }
+  }
+
+  units
+}
+
 pub fn Item.tag(self) -> Text {
   match self {
     :part(:machine(unit)) => unit.tag()

@@ -3,6 +3,7 @@ import icons { Icon }
 import widgets/menus
 import widgets/shortcuts { Command }
 import ./examples { Example }
+import ./sharing { Sharing }
 import ./workspace
 
 pub type Action = undo | redo | reopen
@@ -42,6 +43,7 @@ pub view Toolbar() {
       <Icon name={icons.redo_2}/>
     </button>
     <Examples/>
+    <Sharing/>
   </div>
 }
 

@@ -1,0 +1,37 @@
+import test_tabs { css, open_tab }
+import ./steps { verdict }
+
+with test_tabs
+
+const small_plant = "/#branching_2_900_1_40_500_machines__end"
+
+test "a copied link opens the same plant in another browser, and only once" {
+  mine = open_tab("/")
+  mine.click("Fix them all")
+  mine.click("Copy link")
+  copied = mine.copied() else panic("the link was copied")
+  (address, fragment) = copied.cut('#')
+  expect address.starts_with("http")
+  theirs = open_tab("/#{fragment else ""}", browser: "theirs")
+  expect verdict(theirs) == "Maintainable: All 142 repairs can be done while running."
+  theirs.click("Add a pump")
+  theirs.reload()
+  expect theirs.texts(css("output")) == ["3", "4", "4"] and not theirs.is_visible("Keep mine")
+}
+
+test "a link asks before it replaces someone's own plant" {
+  tab = open_tab("/")
+  tab.click("Add a pump")
+  tab.visit(small_plant)
+  tab.click("Keep mine")
+  expect tab.texts(css("output")) == ["3", "4", "4"]
+  other = open_tab(small_plant)
+  other.click("Open it")
+  expect other.texts(css("output")) == ["2", "1", "1"]
+}
+
+test "a damaged link says so, and changes nothing" {
+  tab = open_tab("/#branching_2_900")
+  expect tab.is_visible("That link is damaged, so its plant couldn't be opened.")
+  expect tab.texts(css("output")) == ["3", "3", "4"]
+}
