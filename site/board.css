@@ -15,7 +15,7 @@
   color: var(--ink);
 }
 
-.drawing { display: block; width: 100%; user-select: none }
+.drawing { display: block; width: 100%; max-height: max(28rem, 100dvh - 13rem); user-select: none }
 .board text { fill: var(--faint); font-size: 15px; text-anchor: middle; dominant-baseline: central }
 .board .heading, .board .tag { fill: var(--ink); font-weight: 650 }
 .board .heading { font-size: 17px }
@@ -30,7 +30,7 @@
 .weld { fill: var(--water) }
 
 /* These make thin things easy to hit, and light up to mark them. */
-.halo { stroke: var(--glow, transparent); stroke-width: 20; transition: stroke 0.15s }
+.halo { stroke: var(--glow, transparent); stroke-width: 18; transition: stroke 0.15s }
 .spot { fill: var(--glow, transparent); transition: fill 0.15s }
 
 .valve { fill: var(--paper); stroke: var(--ink); stroke-width: 1.6; stroke-linejoin: round }
@@ -65,6 +65,7 @@
 
 .piece, .socket { cursor: pointer; outline: none }
 .blocked { --glow: color-mix(in srgb, var(--trouble) 50%, transparent) }
+.blocked:not(.lost, :hover) .halo { stroke-opacity: 0.6 }
 .blocked .body { stroke: var(--trouble); stroke-width: 2.5 }
 .repairing .blocked { --glow: color-mix(in srgb, var(--trouble) 22%, transparent) }
 .board .lost { --glow: color-mix(in srgb, var(--isolated) 16%, transparent) }
@@ -83,11 +84,17 @@
 
 .current { fill: none; stroke: white; stroke-width: 2.5; stroke-linecap: round; stroke-dasharray: 2 14; pointer-events: none }
 
-@media (prefers-reduced-motion: no-preference) {
-  .current { animation: drift 0.7s linear infinite }
+/* Each step repaints the drawing, so there are only 30 a second. */
+@media screen and (prefers-reduced-motion: no-preference) {
+  .current { animation: drift 0.8s steps(24) infinite }
   .current.backward { animation-direction: reverse }
-  .running .fan { animation: turn 2s linear infinite }
+  .running .fan { animation: turn 2s steps(60) infinite }
 }
 
 @keyframes drift { to { stroke-dashoffset: -16 } }
 @keyframes turn { to { transform: rotate(1turn) } }
+
+@media print {
+  .board { --paper: white; --panel: #eef3f8; --ink: black; --faint: #456; --isolated: #e09400 }
+  .board > header, .board .zoomable-buttons, .current, .socket { display: none }
+}

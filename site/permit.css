@@ -32,8 +32,3 @@
 }
 
 .tags { display: flex; flex-wrap: wrap; gap: 0.25rem }
-
-@media screen {
-  .tags { max-height: 6.5rem; overflow-y: auto }
-  .to-close { max-height: 13rem; overflow-y: auto }
-}

@@ -37,7 +37,7 @@
 .settings .segmented button { flex: 1 }
 .setting .input { width: 7rem; padding-inline-end: 0.6rem; color: var(--muted-foreground) }
 .setting input { color: var(--foreground); min-width: 0; text-align: end }
-.setting select { width: 11.5rem }
+.setting select { width: 12rem }
 .stepper { display: flex; align-items: center }
 .stepper output { width: 2rem; font-weight: 650; text-align: center }
 
@@ -48,6 +48,7 @@
 .verdict.passes { --tone: var(--good) }
 .verdict h2 { display: flex; align-items: center; gap: 0.5rem; margin-bottom: 0.2rem; color: var(--tone); font-size: 1.25rem }
 .verdict button { margin-top: 0.6rem }
+.verdict button:not(.primary, :hover) { background: var(--card) }
 
 .introduction { padding-inline: 0.25rem; color: var(--muted-foreground) }
 .introduction h2 { color: var(--foreground) }
@@ -56,7 +57,7 @@
 .reports { grid-area: reports }
 .reports [role="tabpanel"] { padding-top: 0.9rem }
 .reports .link { font-weight: 600 }
-.valve-list { display: block; max-width: 34rem; max-height: 4.5em; overflow-y: auto; white-space: normal }
+.valve-list { display: block; max-width: 34rem; white-space: normal }
 
 @media screen and (max-width: 75rem) {
   .bench { grid-template: "board findings" "settings findings" 1fr "reports reports" / minmax(0, 1fr) 18rem }
@@ -66,4 +67,9 @@
 @media screen and (max-width: 52rem) {
   .app { padding-inline: 0.75rem }
   .bench { grid-template: "board" "findings" "settings" "reports" / minmax(0, 1fr) }
+}
+
+@media print {
+  .bench { display: block }
+  .app :is(.toolbar, .settings, .introduction, .findings button) { display: none }
 }

@@ -1,4 +1,5 @@
-import test_tabs { css, open_tab }
+import test_tabs { css, open_tab, wait }
+import ./steps { toggle_valve }
 
 with test_tabs
 
@@ -8,4 +9,45 @@ test "the first plant is drawn with its machines, halls and valves" {
   expect tab.texts(css(".caption text")) == ["Pumps", "3 × 50 L/s", "Chillers", "3 × 1,200 kW"]
   expect tab.texts(css(".room .reading")) == ["700 kW", "600 kW", "500 kW", "400 kW"]
   expect tab.count(css(".drawing .valve")) == 14 * 4
+}
+
+const largest_plant = "/#branching_6_2000_6_80_1600.1600.1200.1200.1000.1000_bare__end"
+
+test "the largest plant can be taken from no valves to maintainable" {
+  set_time_limit(120s)
+  tab = open_tab(largest_plant)
+  tab.click("Fix them all")
+  expect tab.is_visible("Maintainable")
+  tab.type("Valves", "Two between tees")
+  expect tab.is_visible("All 264 repairs can be done while running.")
+}
+
+test "the whole drawing fits in the window, and the page fits a phone" {
+  set_time_limit(120s)
+  tab = open_tab(largest_plant)
+  tab.resize(1920, 950)
+  board = tab.bounding_box(css(".board"))
+  expect board.y + board.height <= 950.0
+  tab.click("Show me one")
+  tab.resize(360, 800)
+  expect not tab.overflows_horizontally(css("html"))
+}
+
+test "when zoomed in, a click fits a valve but a drag from the same spot only pans" {
+  set_time_limit(120s)
+  tab = open_tab("/")
+  tab.resize(1440, 900)
+  tab.click("Fit valves")
+  tab.click("Zoom in")
+  wait(1s)
+  tab.drag(css(".socket[aria-label^='Fit V-CH1-5']"), css(".total .figure"))
+  expect tab.count(css(".drawing .valve")) == 56
+  wait(1s)
+  toggle_valve(tab, "V-CH1-5")
+  expect tab.count(css(".drawing .valve")) == 57
+}
+
+test "random clicks and typing never make it panic" {
+  set_time_limit(120s)
+  open_tab(each("/", "/#branching_1_900_1_40_500_bare__end")).run_random_steps(60)
 }

@@ -30,12 +30,10 @@ view Captions() {
   middle = (pumped.left + pumped.right) / 2
 
   <text class="main-name returning" x={middle} y={sheet.frame(:returning).top + 22}>"Return"</text>
-  <text class="main-name pumped" transform="translate({middle} {sheet.height / 2}) rotate(-90)">
-    "Pumped"
-  </text>
+  <text class="main-name pumped" x={middle} y={pumped.top - 20}>"Pumped"</text>
   <text
     class="main-name supply"
-    transform="translate({supply.left + 28} {sheet.height / 2}) rotate(-90)"
+    transform="translate({supply.left + 40} {sheet.height / 2}) rotate(-90)"
   >
     "Supply"
   </text>

@@ -29,7 +29,7 @@ pub view Board() {
     <ul class="key">
       <KeyEntry label="Open valve"><ValveSymbol/></KeyEntry>
       <KeyEntry label="Closed valve"><g class="closed"><ValveSymbol/></g></KeyEntry>
-      <KeyEntry label="Isolated"><g class="lost"><Line path="M-12 0H12"/></g></KeyEntry>
+      <KeyEntry label="Isolated"><g class="lost"><Line path="M-11 0H11"/></g></KeyEntry>
       <KeyEntry label="Can't be repaired while running">
         <g class="blocked"><ValveSymbol/></g>
       </KeyEntry>

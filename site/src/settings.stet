@@ -122,7 +122,7 @@ view HallSettings() {
       </label>
     }
     <small>
-      "Either of a hall's two coolers can carry it. When cooling is short, hall A is served first."
+      "Either of a hall's two coolers can carry it. When cooling is short, halls are served from A onward."
     </small>
   </section>
 }
