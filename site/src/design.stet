@@ -5,12 +5,15 @@ import ./names { Arm, Site, max_halls, max_machines }
 // A liter of water a second carries about 25 kW when it warms by 6 °C.
 pub const kw_per_liter = 25
 
-pub type MachineCount = Int where 1 <= it <= max_machines
-pub type Kilowatts = Int where 1 <= it <= 99_999, "Enter a whole number from 1 to 99,999."
-pub type LitersPerSecond = Int where 1 <= it <= 9_999, "Enter a whole number from 1 to 9,999."
-
 // Five of the largest machines can carry six of the largest halls, so any design can be mended.
-pub type HallLoad = Int where 1 <= it <= 50_000, "Enter a whole number from 1 to 50,000."
+pub const max_chiller_kw = 99_999
+pub const max_pump_flow = 9_999
+pub const max_hall_load = 50_000
+
+pub type MachineCount = Int where 1 <= it <= max_machines
+pub type Kilowatts = Int where 1 <= it <= max_chiller_kw
+pub type LitersPerSecond = Int where 1 <= it <= max_pump_flow
+pub type HallLoad = Int where 1 <= it <= max_hall_load
 
 pub table Layout | label: Str {
   ring           | "Ring"

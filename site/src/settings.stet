@@ -1,6 +1,7 @@
 // The controls for the plant's machines, halls and pipes.
 import icons { Icon }
-import ./design { Layout, Pattern }
+import widgets/toasts
+import ./design { Layout, Pattern, max_chiller_kw, max_hall_load, max_pump_flow }
 import ./names { hall_letter, max_halls, max_machines }
 import ./workspace { change }
 
@@ -53,15 +54,13 @@ view ChillerSettings() {
         on.step={change(it => it.chillers = value)}
       />
       "×"
-      <span class="input">
-        <input
-          aria-label="Chiller size in kW"
-          inputmode="numeric"
-          value={design.chiller_kw}
-          on.change={change(it => it.chiller_kw = value)}
-        />
-        "kW"
-      </span>
+      <Amount
+        label="Chiller size"
+        unit="kW"
+        amount={design.chiller_kw}
+        most={max_chiller_kw}
+        on.enter={change(it => it.chiller_kw = value)}
+      />
     </div>
   </section>
 }
@@ -79,15 +78,13 @@ view PumpSettings() {
         on.step={change(it => it.pumps = value)}
       />
       "×"
-      <span class="input">
-        <input
-          aria-label="Pump size in L/s"
-          inputmode="numeric"
-          value={design.pump_flow}
-          on.change={change(it => it.pump_flow = value)}
-        />
-        "L/s"
-      </span>
+      <Amount
+        label="Pump size"
+        unit="L/s"
+        amount={design.pump_flow}
+        most={max_pump_flow}
+        on.enter={change(it => it.pump_flow = value)}
+      />
     </div>
     <small>"Each moves {design.pump_kw().with_commas()} kW, at a 6 °C rise."</small>
   </section>
@@ -110,21 +107,39 @@ view HallSettings() {
     for hall, load in design.hall_loads key hall {
       <label class="setting">
         "Hall {hall_letter(hall)}"
-        <span class="input">
-          <input
-            aria-label="Hall {hall_letter(hall)} load in kW"
-            inputmode="numeric"
-            value={load}
-            on.change={change(it => it.hall_loads[hall] = value)}
-          />
-          "kW"
-        </span>
+        <Amount
+          label="Hall {hall_letter(hall)} load"
+          unit="kW"
+          amount={load}
+          most={max_hall_load}
+          on.enter={change(it => it.hall_loads[hall] = value)}
+        />
       </label>
     }
     <small>
       "Either of a hall's two coolers can carry it. When cooling is short, halls are served from A onward."
     </small>
   </section>
+}
+
+view Amount(label: Str, unit: Str, amount: Int, most: Int, on.enter: Int) {
+  fn enter(typed: Int) {
+    if 1 <= typed <= most {
+      on.enter(typed)
+    } else {
+      toasts.show("{label} has to be from 1 to {most.with_commas()} {unit}.", kind: :warning)
+    }
+  }
+
+  <span class="input">
+    <input
+      aria-label="{label} in {unit}"
+      inputmode="numeric"
+      value={amount}
+      on.change={enter(value)}
+    />
+    {unit}
+  </span>
 }
 
 view Stepper(noun: Str, count: Int, most: Int, on.step: Int) {

@@ -43,5 +43,9 @@ test "a size that makes no sense leaves the plant as it was" {
   for typed in ["", "0", "-5", "big", "100000"] {
     enter(tab, "Chiller size in kW", typed)
     expect tab.texts(css(".caption text")).has("3 × 1,200 kW")
+    tab.press("tab")
+    expect tab.value("Chiller size in kW") == "1200"
   }
+
+  expect tab.is_visible("Chiller size has to be from 1 to 99,999 kW.")
 }
