@@ -12,7 +12,10 @@ pub fn Circuit.passes(self, machine: Machine) -> Bool {
 }
 
 pub spec fn total_through(flows: [Flow], machine: Machine) -> Int {
-  flows.sum(flow => if flow.circuit.passes(machine) { Int(flow.kw) } else { 0 })
+  flows.sum(flow => {
+    Circuit { pump, chiller, cooler, .. } = flow.circuit
+    if machine == pump or machine == chiller or machine == cooler { Int(flow.kw) } else { 0 }
+  })
 }
 
 pub spec fn total_to(flows: [Flow], hall: Int) -> Int {

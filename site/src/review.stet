@@ -1,5 +1,5 @@
 // Tries every repair, and says whether the plant is maintainable.
-import ./cooling { Flow, is_workable, received, share_cooling, total_to }
+import ./cooling { Flow, is_workable, live_mains, received, share_cooling, total_to }
 import ./isolation { Isolation, isolate, isolates }
 import ./names { Item }
 import ./plant { Plant }
@@ -19,6 +19,19 @@ pub spec fn is_true_to(plant: Plant, repair: Repair) -> Bool {
 
 pub fn plan_repair(plant: Plant, item: Item) -> Repair {
   claim result.item == item and is_true_to(plant, result)
+
+  // No hall counts on a machine that's inside the closed valves, or on water passing one of those.
+  claim every flow in result.flows {
+    every machine in [flow.circuit.pump, flow.circuit.chiller, flow.circuit.cooler] {
+      every part in [machine.part, machine.inlet, machine.outlet] {
+        result.isolation.lost.get(part) == false
+      }
+    }
+  }
+
+  claim every joint in live_mains(plant, result.isolation.lost) {
+    result.isolation.lost.get(joint.a) == false and not result.isolation.closed.has(joint)
+  }
 
   // Nobody is told to rely on the very machine that they're taking apart.
   claim every flow in result.flows {
