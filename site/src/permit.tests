@@ -1,5 +1,5 @@
 import test_tabs { css, open_tab }
-import ./steps { drawn, enter, pick }
+import ./steps { drawn, enter, pick, piece }
 
 with test_tabs
 
@@ -80,4 +80,20 @@ test "the water in the drawing turns round when its usual way is shut" {
   expect tab.attribute(pipe, "class") == "current"
   pick(tab, "V-A1-1")
   expect tab.attribute(pipe, "class") == "current backward"
+}
+
+test "valves, their numbers and the halls' meters are drawn where the plan says" {
+  tab = open_tab("/")
+
+  // CH1 is at (346, 250), and the supply tees of CH1 and CH2 are at (444, 250) and (444, 334).
+  expect tab.attribute(css(".current[d='M346 250L270 250']"), "class") == "current backward"
+  expect tab.attribute(css(".current[d='M346 250L422 250']"), "class") == "current"
+  pick(tab, "V-CH2-6")
+  expect tab.attribute(piece("V-CH2-6"), "transform") == "translate(444 312)"
+  expect tab.attribute(piece("V-CH1-2"), "transform") == "translate(422 250)"
+  expect tab.attribute(css(".lock", text: "1"), "transform") == "translate(418 231)"
+  for row, percent in [100, 83, 0, 0] {
+    expect tab.attribute(css(".meters li:nth-child({row + 1}) .meter span"), "style")
+      == "width: {percent}%;"
+  }
 }

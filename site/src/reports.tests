@@ -56,3 +56,12 @@ test "a search for a valve finds its own line, and the download still has them a
   expect text.lines().size == 1 + 126
   expect text.lines()[4] == "P1,Pump,Pump 1,50 L/s,V-P1-1, V-P1-2,Yes,,0"
 }
+
+test "the download of the blocked repairs has only those" {
+  tab = open_tab("/")
+  tab.click("Download all as CSV")
+  text = tab.downloads()[0].text().replace("\"", "")
+  expect text.lines().size == 1 + 16
+  expect text.lines()[1]
+    == "V-P3-6,Valve,Pumped valve north of P3,,V-P2-2, V-P3-2, V-P2-6, V-CH3-4,No,B, C, D,950"
+}
