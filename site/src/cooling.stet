@@ -48,11 +48,21 @@ fn survives(lost: [Bool], part: Size) -> Bool { lost.get(part) == false }
 
 // A machine is no use without both of its tees.
 pub fn can_run(machine: Machine, lost: [Bool]) -> Bool {
+  claim result == every part in [machine.inlet, machine.part, machine.outlet] {
+    part < lost.size and not lost[part]
+  }
+
   survives(lost, machine.part) and survives(lost, machine.inlet) and survives(lost, machine.outlet)
 }
 
 // The joints along the mains that water can still pass.
 pub fn live_mains(plant: Plant, lost: [Bool]) -> List<Joint> {
+  claim every joint: Joint {
+    is_on_a_main = plant.joints.has(joint) and joint.site.arm is :before | :after
+    is_wet = every part in [joint.a, joint.b] { part < lost.size and not lost[part] }
+    result.has(joint) == (is_on_a_main and is_wet)
+  }
+
   plant.joints.filter(
     joint => joint.site.arm != :branch and survives(lost, joint.a) and survives(lost, joint.b)
   )

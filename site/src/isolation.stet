@@ -7,6 +7,9 @@ import ./plant { Joint, Plant }
 pub data Isolation { lost: List<Bool>, closed: List<Joint> }
 
 pub fn Isolation.nothing(plant: Plant) -> Isolation {
+  claim result.lost.size == plant.parts.size and not result.lost.has(true)
+  claim result.closed.is_empty()
+
   Isolation { lost: List.filled(plant.parts.size, false), closed: [] }
 }
 
@@ -20,6 +23,14 @@ pub fn parts_to_drain(plant: Plant, item: Item) -> List<Size> {
 
   claim every joint in plant.joints {
     if item == :valve(joint.site) { result.has(joint.a) and result.has(joint.b) }
+  }
+
+  claim every position in result {
+    if item is :valve(site) {
+      any joint in plant.joints {
+        joint.site == site and (position == joint.a or position == joint.b)
+      }
+    }
   }
 
   var found = List<Size>()
@@ -36,6 +47,10 @@ pub fn parts_to_drain(plant: Plant, item: Item) -> List<Size> {
 }
 
 pub fn open_joints(plant: Plant) -> List<Joint> {
+  claim every joint: Joint {
+    result.has(joint) == (plant.joints.has(joint) and not joint.has_valve)
+  }
+
   plant.joints.filter(joint => not joint.has_valve)
 }
 
@@ -64,6 +79,14 @@ pub spec fn isolates(plant: Plant, item: Item, isolation: Isolation) -> Bool {
 pub fn isolate(plant: Plant, item: Item) -> Isolation {
   claim isolates(plant, item, result)
 
+  // Nobody is told to hold the water back with the very valve that they're taking out.
+  claim every joint in result.closed { item != :valve(joint.site) }
+
+  // Each valve to close is really fitted, and is named once.
+  claim every joint in result.closed {
+    joint.has_valve and result.closed.count(other => other.site == joint.site) == 1
+  }
+
   groups = group_parts(plant.parts.size, open_joints(plant))
   drained = parts_to_drain(plant, item)
   lost = groups.map(group => drained.any(part => groups[part] == group))
@@ -81,6 +104,20 @@ pub fn items_inside(plant: Plant, isolation: Isolation) -> List<Item> {
   claim every joint in plant.joints {
     if joint.has_valve and isolation.lost[joint.a] and isolation.lost[joint.b] {
       result.has(:valve(joint.site))
+    }
+  }
+
+  claim every item in result {
+    match item {
+      :part(listed) => any position, part in plant.parts {
+        part == listed and isolation.lost[position]
+      }
+      :valve(site) => any joint in plant.joints {
+        joint.site == site
+          and joint.has_valve
+          and isolation.lost[joint.a]
+          and isolation.lost[joint.b]
+      }
     }
   }
 

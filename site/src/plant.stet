@@ -20,9 +20,23 @@ pub data Plant {
   where joints.all(joint => joint.a < parts.size and joint.b < parts.size)
     and joints.all(joint => joints.count(other => other.site == joint.site) == 1)
 
-pub fn Plant.valves(self) -> List<Joint> { @joints.filter(joint => joint.has_valve) }
+pub fn Plant.valves(self) -> List<Joint> {
+  claim every joint: Joint {
+    result.has(joint) == (@joints.has(joint) and joint.has_valve)
+  }
+
+  // The drawing has a symbol for each of these, so none is drawn twice.
+  claim every joint in result { result.count(other => other.site == joint.site) == 1 }
+
+  @joints.filter(joint => joint.has_valve)
+}
 
 pub fn Plant.machines(self) -> List<Machine> {
+  claim every machine: Machine {
+    is_cooler = any hall in @halls { hall.coolers.has(machine) }
+    result.has(machine) == (@pumps.has(machine) or @chillers.has(machine) or is_cooler)
+  }
+
   @chillers + @pumps + @halls.flat_map(hall => hall.coolers)
 }
 
@@ -31,8 +45,9 @@ pub fn Plant.items(self) -> List<Item> {
   claim every part in @parts { result.has(:part(part)) }
   claim every joint in @valves() { result.count(item => item == :valve(joint.site)) == 1 }
   claim every item in result {
-    if item is :valve(site) {
-      any joint in @valves() { joint.site == site }
+    match item {
+      :part(part) => @parts.has(part)
+      :valve(site) => any joint in @valves() { joint.site == site }
     }
   }
 
