@@ -1,5 +1,5 @@
 // Works out how much cooling each hall still gets when some parts are lost.
-import ./groups { are_joined, group_parts }
+import ./groups { are_joined, group_parts, is_grouping }
 import ./plant { Joint, Machine, Plant }
 
 // One way for water to go round the plant. `hall` is the position of the cooler's hall.
@@ -84,22 +84,66 @@ pub spec fn is_intact(plant: Plant, lost: [Bool], circuit: Circuit) -> Bool {
     and are_joined(mains, cooler.outlet, pump.inlet)
 }
 
+spec fn is_in_hall_order(circuits: [Circuit]) -> Bool {
+  every later in 0..circuits.size {
+    every earlier in 0..later { circuits[earlier].hall <= circuits[later].hall }
+  }
+}
+
 // The circuits that touch nothing that's lost, with the first hall's first.
 pub fn intact_circuits(plant: Plant, lost: [Bool]) -> List<Circuit> {
   claim every circuit in result { is_intact(plant, lost, circuit) }
+  claim every circuit: Circuit {
+    if is_intact(plant, lost, circuit) { result.has(circuit) }
+  }
+
+  claim is_in_hall_order(result)
 
   groups = group_parts(plant.parts.size, live_mains(plant, lost))
   var circuits = List<Circuit>()
   for hall in 0..plant.halls.size {
-    for cooler in plant.halls[hall].coolers {
-      if not can_run(cooler, lost) { continue }
-      for chiller in plant.chillers {
-        if not can_run(chiller, lost) or not feeds(groups, chiller, cooler) { continue }
-        for pump in plant.pumps {
-          if can_run(pump, lost) and feeds(groups, cooler, pump) and feeds(groups, pump, chiller) {
-            circuits.push(Circuit { pump, chiller, cooler, hall })
-          }
-        }
+    invariant every it: Circuit {
+      if is_intact(plant, lost, it) and it.hall < hall { circuits.has(it) }
+    }
+
+    coolers = plant.halls[hall].coolers
+    for done, cooler in coolers {
+      invariant every it: Circuit {
+        is_done = it.hall < hall or (it.hall == hall and coolers[..done].has(it.cooler))
+        if is_intact(plant, lost, it) and is_done { circuits.has(it) }
+      }
+
+      if can_run(cooler, lost) {
+        circuits.append(circuits_to(plant, lost, groups, hall, cooler))
+      }
+    }
+  }
+
+  circuits
+}
+
+fn circuits_to(
+  plant: Plant,
+  lost: [Bool],
+  groups: [Int],
+  hall: Size,
+  cooler: Machine,
+) -> List<Circuit> {
+  proved require is_grouping(live_mains(plant, lost), groups)
+  proved require hall < plant.halls.size
+    and plant.halls[hall].coolers.has(cooler)
+    and can_run(cooler, lost)
+  claim every it in result { it.hall == hall and is_intact(plant, lost, it) }
+  claim every it: Circuit {
+    if it.hall == hall and it.cooler == cooler and is_intact(plant, lost, it) { result.has(it) }
+  }
+
+  var circuits = List<Circuit>()
+  for chiller in plant.chillers {
+    if not can_run(chiller, lost) or not feeds(groups, chiller, cooler) { continue }
+    for pump in plant.pumps {
+      if can_run(pump, lost) and feeds(groups, cooler, pump) and feeds(groups, pump, chiller) {
+        circuits.push(Circuit { pump, chiller, cooler, hall })
       }
     }
   }
@@ -117,11 +161,23 @@ pub spec fn is_workable(plant: Plant, lost: [Bool], flows: [Flow]) -> Bool {
     and (every machine: Machine { total_through(flows, machine) <= machine.rating })
 }
 
-spec fn is_full(plant: Plant, flows: [Flow], circuit: Circuit) -> Bool {
+// The circuit's hall has its load, or one of its machines is used up by that hall and earlier ones.
+pub spec fn is_full(plant: Plant, flows: [Flow], circuit: Circuit) -> Bool {
+  ahead = flows.filter(flow => flow.circuit.hall <= circuit.hall)
+
   total_to(flows, circuit.hall) >= (plant.halls.get(circuit.hall)?.load else 0)
-    or total_through(flows, circuit.pump) >= circuit.pump.rating
-    or total_through(flows, circuit.chiller) >= circuit.chiller.rating
-    or total_through(flows, circuit.cooler) >= circuit.cooler.rating
+    or total_through(ahead, circuit.pump) >= circuit.pump.rating
+    or total_through(ahead, circuit.chiller) >= circuit.chiller.rating
+    or total_through(ahead, circuit.cooler) >= circuit.cooler.rating
+}
+
+// No hall gets more than its load, and none is left short while a whole circuit to it has room, or
+// would have if it weren't for a later hall.
+pub spec fn is_shared_in_turn(plant: Plant, lost: [Bool], flows: [Flow]) -> Bool {
+  (every index, hall in plant.halls { total_to(flows, index) <= hall.load })
+    and (every circuit: Circuit {
+      if is_intact(plant, lost, circuit) { is_full(plant, flows, circuit) }
+    })
 }
 
 // How much more a circuit could usefully carry.
@@ -139,6 +195,7 @@ fn unused(flows: [Flow], machine: Machine) -> Int { machine.rating - carried(flo
 // go short when there isn't.
 fn fill(plant: Plant, circuits: [Circuit]) -> List<Flow> {
   require every circuit in circuits { circuit.hall < plant.halls.size }
+  proved require is_in_hall_order(circuits)
   claim every flow in result { circuits.has(flow.circuit) }
   claim every machine: Machine { total_through(result, machine) <= machine.rating }
   claim every index, hall in plant.halls { total_to(result, index) <= hall.load }
@@ -148,7 +205,7 @@ fn fill(plant: Plant, circuits: [Circuit]) -> List<Flow> {
 
   var flows = List<Flow>()
   for done, circuit in circuits {
-    invariant every flow in flows { circuits.has(flow.circuit) }
+    invariant every flow in flows { circuits[..done].has(flow.circuit) }
     invariant every machine: Machine { total_through(flows, machine) <= machine.rating }
     invariant every index, hall in plant.halls { total_to(flows, index) <= hall.load }
     invariant every filled in circuits[..done] { is_full(plant, flows, filled) }
@@ -162,6 +219,7 @@ fn fill(plant: Plant, circuits: [Circuit]) -> List<Flow> {
 
 pub fn share_cooling(plant: Plant, lost: [Bool]) -> List<Flow> {
   claim is_workable(plant, lost, result)
+  claim is_shared_in_turn(plant, lost, result)
 
   fill(plant, intact_circuits(plant, lost))
 }

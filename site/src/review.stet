@@ -1,5 +1,7 @@
 // Tries every repair, and says whether the plant is maintainable.
-import ./cooling { Flow, is_workable, live_mains, received, share_cooling, total_to }
+import ./cooling {
+  Flow, is_shared_in_turn, is_workable, live_mains, received, share_cooling, total_to,
+}
 import ./isolation { Isolation, isolate, isolates }
 import ./names { Item }
 import ./plant { Plant }
@@ -14,6 +16,7 @@ pub spec fn cools_every_hall(plant: Plant, flows: [Flow]) -> Bool {
 pub spec fn is_true_to(plant: Plant, repair: Repair) -> Bool {
   isolates(plant, repair.item, repair.isolation)
     and is_workable(plant, repair.isolation.lost, repair.flows)
+    and is_shared_in_turn(plant, repair.isolation.lost, repair.flows)
     and repair.is_safe == cools_every_hall(plant, repair.flows)
 }
 

@@ -26,6 +26,11 @@ pub fn tagged(plant: Plant, tag: Str) -> Item {
 
 pub type Hundreds = Int where 1 <= it <= 12
 
+// Round sizes often tie. The others come to the kilowatt: a few of them, a few hundred, or as many
+// as a hall may have. Tight machines carry the load with less than one unit each to spare or to
+// find.
+pub type Sizes = round | tiny | uneven | huge | tight
+
 // A design for a test to generate. Its sizes are close enough to compete, and its valves are
 // scattered, so that isolations of every size come up.
 pub data Sketch {
@@ -35,6 +40,7 @@ pub data Sketch {
   pumps: MachineCount,
   pump_size: Hundreds,
   last_hall: HallIndex,
+  sizes: Sizes,
   seed: u16,
 }
 
@@ -50,10 +56,33 @@ pub fn Sketch.design(self) -> Design {
     pattern: :double,
   }
 
+  match @sizes {
+    :round => {}
+    :tiny => scatter_sizes(edit design, 30, edit rng)
+    :uneven => scatter_sizes(edit design, 500, edit rng)
+    :huge => scatter_sizes(edit design, 50_000, edit rng)
+    :tight => {
+      scatter_sizes(edit design, 500, edit rng)
+      design.chiller_kw = tight_size(design.load(), @chillers, edit rng)
+      design.pump_flow = tight_size(design.load().ceil_div(25), @pumps, edit rng)
+    }
+  }
+
   tenths_missing = rng.below(7)
   for joint in build(design).joints {
     if rng.below(10) < tenths_missing { design.set_valve(joint.site, false) }
   }
 
   design
+}
+
+fn scatter_sizes(edit design: Design, most_load: Int, edit rng: random.Rng) {
+  design.hall_loads = design.hall_loads.map(_ => HallLoad(1 + rng.below(most_load)))
+  design.chiller_kw = 1 + rng.below(2 * most_load - 1)
+  design.pump_flow = 1 + rng.below(2 * most_load / 25)
+}
+
+// The size at which all but one of the machines just carry the load, or just don't.
+fn tight_size(load: Int, machines: Int, edit rng: random.Rng) -> Int {
+  max(1, load.ceil_div(max(1, machines - 1)) - rng.below(2))
 }
