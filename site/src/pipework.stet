@@ -1,6 +1,7 @@
 // Lays the pipes that a design calls for.
-import ./design { Design }
-import ./names { HallIndex, Main, Part, Site, Tee, Unit, coolers_per_hall }
+import ./blueprint { has_chillers_of, has_halls_of, has_pumps_of, is_hall, is_installed }
+import ./design { Design, HallLoad }
+import ./names { HallIndex, Main, Part, Site, Tee, Unit, coolers_per_hall, max_halls }
 import ./plant { Hall, Joint, Machine, Plant }
 
 // The halls take turns, so that A, C and E are on the north side and the others are on the south.
@@ -51,18 +52,27 @@ type Builder { design: Design, parts: List<Part> = [], joints: List<Joint> = [] 
 
 // Returns the part's position, and adds the part if it's new.
 fn Builder.place(edit self, part: Part) -> Size {
+  claim (old @parts).is_prefix_of(@parts) and @parts.get(result) == some(part)
+  claim @joints == old @joints
+
   if @parts.find(part) is some(position) { return position }
   @parts.push(part)
   @parts.size - 1
 }
 
 fn Builder.join(edit self, site: Site, part: Part) {
+  claim (old @parts).is_prefix_of(@parts)
+
   a = @place(:tee(site.tee))
   b = @place(part)
   @joints.push(Joint { site, a, b, has_valve: @design.has_valve(site) })
 }
 
 fn Builder.add_machines(edit self, units: [Unit], rating: Size) -> List<Machine> {
+  claim (old @parts).is_prefix_of(@parts)
+  claim result.size == units.size
+  claim every index, machine in result { is_installed(@parts, machine, units[index], rating) }
+
   var machines = List<Machine>()
   for unit in units {
     (inlet, outlet) = (Tee { unit, end: :inlet }, Tee { unit, end: :outlet })
@@ -81,10 +91,35 @@ fn Builder.add_machines(edit self, units: [Unit], rating: Size) -> List<Machine>
   machines
 }
 
+// Either of a hall's coolers can carry its whole load, so the other is a spare.
+fn Builder.add_halls(edit self, loads: [HallLoad]) -> List<Hall> {
+  require loads.size <= max_halls
+  claim (old @parts).is_prefix_of(@parts)
+  claim result.size == loads.size
+  claim every index, hall in result { is_hall(@parts, hall, index, loads[index]) }
+
+  var halls = List<Hall>()
+  for hall, load in loads {
+    halls.push(Hall { load, coolers: @add_machines(coolers(hall), load) })
+  }
+
+  halls
+}
+
+fn Builder.add_pipes(edit self, pipes: [(Tee, Tee)]) {
+  claim (old @parts).is_prefix_of(@parts)
+
+  for (from, to) in pipes {
+    @join(Site { tee: from, arm: :after }, :pipe(from))
+    @join(Site { tee: to, arm: :before }, :pipe(from))
+  }
+}
+
 pub fn build(design: Design) -> Plant {
   claim every joint in result.joints { joint.has_valve == design.has_valve(joint.site) }
-  claim result.halls.size == design.hall_loads.size
-  claim every index, hall in result.halls { hall.load == design.hall_loads[index] }
+  claim has_chillers_of(design, result)
+  claim has_pumps_of(design, result)
+  claim has_halls_of(design, result)
 
   // The machines are the first parts, so that they head the schedule.
   var units = chillers(design) + pumps(design)
@@ -93,19 +128,8 @@ pub fn build(design: Design) -> Plant {
 
   built_chillers = builder.add_machines(chillers(design), design.chiller_kw)
   built_pumps = builder.add_machines(pumps(design), design.pump_kw())
-
-  // Either of a hall's coolers can carry its whole load, so the other is a spare.
-  var halls = List<Hall>()
-  for hall, load in design.hall_loads {
-    halls.push(Hall { load, coolers: builder.add_machines(coolers(hall), load) })
-  }
-
-  for main in Main.all {
-    for (from, to) in pipes_along(design, main) {
-      builder.join(Site { tee: from, arm: :after }, :pipe(from))
-      builder.join(Site { tee: to, arm: :before }, :pipe(from))
-    }
-  }
+  halls = builder.add_halls(design.hall_loads)
+  for main in Main.all { builder.add_pipes(pipes_along(design, main)) }
 
   Plant {
     parts: builder.parts,
