@@ -1,7 +1,7 @@
 // What a design's network has to be, for the proofs to hold `build` to. It's written apart from
 // pipework.stet, and mustn't share its helpers, or one slip would change both.
 import ./design { Design }
-import ./names { HallIndex, Part, Tee, Unit }
+import ./names { HallIndex, Main, Part, Site, Tee, Unit }
 import ./plant { Hall, Machine, Plant }
 
 // The machine is this unit, at this rating, and its part and its two tees are its own.
@@ -35,5 +35,63 @@ pub spec fn is_hall(parts: [Part], hall: Hall, index: HallIndex, load: Int) -> B
 pub spec fn has_halls_of(design: Design, plant: Plant) -> Bool {
   plant.halls.size == design.hall_loads.size and every index, hall in plant.halls {
     is_hall(plant.parts, hall, index, design.hall_loads[index])
+  }
+}
+
+pub spec fn calls_for_unit(design: Design, unit: Unit) -> Bool {
+  match unit {
+    :pump(index) => index < design.pumps
+    :chiller(index) => index < design.chillers
+    :cooler(hall, _) => hall < design.hall_loads.size
+  }
+}
+
+// Each kind of machine draws from one main, and feeds the next.
+pub spec fn main_of(tee: Tee) -> Main {
+  match tee.unit {
+    :pump(_) => if tee.end == :inlet { :returning } else { :pumped }
+    :chiller(_) => if tee.end == :inlet { :pumped } else { :supply }
+    :cooler(_, _) => if tee.end == :inlet { :supply } else { :returning }
+  }
+}
+
+pub spec fn is_on(design: Design, main: Main, tee: Tee) -> Bool {
+  calls_for_unit(design, tee.unit) and main_of(tee) == main
+}
+
+// A number that grows clockwise along a main. The pumped main goes from the last pump to the first,
+// and on from the first chiller to the last. The others come in by halls F, D and B, pass their
+// machines from the last to the first, and go out by halls A, C and E.
+pub spec fn rank(tee: Tee) -> Int {
+  match tee.unit {
+    :pump(index) => -1 - index
+    :chiller(index) => if tee.end == :inlet { index } else { -1 - index }
+    :cooler(hall, index) => if hall is 0 | 2 | 4 {
+      2 * hall + index
+    } else {
+      -10 - 2 * hall - index
+    }
+  }
+}
+
+// A pipe joins each tee to the next on its main, and on a ring, the last to the first.
+pub spec fn is_piped(design: Design, from: Tee, to: Tee) -> Bool {
+  main = main_of(from)
+  is_next = rank(from) < rank(to) and every other: Tee {
+    if is_on(design, main, other) { not (rank(from) < rank(other) < rank(to)) }
+  }
+
+  are_ends = every other: Tee {
+    if is_on(design, main, other) { rank(to) <= rank(other) <= rank(from) }
+  }
+
+  is_on(design, main, from)
+    and is_on(design, main, to)
+    and (is_next or (are_ends and design.layout == :ring))
+}
+
+pub spec fn is_clockwise(tees: [Tee]) -> Bool {
+  every later in 0..tees.size {
+    every earlier in 0..later { rank(tees[earlier]) < rank(tees[later]) }
   }
 }

@@ -1,5 +1,8 @@
 // Lays the pipes that a design calls for.
-import ./blueprint { has_chillers_of, has_halls_of, has_pumps_of, is_hall, is_installed }
+import ./blueprint {
+  has_chillers_of, has_halls_of, has_pumps_of, is_clockwise, is_hall, is_installed, is_on, is_piped,
+  main_of,
+}
 import ./design { Design, HallLoad }
 import ./names { HallIndex, Main, Part, Site, Tee, Unit, coolers_per_hall, max_halls }
 import ./plant { Hall, Joint, Machine, Plant }
@@ -20,6 +23,13 @@ fn coolers(hall: HallIndex) -> List<Unit> {
 // A main's tees, in clockwise order. A branching main ends at the first and the last of them, and a
 // ring has one more pipe, which joins those two.
 pub fn tees_along(design: Design, main: Main) -> List<Tee> {
+  claim every tee in result { is_on(design, main, tee) }
+  claim every tee: Tee {
+    if is_on(design, main, tee) { result.has(tee) }
+  }
+
+  claim is_clockwise(result)
+
   var north = List<Unit>(), south = List<Unit>()
   for hall in 0..design.hall_loads.size {
     edit side = if is_north(hall) { north } else { south }
@@ -42,6 +52,13 @@ fn tee_on(main: Main, unit: Unit) -> Tee {
 
 // The tees at the start and the end of each of a main's pipes, in clockwise order.
 pub fn pipes_along(design: Design, main: Main) -> List<(Tee, Tee)> {
+  claim every (from, to) in result { main_of(from) == main and is_piped(design, from, to) }
+  claim every from: Tee {
+    every to: Tee {
+      if main_of(from) == main and is_piped(design, from, to) { result.has((from, to)) }
+    }
+  }
+
   tees = tees_along(design, main)
   count = if design.layout == :ring { tees.size } else { tees.size - 1 }
   List.filled_by(count, index => (tees[index], tees[(index + 1) % tees.size]))
