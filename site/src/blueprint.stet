@@ -2,7 +2,7 @@
 // pipework.stet, and mustn't share its helpers, or one slip would change both.
 import ./design { Design }
 import ./names { HallIndex, Main, Part, Site, Tee, Unit }
-import ./plant { Hall, Machine, Plant }
+import ./plant { Hall, Joint, Machine, Plant }
 
 // The machine is this unit, at this rating, and its part and its two tees are its own.
 pub spec fn is_installed(parts: [Part], machine: Machine, unit: Unit, rating: Int) -> Bool {
@@ -94,4 +94,47 @@ pub spec fn is_clockwise(tees: [Tee]) -> Bool {
   every later in 0..tees.size {
     every earlier in 0..later { rank(tees[earlier]) < rank(tees[later]) }
   }
+}
+
+pub spec fn calls_for_part(design: Design, part: Part) -> Bool {
+  match part {
+    :machine(unit) => calls_for_unit(design, unit)
+    :tee(tee) => calls_for_unit(design, tee.unit)
+    :pipe(from) => any to: Tee { is_piped(design, from, to) }
+  }
+}
+
+// The design has this site, and this is the part that meets the site's tee there.
+pub spec fn leads_to(design: Design, site: Site, part: Part) -> Bool {
+  match (site.arm, part) {
+    (:branch, :machine(unit)) => unit == site.tee.unit and calls_for_unit(design, unit)
+    (:after, :pipe(from)) => from == site.tee and calls_for_part(design, part)
+    (:before, :pipe(from)) => is_piped(design, from, site.tee)
+    else => false
+  }
+}
+
+pub spec fn is_fitted(design: Design, parts: [Part], joint: Joint) -> Bool {
+  parts.get(joint.a) == some(Part.tee(joint.site.tee))
+    and joint.b < parts.size
+    and leads_to(design, joint.site, parts[joint.b])
+    and joint.has_valve == design.has_valve(joint.site)
+}
+
+pub spec fn has_joint_at(joints: [Joint], site: Site) -> Bool {
+  any joint in joints { joint.site == site }
+}
+
+pub spec fn has_parts_of(design: Design, plant: Plant) -> Bool {
+  plant.parts.all_distinct(part => part)
+    and every part: Part { plant.parts.has(part) == calls_for_part(design, part) }
+}
+
+pub spec fn has_joints_of(design: Design, plant: Plant) -> Bool {
+  (every joint in plant.joints { is_fitted(design, plant.parts, joint) })
+    and (every site: Site {
+      every part: Part {
+        if leads_to(design, site, part) { has_joint_at(plant.joints, site) }
+      }
+    })
 }

@@ -59,12 +59,21 @@ pub fn Design.chillers_needed(self) -> Int { @load().ceil_div(@chiller_kw) }
 pub fn Design.pumps_needed(self) -> Int { @load().ceil_div(@pump_kw()) }
 
 pub fn Design.has_valve(self, site: Site) -> Bool {
+  spec is_usual = match site.arm {
+    :branch => @pattern != :bare
+    :after => @pattern is :single | :double
+    :before => @pattern == :double
+  }
+
+  claim result == if @exceptions.has(site) { not is_usual } else { is_usual }
+
   pattern_fits(@pattern, site.arm) != @exceptions.has(site)
 }
 
 pub fn Design.set_valve(edit self, site: Site, is_fitted: Bool) {
   claim @has_valve(site) == is_fitted
   claim every other: Site { other == site or @has_valve(other) == old @has_valve(other) }
+  claim identical(self, Design { ..old self, exceptions: @exceptions })
 
   @exceptions.retain(other => other != site)
   if pattern_fits(@pattern, site.arm) != is_fitted { @exceptions.push(site) }

@@ -1,10 +1,11 @@
 // Lays the pipes that a design calls for.
 import ./blueprint {
+  calls_for_part, calls_for_unit, has_joint_at, has_joints_of, has_parts_of, is_fitted, leads_to,
   has_chillers_of, has_halls_of, has_pumps_of, is_clockwise, is_hall, is_installed, is_on, is_piped,
   main_of,
 }
 import ./design { Design, HallLoad }
-import ./names { HallIndex, Main, Part, Site, Tee, Unit, coolers_per_hall, max_halls }
+import ./names { HallIndex, Main, Part, Site, Tee, Unit, coolers_per_hall }
 import ./plant { Hall, Joint, Machine, Plant }
 
 // The halls take turns, so that A, C and E are on the north side and the others are on the south.
@@ -65,12 +66,30 @@ pub fn pipes_along(design: Design, main: Main) -> List<(Tee, Tee)> {
 }
 
 type Builder { design: Design, parts: List<Part> = [], joints: List<Joint> = [] }
-  claim every joint in @joints { joint.has_valve == @design.has_valve(joint.site) }
+  claim @parts.all_distinct(part => part)
+  claim every part in @parts { calls_for_part(@design, part) }
+  claim every joint in @joints { is_fitted(@design, @parts, joint) }
+
+spec fn Builder.adds_to(self, before: Builder) -> Bool {
+  identical(@design, before.design)
+    and before.parts.is_prefix_of(@parts)
+    and before.joints.is_prefix_of(@joints)
+}
+
+spec fn Builder.has_branches(self, unit: Unit) -> Bool {
+  has_joint_at(@joints, Site { tee: Tee { unit, end: :inlet }, arm: :branch })
+    and has_joint_at(@joints, Site { tee: Tee { unit, end: :outlet }, arm: :branch })
+}
+
+spec fn Builder.has_pipe(self, from: Tee, to: Tee) -> Bool {
+  has_joint_at(@joints, Site { tee: from, arm: :after })
+    and has_joint_at(@joints, Site { tee: to, arm: :before })
+}
 
 // Returns the part's position, and adds the part if it's new.
 fn Builder.place(edit self, part: Part) -> Size {
-  claim (old @parts).is_prefix_of(@parts) and @parts.get(result) == some(part)
-  claim @joints == old @joints
+  proved require calls_for_part(@design, part)
+  claim @adds_to(old self) and @parts.get(result) == some(part)
 
   if @parts.find(part) is some(position) { return position }
   @parts.push(part)
@@ -78,7 +97,9 @@ fn Builder.place(edit self, part: Part) -> Size {
 }
 
 fn Builder.join(edit self, site: Site, part: Part) {
-  claim (old @parts).is_prefix_of(@parts)
+  proved require leads_to(@design, site, part)
+  claim @adds_to(old self)
+  claim has_joint_at(@joints, site)
 
   a = @place(:tee(site.tee))
   b = @place(part)
@@ -86,7 +107,9 @@ fn Builder.join(edit self, site: Site, part: Part) {
 }
 
 fn Builder.add_machines(edit self, units: [Unit], rating: Size) -> List<Machine> {
-  claim (old @parts).is_prefix_of(@parts)
+  proved require every unit in units { calls_for_unit(@design, unit) }
+  claim @adds_to(old self)
+  claim every unit in units { @has_branches(unit) }
   claim result.size == units.size
   claim every index, machine in result { is_installed(@parts, machine, units[index], rating) }
 
@@ -110,8 +133,12 @@ fn Builder.add_machines(edit self, units: [Unit], rating: Size) -> List<Machine>
 
 // Either of a hall's coolers can carry its whole load, so the other is a spare.
 fn Builder.add_halls(edit self, loads: [HallLoad]) -> List<Hall> {
-  require loads.size <= max_halls
-  claim (old @parts).is_prefix_of(@parts)
+  proved require loads == @design.hall_loads
+  claim @adds_to(old self)
+  claim every hall in 0..loads.size {
+    @has_branches(:cooler(hall, 0)) and @has_branches(:cooler(hall, 1))
+  }
+
   claim result.size == loads.size
   claim every index, hall in result { is_hall(@parts, hall, index, loads[index]) }
 
@@ -124,7 +151,9 @@ fn Builder.add_halls(edit self, loads: [HallLoad]) -> List<Hall> {
 }
 
 fn Builder.add_pipes(edit self, pipes: [(Tee, Tee)]) {
-  claim (old @parts).is_prefix_of(@parts)
+  proved require every (from, to) in pipes { is_piped(@design, from, to) }
+  claim @adds_to(old self)
+  claim every (from, to) in pipes { @has_pipe(from, to) }
 
   for (from, to) in pipes {
     @join(Site { tee: from, arm: :after }, :pipe(from))
@@ -132,8 +161,20 @@ fn Builder.add_pipes(edit self, pipes: [(Tee, Tee)]) {
   }
 }
 
+fn Builder.add_mains(edit self) {
+  claim @adds_to(old self)
+  claim every from: Tee {
+    every to: Tee {
+      if is_piped(@design, from, to) { @has_pipe(from, to) }
+    }
+  }
+
+  for main in Main.all { @add_pipes(pipes_along(@design, main)) }
+}
+
 pub fn build(design: Design) -> Plant {
-  claim every joint in result.joints { joint.has_valve == design.has_valve(joint.site) }
+  claim has_joints_of(design, result)
+  claim has_parts_of(design, result)
   claim has_chillers_of(design, result)
   claim has_pumps_of(design, result)
   claim has_halls_of(design, result)
@@ -146,7 +187,22 @@ pub fn build(design: Design) -> Plant {
   built_chillers = builder.add_machines(chillers(design), design.chiller_kw)
   built_pumps = builder.add_machines(pumps(design), design.pump_kw())
   halls = builder.add_halls(design.hall_loads)
-  for main in Main.all { builder.add_pipes(pipes_along(design, main)) }
+  prove every index in 0..design.chillers {
+    chillers(design)[index] == :chiller(index) and builder.has_branches(:chiller(index))
+  }
+
+  prove every index in 0..design.pumps {
+    pumps(design)[index] == :pump(index) and builder.has_branches(:pump(index))
+  }
+
+  prove every unit: Unit {
+    if calls_for_unit(design, unit) { builder.has_branches(unit) }
+  } by {
+    cases unit
+  }
+
+  builder.add_mains()
+  proof nothing_is_left_out(builder)
 
   Plant {
     parts: builder.parts,
@@ -154,5 +210,28 @@ pub fn build(design: Design) -> Plant {
     pumps: built_pumps,
     chillers: built_chillers,
     halls,
+  }
+}
+
+// Every site is on a machine's branch or at the end of a pipe, and every part meets some site.
+proof fn nothing_is_left_out(builder: Builder) {
+  require every unit: Unit {
+    if calls_for_unit(builder.design, unit) { builder.has_branches(unit) }
+  }
+
+  require every from: Tee {
+    every to: Tee {
+      if is_piped(builder.design, from, to) { builder.has_pipe(from, to) }
+    }
+  }
+
+  claim every site: Site {
+    every part: Part {
+      if leads_to(builder.design, site, part) { has_joint_at(builder.joints, site) }
+    }
+  }
+
+  claim every part: Part {
+    if calls_for_part(builder.design, part) { builder.parts.has(part) }
   }
 }
