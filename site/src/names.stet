@@ -40,6 +40,14 @@ pub type Item = part(Part) | valve(Site)
 pub fn hall_letter(hall: HallIndex) -> Str { "ABCDEF"[hall..hall + 1] }
 
 pub fn Unit.tag(self) -> Text {
+  claim match self {
+    :pump(index) => result.size == 2 and result[0] == 'P' and result[1] == '1' + index
+    :chiller(index) =>
+      result.size == 3 and result[0] == 'C' and result[1] == 'H' and result[2] == '1' + index
+    :cooler(hall, index) =>
+      result.size == 2 and result[0] == 'A' + hall and result[1] == '1' + index
+  }
+
   match self {
     :pump(index) => "P{index + 1}"
     :chiller(index) => "CH{index + 1}"
@@ -96,6 +104,28 @@ pub fn Item.tag(self) -> Text {
     :part(:pipe(tee)) => "{tee.main().letter}P-{tee.unit.tag()}"
     :valve(site) => site.tag()
   }
+}
+
+// People find things by their tags, so no two things may share one.
+pub proof fn tags_differ(a: Item, b: Item) {
+  claim (a.tag() == b.tag()) == (a == b)
+
+  (first, second) = (unit_of(a), unit_of(b))
+  unit_tags_differ(first, second)
+  unit_tags_differ(second, first)
+}
+
+spec fn unit_of(item: Item) -> Unit {
+  match item {
+    :part(:machine(unit)) => unit
+    :part(:tee(tee)) | :part(:pipe(tee)) => tee.unit
+    :valve(site) => site.tee.unit
+  }
+}
+
+proof fn unit_tags_differ(a: Unit, b: Unit) {
+  claim (a.tag() == b.tag()) == (a == b)
+  claim 2 <= a.tag().size <= 3 and not a.tag().has('-')
 }
 
 test "a tag says what a thing is, and which machine it's next to" {

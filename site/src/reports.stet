@@ -30,7 +30,7 @@ const schedule_columns = [
 ]
 
 live entries = schedule.entries_for(workspace.plant, workspace.review.repairs)
-live blocked_entries = @entries.filter(entry => not entry.is_safe)
+live blocked_entries = schedule.blocked_among(@entries)
 
 pub view Reports() {
   var open = Report.blocked

@@ -1,11 +1,11 @@
 // The equipment schedule, which has a line for everything that's drawn.
 import csv
 import fields
-import ./cooling { received }
+import ./cooling { received, total_to }
 import ./design { kw_per_liter }
-import ./names { Item, hall_letter }
+import ./names { Item, Site, hall_letter, tags_differ }
 import ./plant { Plant }
-import ./review { Repair }
+import ./review { Repair, is_true_to }
 import ./wording { describe }
 
 pub data Entry {
@@ -22,9 +22,55 @@ pub data Entry {
 
 pub Entry is fields.Fields
 
+spec fn missing_from(plant: Plant, repair: Repair, hall: Int) -> Int {
+  (plant.halls.get(hall)?.load else 0) - total_to(repair.flows, hall)
+}
+
+// The letters of the halls that go short, among the first `count`.
+spec fn letters_left_short(plant: Plant, repair: Repair, count: Int) -> [[u8]] {
+  range_list(0, count).filter(hall => missing_from(plant, repair, hall) > 0).map(letter_of)
+}
+
+spec fn letter_of(hall: Int) -> [u8] {
+  match hall {
+    0 => "A"
+    1 => "B"
+    2 => "C"
+    3 => "D"
+    4 => "E"
+    else => "F"
+  }
+}
+
+// A line says what was found for its repair.
+pub spec fn reports(plant: Plant, repair: Repair, entry: Entry) -> Bool {
+  closed = repair.isolation.closed
+  entry.item == repair.item
+    and entry.tag == repair.item.tag()
+    and entry.is_safe == repair.is_safe
+    and (if closed.is_empty() {
+      entry.to_close == "Drain the whole plant"
+    } else {
+      entry.to_close == closed.map(joint => joint.site.tag()).join(", ")
+    })
+    and entry.short_halls == letters_left_short(plant, repair, plant.halls.size).join(", ")
+    and entry.shortfall
+      == range_list(0, plant.halls.size).sum(hall => missing_from(plant, repair, hall))
+}
+
+// A line never says Yes beside a hall that's short, or No without saying who is and by how much.
+pub spec fn agrees_with_itself(entry: Entry) -> Bool {
+  entry.is_safe == entry.short_halls.is_empty()
+    and if entry.is_safe { entry.shortfall == 0 } else { entry.shortfall > 0 }
+}
+
 pub fn entries_for(plant: Plant, repairs: [Repair]) -> List<Entry> {
   require repairs.map(repair => repair.item) == plant.items()
   claim result.map(entry => entry.item) == plant.items()
+  claim every index, entry in result { reports(plant, repairs[index], entry) }
+  claim every index, entry in result {
+    if is_true_to(plant, repairs[index]) { agrees_with_itself(entry) }
+  }
 
   // The drawing has a symbol for each of `plant.valves()`. Each is listed once, and no other is.
   claim every joint in plant.valves() {
@@ -37,14 +83,51 @@ pub fn entries_for(plant: Plant, repairs: [Repair]) -> List<Entry> {
     }
   }
 
-  repairs.map(repair => entry_for(plant, repair))
+  // The same goes for the tags, which are what a person reads.
+  claim every site: Site {
+    is_drawn = any joint in plant.joints { joint.site == site and joint.has_valve }
+    result.count(entry => entry.tag == site.tag()) == if is_drawn { 1 } else { 0 }
+  }
+
+  entries = repairs.map(repair => entry_for(plant, repair))
+  prove every site: Site {
+    entries.count(entry => entry.tag == site.tag())
+      == entries.count(entry => entry.item == :valve(site))
+  } by {
+    tags_count_as_items(entries, site)
+  }
+
+  entries
+}
+
+proof fn tags_count_as_items(entries: [Entry], site: Site) {
+  require every entry in entries { entry.tag == entry.item.tag() }
+  claim entries.count(entry => entry.tag == site.tag())
+    == entries.count(entry => entry.item == :valve(site))
+
+  prove every entry in entries { (entry.tag == site.tag()) == (entry.item == :valve(site)) } by {
+    tags_differ(entry.item, :valve(site))
+  }
+}
+
+// The lines for the repairs that can't be done while running.
+pub fn blocked_among(entries: [Entry]) -> List<Entry> {
+  claim every entry: Entry {
+    result.count_of(entry) == if entry.is_safe { 0 } else { entries.count_of(entry) }
+  }
+
+  entries.filter(entry => not entry.is_safe)
 }
 
 fn entry_for(plant: Plant, repair: Repair) -> Entry {
-  claim result.item == repair.item and result.is_safe == repair.is_safe
+  claim reports(plant, repair, result)
+  claim if is_true_to(plant, repair) { agrees_with_itself(result) }
 
   var short_halls = List<Text>(), shortfall = 0
   for index, hall in plant.halls {
+    invariant short_halls == letters_left_short(plant, repair, index)
+    invariant shortfall == range_list(0, index).sum(earlier => missing_from(plant, repair, earlier))
+
     missing = hall.load - received(repair.flows, index)
     if missing > 0 { short_halls.push(hall_letter(index)) }
     shortfall += missing
