@@ -138,3 +138,11 @@ pub spec fn has_joints_of(design: Design, plant: Plant) -> Bool {
       }
     })
 }
+
+pub spec fn is_built_to(design: Design, plant: Plant) -> Bool {
+  has_chillers_of(design, plant)
+    and has_pumps_of(design, plant)
+    and has_halls_of(design, plant)
+    and has_parts_of(design, plant)
+    and has_joints_of(design, plant)
+}

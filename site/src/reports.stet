@@ -29,8 +29,7 @@ const schedule_columns = [
   column("is_safe", "Repair while running", searchable: false),
 ]
 
-live entries = schedule.entries_for(workspace.plant, workspace.review.repairs)
-live blocked_entries = schedule.blocked_among(@entries)
+live blocked_entries = schedule.blocked_among(workspace.entries)
 
 pub view Reports() {
   var open = Report.blocked
@@ -44,12 +43,12 @@ pub view Reports() {
       on.select={@open = value}
     >
       view label(report) {
-        "{report.title} ({if report == :blocked { @blocked_entries.size } else { @entries.size }})"
+        "{report.title} ({if report == :blocked { @blocked_entries.size } else { workspace.entries.size }})"
       }
     </tabs.Tabs>
     <tabs.Panel id="reports">
       if @open == :schedule {
-        <Listing report={:schedule} rows={@entries} columns={schedule_columns}/>
+        <Listing report={:schedule} rows={workspace.entries} columns={schedule_columns}/>
       } else if @blocked_entries.is_empty() {
         <p class="empty">
           "Nothing needs a shutdown. Every repair leaves each hall its full cooling."

@@ -63,10 +63,14 @@ pub data Review { repairs: List<Repair>, blocked: List<Repair> }
 
 pub fn Review.is_maintainable(self) -> Bool { @blocked.is_empty() }
 
+pub spec fn is_review_of(plant: Plant, review: Review) -> Bool {
+  review.repairs.map(repair => repair.item) == plant.items()
+    and (every repair in review.repairs { is_true_to(plant, repair) })
+    and review.blocked == review.repairs.filter(repair => not repair.is_safe)
+}
+
 pub fn review_plant(plant: Plant) -> Review {
-  claim result.repairs.map(repair => repair.item) == plant.items()
-  claim every repair in result.repairs { is_true_to(plant, repair) }
-  claim result.blocked == result.repairs.filter(repair => not repair.is_safe)
+  claim is_review_of(plant, result)
   claim result.is_maintainable()
     == (every repair in result.repairs { cools_every_hall(plant, repair.flows) })
 

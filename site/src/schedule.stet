@@ -64,6 +64,13 @@ pub spec fn agrees_with_itself(entry: Entry) -> Bool {
     and if entry.is_safe { entry.shortfall == 0 } else { entry.shortfall > 0 }
 }
 
+pub spec fn lists_each_valve_once(plant: Plant, entries: [Entry]) -> Bool {
+  every site: Site {
+    is_drawn = any joint in plant.joints { joint.site == site and joint.has_valve }
+    entries.count(entry => entry.tag == site.tag()) == if is_drawn { 1 } else { 0 }
+  }
+}
+
 pub fn entries_for(plant: Plant, repairs: [Repair]) -> List<Entry> {
   require repairs.map(repair => repair.item) == plant.items()
   claim result.map(entry => entry.item) == plant.items()
@@ -84,10 +91,7 @@ pub fn entries_for(plant: Plant, repairs: [Repair]) -> List<Entry> {
   }
 
   // The same goes for the tags, which are what a person reads.
-  claim every site: Site {
-    is_drawn = any joint in plant.joints { joint.site == site and joint.has_valve }
-    result.count(entry => entry.tag == site.tag()) == if is_drawn { 1 } else { 0 }
-  }
+  claim lists_each_valve_once(plant, result)
 
   entries = repairs.map(repair => entry_for(plant, repair))
   prove every site: Site {

@@ -7,9 +7,8 @@ import ./duty { duty_of }
 import ./examples { first_design }
 import ./isolation { Isolation, items_inside }
 import ./names { Item }
-import ./pipework { build }
-import ./review { review_plant }
 import ./sheet { Sheet }
+import ./survey { Survey }
 
 pub var history = undo.History<Design>.new()
 pub var selected: Item? = none
@@ -18,9 +17,11 @@ pub var selected: Item? = none
 live saved = storage.slot("design", first_design, on.outside_change: @history.clear())
 
 pub live design = @saved.value
-pub live plant = build(@design)
+live survey = Survey(@design)
+pub live plant = @survey.plant
 pub live sheet = Sheet(@design)
-pub live review = review_plant(@plant)
+pub live review = @survey.review
+pub live entries = @survey.entries
 pub live blocked_items = Set.of(@review.blocked.map(blocked => blocked.item))
 
 // The drawing shows the plant during this repair, or running as usual if there's none.
