@@ -15,22 +15,19 @@ pub fn Isolation.nothing(plant: Plant) -> Isolation {
 
 // The parts that have to be dry before work on an item can start. A valve can't isolate itself, so
 // it needs the parts on both of its sides.
-pub fn parts_to_drain(plant: Plant, item: Item) -> List<Size> {
-  claim every position in result { position < plant.parts.size }
-  claim every position, part in plant.parts {
-    if item is :part(wanted) { result.has(position) == (part == wanted) }
-  }
-
-  claim every joint in plant.joints {
-    if item == :valve(joint.site) { result.has(joint.a) and result.has(joint.b) }
-  }
-
-  claim every position in result {
-    if item is :valve(site) {
-      any joint in plant.joints {
-        joint.site == site and (position == joint.a or position == joint.b)
-      }
+pub spec fn must_be_dry(plant: Plant, item: Item, position: Int) -> Bool {
+  match item {
+    :part(part) => plant.parts.get(position) == some(part)
+    :valve(site) => any joint in plant.joints {
+      joint.site == site and (position == joint.a or position == joint.b)
     }
+  }
+}
+
+fn parts_to_drain(plant: Plant, item: Item) -> List<Size> {
+  claim every position in result { position < plant.parts.size }
+  claim every position in 0..plant.parts.size {
+    result.has(position) == must_be_dry(plant, item, position)
   }
 
   var found = List<Size>()
@@ -56,10 +53,11 @@ pub fn open_joints(plant: Plant) -> List<Joint> {
 
 pub spec fn isolates(plant: Plant, item: Item, isolation: Isolation) -> Bool {
   lost = isolation.lost
-  drained = parts_to_drain(plant, item)
 
   lost.size == plant.parts.size
-    and (every part in drained { lost[part] })
+    and (every part in 0..lost.size {
+      if must_be_dry(plant, item, part) { lost[part] }
+    })
     // Water can't get in, since every way in has a valve that's closed.
     and (every joint in plant.joints {
       if lost[joint.a] != lost[joint.b] { joint.has_valve and isolation.closed.has(joint) }
@@ -71,7 +69,9 @@ pub spec fn isolates(plant: Plant, item: Item, isolation: Isolation) -> Bool {
     // They're the nearest, since all that's lost can be reached without passing any valve.
     and (every part in 0..lost.size {
       if lost[part] {
-        any start in drained { are_joined(open_joints(plant), start, part) }
+        any start in 0..lost.size {
+          must_be_dry(plant, item, start) and are_joined(open_joints(plant), start, part)
+        }
       }
     })
 }
