@@ -5,9 +5,30 @@ import ./names { Item, Site, max_machines }
 import ./pipework { build }
 import ./review { plan_repair, review_plant }
 
+// The halls ask for just as much, and no machine or ring has gone or shrunk.
+spec fn keeps_equipment(before: Design, after: Design) -> Bool {
+  after.hall_loads == before.hall_loads
+    and after.chillers >= before.chillers
+    and after.chiller_kw >= before.chiller_kw
+    and after.pumps >= before.pumps
+    and after.pump_flow >= before.pump_flow
+    and (after.layout == :ring or before.layout == :branching)
+}
+
+spec fn keeps_valves(before: Design, after: Design) -> Bool {
+  every site: Site {
+    if before.has_valve(site) { after.has_valve(site) }
+  }
+}
+
+spec fn differs_only_in_valves(before: Design, after: Design) -> Bool {
+  after == Design { ..before, exceptions: after.exceptions }
+}
+
 // Returns the design with what it needs for this repair to be done while running.
 pub fn allow_repair(design: Design, item: Item) -> Design {
   claim allows(result, item)
+  claim keeps_equipment(design, result) and keeps_valves(design, result)
 
   // The dearest things are the first to be taken back.
   var better = with_rings_and_spares(design)
@@ -45,12 +66,15 @@ pub fn allow_repair(design: Design, item: Item) -> Design {
 fn allows(design: Design, item: Item) -> Bool { plan_repair(build(design), item).is_safe }
 
 fn keep_if_it_allows(item: Item, take trial: Design, edit best: Design) {
+  claim best == old trial or best == old best
+
   if allows(trial, item) { best = trial }
 }
 
 // Returns the design with what it needs for every repair. Nothing is taken out of it.
 pub fn make_maintainable(design: Design) -> Design {
   claim is_maintainable(result)
+  claim keeps_equipment(design, result) and keeps_valves(design, result)
 
   better = with_rings_and_spares(design)
   added = build(better).joints.filter(joint => not joint.has_valve).map(joint => joint.site)
@@ -61,6 +85,7 @@ pub fn make_maintainable(design: Design) -> Design {
 // valves might be smaller still.
 pub fn trim_valves(design: Design) -> Design {
   claim is_maintainable(result)
+  claim differs_only_in_valves(design, result) and keeps_valves(result, design)
 
   // People expect a machine to have valves of its own, so those go last.
   sites = build(design).valves().map(joint => joint.site)
@@ -71,6 +96,10 @@ fn is_maintainable(design: Design) -> Bool { review_plant(build(design)).is_main
 
 fn without_unneeded(design: Design, sites: [Site]) -> Design {
   claim is_maintainable(result)
+  claim differs_only_in_valves(design, result) and keeps_valves(result, design)
+  claim every site: Site {
+    sites.has(site) or result.has_valve(site) == design.has_valve(site)
+  }
 
   var lean = design
   for site in sites {
@@ -91,12 +120,20 @@ fn allows_repairs_near(design: Design, site: Site) -> Bool {
 }
 
 fn with_valves(take design: Design, sites: [Site], is_fitted: Bool) -> Design {
+  claim differs_only_in_valves(old design, result)
+  claim every site: Site {
+    result.has_valve(site) == if sites.has(site) { is_fitted } else { (old design).has_valve(site) }
+  }
+
   for site in sites { design.set_valve(site, is_fitted) }
   design
 }
 
 // Machines are only made larger if there's no room for enough of the present size.
 fn with_rings_and_spares(take design: Design) -> Design {
+  claim keeps_equipment(old design, result)
+  claim result.pattern == (old design).pattern and result.exceptions == (old design).exceptions
+
   least_kw = design.load().ceil_div(max_machines - 1)
   design.layout = :ring
   design.chiller_kw = max(design.chiller_kw, least_kw)
