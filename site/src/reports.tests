@@ -1,18 +1,42 @@
 import test_tabs { BrowserTab, css, open_tab }
-import ./steps { drawn, toggle_valve }
+import ./link { write_link }
+import ./readback { blocked_rows, expect_page_shows, schedule_rows }
+import ./samples { Sketch }
+import ./steps { drawn, piece, toggle_valve }
+import ./survey { Survey }
 
 with test_tabs
 
 fn open_schedule(tab: BrowserTab) { tab.click(css("[role=tab]", showing: "Equipment schedule")) }
 
-fn tags_on_every_page(tab: BrowserTab) -> List<Text> {
-  var tags = tab.texts(css(".reports tbody button"))
+fn on_every_page(tab: BrowserTab, selector: Str) -> List<Text> {
+  var texts = tab.texts(css(".reports tbody {selector}"))
   while tab.count("Next page") == 1 and tab.is_enabled("Next page") {
     tab.click("Next page")
-    tags.append(tab.texts(css(".reports tbody button")))
+    texts.append(tab.texts(css(".reports tbody {selector}")))
   }
 
-  tags.sorted()
+  texts
+}
+
+fn tags_on_every_page(tab: BrowserTab) -> List<Text> { on_every_page(tab, "button").sorted() }
+
+test "the drawing, the plan, the tables and the download agree, for plants of many shapes" {
+  set_time_limit(120s)
+  sketch = Sketch.numbered(each(0..12))
+  survey = Survey(sketch.design())
+  picked = survey.entries[sketch.seed % survey.entries.size]
+  tab = open_tab("/#{write_link(survey.design)}")
+  tab.press_in(piece(picked.tag), "enter")
+  expect_page_shows(tab, survey, picked.item)
+  expect on_every_page(tab, "tr") == blocked_rows(survey)
+  open_schedule(tab)
+  rows = on_every_page(tab, "tr")
+  expect rows == schedule_rows(survey)
+  expect rows.size == tab.count(css(".drawing .piece"))
+  expect rows.filter(row => tab.count(piece(row.cut(' ').0)) != 1).is_empty()
+  tab.click("Download all as CSV")
+  expect tab.downloads()[0].text() == to_csv(survey.entries)
 }
 
 test "everything that's drawn is in the schedule exactly once" {

@@ -44,6 +44,23 @@ pub data Sketch {
   seed: u16,
 }
 
+// For page tests, which are too slow to run on hundreds. Any twelve in a row have each number of
+// chillers, of pumps and of halls, in both layouts.
+pub fn Sketch.numbered(number: Size) -> Sketch {
+  var rng = random.new(number)
+  shape = number / 2
+  Sketch {
+    layout: Layout.all[number % 2],
+    chillers: 1 + shape % 6,
+    chiller_size: 4 + rng.below(9),
+    pumps: 6 - (shape + 3) % 6,
+    pump_size: 4 + rng.below(9),
+    last_hall: (shape + 3 * number) % 6,
+    sizes: Sizes.all[number % Sizes.all.size],
+    seed: u16(rng.below(65_536)),
+  }
+}
+
 pub fn Sketch.design(self) -> Design {
   var rng = random.new(@seed)
   var design = Design {

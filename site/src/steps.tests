@@ -12,7 +12,7 @@ pub fn verdict(tab: BrowserTab) -> Text { tab.texts(css(".verdict h2, .verdict p
 
 pub fn piece(tag: Str) -> Text { css(".drawing {labeled(tag)}") }
 
-fn labeled(tag: Str) -> Text { "[aria-label^=\"{tag}:\"]" }
+pub fn labeled(tag: Str) -> Text { "[aria-label^=\"{tag}:\"]" }
 
 pub fn pick(tab: BrowserTab, tag: Str) { tab.click(piece(tag)) }
 
