@@ -20,8 +20,9 @@ task follow_link {
   if text.is_empty() { return }
   open_link(text)
 
-  // Otherwise a reload would open the link again, over any changes.
-  router.replace("?")
+  // Otherwise a reload would open the link again, over any changes. Only the fragment may change,
+  // or the next link would load the page afresh, and lose what Undo remembers.
+  router.replace("#")
 }
 
 fn open_link(text: Str) {

@@ -35,3 +35,17 @@ test "a damaged link says so, and changes nothing" {
   expect tab.is_visible("That link is damaged, so its plant couldn't be opened.")
   expect tab.texts(css("output")) == ["3", "3", "4"]
 }
+
+test "one link after another leaves Undo and the open repair alone" {
+  tab = open_tab("/")
+  tab.click("Add a pump")
+  tab.click("Show me one")
+  for _ in 0..2 {
+    tab.visit(small_plant)
+    tab.click("Keep mine")
+  }
+
+  expect tab.count(css(".permit")) == 1
+  tab.click("Undo")
+  expect tab.texts(css("output")) == ["3", "3", "4"]
+}
