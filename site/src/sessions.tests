@@ -1,0 +1,265 @@
+// Uses the page in every way that can change its plant, in shuffled orders. A plain model keeps
+// track of what the design should be, and the whole page is read back after each step.
+import json
+import random
+import test_tabs { BrowserTab, css, open_tab }
+import ./design { Design, Layout, Pattern }
+import ./examples { Example, first_design }
+import ./link { read_link, write_link }
+import ./names { Item, hall_letter }
+import ./readback { expect_page_shows }
+import ./remedy { allow_repair, make_maintainable, trim_valves }
+import ./samples { Sketch }
+import ./schedule { to_csv }
+import ./steps { enter, labeled, piece }
+import ./survey { Survey }
+
+type Step =
+  | layout
+  | pattern
+  | chillers
+  | pumps
+  | halls
+  | chiller_size
+  | pump_size
+  | hall_load
+  | valve
+  | pick
+  | pick_from_table
+  | show_next
+  | reopen
+  | take_advice
+  | mend_or_trim
+  | undo
+  | redo
+  | example
+  | open_link
+  | refuse_link
+  | damaged_link
+  | copy_link
+  | reload
+  | other_tab
+  | other_table
+  | next_page
+  | download
+
+type Session {
+  tab: BrowserTab,
+  rng: random.Rng,
+  design: Design = first_design,
+  earlier: List<Design> = [],
+  undone: List<Design> = [],
+  picked: Item? = none,
+}
+
+test "after any steps, everything on the page speaks of the plant that they lead to"
+    with test_tabs {
+  set_time_limit(300s)
+  var session = Session { tab: open_tab("/"), rng: random.new(each(0..6)) }
+  var steps = Step.all[..] + [Step.pick, :pick, :show_next, :valve, :undo, :undo, :undo, :redo]
+  session.rng.shuffle(edit steps)
+  for step in steps {
+    Log.line("{step.name}")
+    session.carry_out(step)
+    session.expect_shown()
+  }
+}
+
+fn Session.expect_shown(self) {
+  expect_page_shows(@tab, Survey(@design), @picked)
+  expect @tab.is_disabled(button("Undo")) == @earlier.is_empty()
+  expect @tab.is_disabled(button("Redo")) == @undone.is_empty()
+}
+
+fn button(label: Str) -> Text { css("button[aria-label='{label}']") }
+
+fn Session.change_to(edit self, take next: Design) {
+  if next == @design { return }
+  @earlier.push(replace(edit @design, next))
+  @undone.clear()
+}
+
+fn Session.carry_out(edit self, step: Step) {
+  survey = Survey(@design)
+  match step {
+    :layout | :pattern | :chillers | :pumps | :halls | :chiller_size | :pump_size | :hall_load =>
+      @change_setting(step)
+    :valve => @toggle_valve(survey)
+    :pick => @pick(survey)
+    :pick_from_table => @pick_from_table(survey)
+    :show_next => @show_next(survey)
+    :reopen => {
+      // A tooltip that's showing takes the first Escape.
+      @tab.focus(piece("P1"))
+      if not @tab.texts(css("[role=tooltip]")).is_empty() { @tab.press("escape") }
+      @tab.press("escape")
+      @picked = none
+    }
+    :take_advice => if not survey.review.is_maintainable() {
+      @show_next(survey)
+      @tab.click("Do that")
+      @change_to(allow_repair(@design, @picked else panic("a blocked repair is showing")))
+    }
+    :mend_or_trim => {
+      if not survey.review.is_maintainable() {
+        @tab.click("Fix them all")
+        @change_to(make_maintainable(@design))
+        @expect_shown()
+      }
+
+      @tab.click("Take out unneeded valves")
+      @change_to(trim_valves(@design))
+    }
+    :undo => @undo()
+    :redo => {
+      @undo()
+      @redo()
+    }
+    :example => {
+      example = Example.all[@rng.below(Example.all.size)]
+      @tab.click("Examples")
+      @tab.click(example.title)
+      @change_to(example.design())
+      @picked = none
+    }
+    :open_link => @follow_link(is_wanted: true)
+    :refuse_link => @follow_link(is_wanted: false)
+    :damaged_link => @tab.visit("/#ring_2_900")
+    :copy_link => {
+      @tab.click("Copy link")
+      copied = @tab.copied() else panic("the link was copied")
+      expect read_link(copied.cut('#').1 else "") == @design
+    }
+    :reload => {
+      @tab.reload()
+      @forget_history()
+      @picked = none
+    }
+    :other_tab => {
+      @design = @any_design()
+      @tab.store(:local, "design", json.encode(@design))
+      @forget_history()
+    }
+    :other_table => @tab.click(css("[role=tab][aria-selected=false]"))
+    :next_page => if @tab.count("Next page") == 1 and @tab.is_enabled("Next page") {
+      @tab.click("Next page")
+    }
+    :download => @download(survey)
+  }
+}
+
+fn Session.change_setting(edit self, step: Step) {
+  var next = copy @design
+  match step {
+    :layout => {
+      next.layout = if next.layout == :ring { :branching } else { :ring }
+      @tab.click(next.layout.label)
+    }
+    :pattern => {
+      others = Pattern.all.filter(pattern => pattern != next.pattern)
+      next = Design { ..next, pattern: others[@rng.below(others.size)], exceptions: [] }
+      @tab.type("Valves", next.pattern.label)
+    }
+    :chillers => next.chillers = @step_count("chiller", next.chillers)
+    :pumps => next.pumps = @step_count("pump", next.pumps)
+    :halls => {
+      count = next.hall_loads.size
+      if @step_count("hall", count) > count {
+        next.hall_loads.push(next.hall_loads[count - 1])
+      } else {
+        next.hall_loads.truncate(count - 1)
+      }
+    }
+    :chiller_size => next.chiller_kw = @enter_up_to("Chiller size in kW", 3000)
+    :pump_size => next.pump_flow = @enter_up_to("Pump size in L/s", 120)
+    else => {
+      hall = @rng.below(next.hall_loads.size)
+      next.hall_loads[hall] = @enter_up_to("Hall {hall_letter(hall)} load in kW", 1500)
+    }
+  }
+
+  @change_to(next)
+}
+
+fn Session.step_count(edit self, noun: Str, count: Int) -> Int {
+  is_adding = count == 1 or (count < 6 and @rng.below(2) == 0)
+  @tab.click(button(if is_adding { "Add a {noun}" } else { "Remove a {noun}" }))
+  if is_adding { count + 1 } else { count - 1 }
+}
+
+fn Session.enter_up_to(edit self, field: Str, most: Int) -> Int {
+  amount = 1 + @rng.below(most)
+  enter(@tab, field, "{amount}")
+  amount
+}
+
+fn Session.toggle_valve(edit self, survey: Survey) {
+  joint = survey.plant.joints[@rng.below(survey.plant.joints.size)]
+  socket = css(".socket{labeled("Fit {joint.site.tag()}")}")
+  @tab.click("Fit valves")
+  @tab.press_in(socket, "space")
+  expect @tab.is_checked(socket) != joint.has_valve
+  var next = copy @design
+  next.set_valve(joint.site, not joint.has_valve)
+  @change_to(next)
+}
+
+fn Session.pick(edit self, survey: Survey) {
+  entry = survey.entries[@rng.below(survey.entries.size)]
+  @tab.press_in(piece(entry.tag), "enter")
+  @picked = if @picked == entry.item { none } else { entry.item }
+}
+
+fn Session.pick_from_table(edit self, survey: Survey) {
+  tags = @tab.texts(css(".reports tbody button"))
+  if tags.is_empty() { return }
+  tag = tags[@rng.below(tags.size)]
+  @tab.click(button("Show {tag}"))
+  @picked = survey.entries.first_where(entry => entry.tag == tag)?.item
+}
+
+fn Session.show_next(edit self, survey: Survey) {
+  blocked = survey.review.blocked.map(repair => repair.item)
+  if blocked.is_empty() { return }
+  @tab.click(css(".verdict .primary"))
+  at = blocked.find_where(item => item == @picked) else -1
+  @picked = blocked[(at + 1) % blocked.size]
+}
+
+fn Session.undo(edit self) {
+  before = @earlier.pop() else return
+  @tab.click(button("Undo"))
+  @undone.push(replace(edit @design, before))
+}
+
+fn Session.redo(edit self) {
+  after = @undone.pop() else return
+  @tab.click(button("Redo"))
+  @earlier.push(replace(edit @design, after))
+}
+
+fn Session.forget_history(edit self) {
+  @earlier.clear()
+  @undone.clear()
+}
+
+fn Session.any_design(edit self) -> Design { Sketch.numbered(@rng.below(10_000)).design() }
+
+fn Session.follow_link(edit self, is_wanted: Bool) {
+  shared = @any_design()
+  @tab.visit("/#{write_link(shared)}")
+  if @design != first_design {
+    @tab.click(if is_wanted { "Open it" } else { "Keep mine" })
+    if not is_wanted { return }
+  }
+
+  @change_to(shared)
+}
+
+fn Session.download(self, survey: Survey) {
+  is_schedule = @tab.has_text(css("[role=tab][aria-selected=true]"), "Equipment schedule")
+  wanted = survey.entries.filter(entry => is_schedule or not entry.is_safe)
+  if wanted.is_empty() { return }
+  @tab.click("Download all as CSV")
+  expect @tab.downloads().last()?.text() == to_csv(wanted)
+}
