@@ -91,3 +91,8 @@ pub fn Design.set_hall_count(edit self, count: Int) {
   loads = copy @hall_loads
   @hall_loads = List.filled_by(count, hall => loads[min(hall, loads.size - 1)])
 }
+
+// Another tab may have just removed the hall, and then there's nothing to set.
+pub fn Design.set_hall_load(edit self, hall: Size, load: HallLoad) {
+  if hall < @hall_loads.size { @hall_loads[hall] = load }
+}

@@ -112,7 +112,7 @@ view HallSettings() {
           unit="kW"
           amount={load}
           most={max_hall_load}
-          on.enter={change(it => it.hall_loads[hall] = value)}
+          on.enter={change(it => it.set_hall_load(hall, value))}
         />
       </label>
     }

@@ -36,8 +36,14 @@ pub live duties = Map.of(
   machine => (machine.unit, duty_of(machine, @isolation.lost, @circuits, @flows)),
 )
 
+// A tab that was frozen may have missed another's change, and mustn't save over it.
+fn newest_design() -> Design {
+  @saved.read_again()
+  @design
+}
+
 pub fn change(make_change: fn(edit Design)) {
-  var next = copy @design
+  var next = newest_design()
   @history.change(edit next, make_change)
   @saved.set(next)
 }
@@ -45,12 +51,12 @@ pub fn change(make_change: fn(edit Design)) {
 pub fn replace_design(next: Design) { change(it => it = next) }
 
 pub fn undo_change() {
-  var next = copy @design
+  var next = newest_design()
   if @history.undo(edit next) { @saved.set(next) }
 }
 
 pub fn redo_change() {
-  var next = copy @design
+  var next = newest_design()
   if @history.redo(edit next) { @saved.set(next) }
 }
 

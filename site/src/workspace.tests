@@ -1,5 +1,7 @@
-import test_tabs { css, open_tab }
-import ./steps { verdict }
+import json
+import test_tabs { BrowserTab, css, open_tab }
+import ./examples { Example }
+import ./steps { enter, verdict }
 
 with test_tabs
 
@@ -27,4 +29,26 @@ test "a saved plant that breaks the limits gives way to the first one" {
   tab.store(:local, "design", text.replace(`"chillers":3`, `"chillers":0`))
   tab.reload()
   expect tab.texts(css("output")) == ["3", "3", "4"]
+}
+
+// Another tab saves a plant with two chillers, two pumps and three halls, while this one is frozen.
+fn miss_a_change(tab: BrowserTab) {
+  tab.store(:local, "design", json.encode(Example.lowest_bid.design()), is_heard: false)
+}
+
+test "Undo and Redo can't erase a change that this tab never heard of" {
+  tab = open_tab("/")
+  for label in ["Add a pump", "Add a hall", "Undo"] { tab.click(label) }
+  miss_a_change(tab)
+  tab.click(each("Undo", "Redo"))
+  expect tab.texts(css("output")) == ["2", "2", "3"]
+  expect tab.is_disabled("Undo") and tab.is_disabled("Redo")
+}
+
+test "an edit is made to the newest plant, unless its hall has gone" {
+  (hall, total) = each(("A", "1,200"), ("D", "1,800"))
+  tab = open_tab("/")
+  miss_a_change(tab)
+  enter(tab, "Hall {hall} load in kW", "100")
+  expect tab.texts(css("output")) == ["2", "2", "3"] and tab.is_visible("{total} kW in all")
 }
