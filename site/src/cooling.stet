@@ -206,7 +206,11 @@ fn fill(plant: Plant, circuits: [Circuit]) -> List<Flow> {
   var flows = List<Flow>()
   for done, circuit in circuits {
     invariant every flow in flows { circuits[..done].has(flow.circuit) }
+
+    // No machine is ever overloaded.
     invariant every machine: Machine { total_through(flows, machine) <= machine.rating }
+
+    // No hall ever has more than it needs.
     invariant every index, hall in plant.halls { total_to(flows, index) <= hall.load }
     invariant every filled in circuits[..done] { is_full(plant, flows, filled) }
 

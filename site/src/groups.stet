@@ -67,5 +67,7 @@ proof fn fence_off(joints: [Joint], groups: [Int], a: Size, b: Size) {
 
   fence = SpecSet.of(range_list(0, groups.size).filter(part => groups.get(part) == groups[a]))
   prove every part in 0..groups.size { fence.has(part) == (groups[part] == groups[a]) }
+
+  // Both ends of a joint are in one group, so none crosses the fence.
   prove is_sealed(joints, fence)
 }

@@ -107,26 +107,7 @@ pub fn Item.tag(self) -> Text {
 }
 
 // People find things by their tags, so no two things may share one.
-pub proof fn tags_differ(a: Item, b: Item) {
-  claim (a.tag() == b.tag()) == (a == b)
-
-  (first, second) = (unit_of(a), unit_of(b))
-  unit_tags_differ(first, second)
-  unit_tags_differ(second, first)
-}
-
-spec fn unit_of(item: Item) -> Unit {
-  match item {
-    :part(:machine(unit)) => unit
-    :part(:tee(tee)) | :part(:pipe(tee)) => tee.unit
-    :valve(site) => site.tee.unit
-  }
-}
-
-proof fn unit_tags_differ(a: Unit, b: Unit) {
-  claim (a.tag() == b.tag()) == (a == b)
-  claim 2 <= a.tag().size <= 3 and not a.tag().has('-')
-}
+pub proof fn tags_differ(a: Item, b: Item) { claim (a.tag() == b.tag()) == (a == b) }
 
 test "a tag says what a thing is, and which machine it's next to" {
   tee = Tee { unit: :chiller(1), end: :outlet }

@@ -197,8 +197,6 @@ pub fn build(design: Design) -> Plant {
 
   prove every unit: Unit {
     if calls_for_unit(design, unit) { builder.has_branches(unit) }
-  } by {
-    cases unit
   }
 
   builder.add_mains()

@@ -65,6 +65,8 @@ pub proof fn a_maintainable_plant_has_a_spare_chiller(survey: Survey) {
   every_repair_is_tried(survey, item)
   if review.repairs.first_where(it => it.item == item) is some(repair) {
     prove repair.is_safe and repair.isolation.lost[plant.chillers[0].part]
+
+    // With the first chiller out, all the cooling goes through the others.
     prove every flow in repair.flows { plant.chillers[1..].has(flow.circuit.chiller) }
     machines_carry_the_load(repair.flows, design.hall_loads, plant.chillers[1..], design.chiller_kw)
   }
@@ -81,6 +83,8 @@ pub proof fn a_maintainable_plant_has_a_spare_pump(survey: Survey) {
   every_repair_is_tried(survey, item)
   if review.repairs.first_where(it => it.item == item) is some(repair) {
     prove repair.is_safe and repair.isolation.lost[plant.pumps[0].part]
+
+    // With the first pump out, all the cooling goes through the others.
     prove every flow in repair.flows { plant.pumps[1..].has(flow.circuit.pump) }
     machines_carry_the_load(
       repair.flows,

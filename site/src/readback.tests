@@ -38,21 +38,24 @@ fn field(label: Str) -> Text { css(".settings input[aria-label^='{label}']") }
 
 fn expect_verdict(tab: BrowserTab, survey: Survey) {
   (blocked, all) = (survey.review.blocked.size, survey.review.repairs.size)
-  expect verdict(tab) == if blocked == 0 {
-    "Maintainable: All {all} repairs can be done while running."
-  } else {
-    "Not maintainable: {blocked} of {all} repairs can't be done while running."
-  }
+  expect verdict(tab)
+    == if blocked == 0 {
+      "Maintainable: All {all} repairs can be done while running."
+    } else {
+      "Not maintainable: {blocked} of {all} repairs can't be done while running."
+    }
 
   expect tab.count(css(".verdict.passes")) == Int(blocked == 0)
-  expect tab.texts(css("[role=tab]")) == ["Can't be done while running ({blocked})", "Equipment schedule ({all})"]
+  expect tab.texts(css("[role=tab]"))
+    == ["Can't be done while running ({blocked})", "Equipment schedule ({all})"]
 }
 
 // As many things in the drawing match the selector as are wanted, and each is one of those.
 fn expect_drawn(tab: BrowserTab, selector: Str, wanted: [Text]) {
   expect (selector, tab.count(css(".drawing {selector}"))) == (selector, wanted.size)
   if wanted.is_empty() { return }
-  expect (selector, tab.count(css(".drawing {selector}:is({wanted.join(",")})"))) == (selector, wanted.size)
+  expect (selector, tab.count(css(".drawing {selector}:is({wanted.join(",")})")))
+    == (selector, wanted.size)
 }
 
 fn expect_drawing(tab: BrowserTab, survey: Survey) {
@@ -67,8 +70,10 @@ fn expect_drawing(tab: BrowserTab, survey: Survey) {
   expect_drawn(tab, ".piece[transform]", valves)
   expect tab.count(css(".drawing .valve")) == valves.size
   expect tab.texts(css(".caption text")) == [
-    "Pumps", "{design.pumps} × {design.pump_flow.with_commas()} L/s",
-    "Chillers", "{design.chillers} × {design.chiller_kw.with_commas()} kW",
+    "Pumps",
+    "{design.pumps} × {design.pump_flow.with_commas()} L/s",
+    "Chillers",
+    "{design.chillers} × {design.chiller_kw.with_commas()} kW",
   ]
 }
 
@@ -94,7 +99,8 @@ fn expect_rooms(tab: BrowserTab, survey: Survey, repair: Repair?) {
   heading = if repair is some(it) { "Repairing {it.item.tag()}" } else { "All valves open" }
   expect tab.texts(css(".room .reading")) == readings
   expect tab.texts(css(".room.short .heading")) == short
-  expect tab.texts(css(".total text")) == [heading, "{delivered.with_commas()} kW", "delivered, of {needed.with_commas()} needed"]
+  expect tab.texts(css(".total text"))
+    == [heading, "{delivered.with_commas()} kW", "delivered, of {needed.with_commas()} needed"]
 }
 
 fn expect_plan(tab: BrowserTab, survey: Survey, shown: Repair?) {
@@ -107,7 +113,8 @@ fn expect_plan(tab: BrowserTab, survey: Survey, shown: Repair?) {
     meters.push("{received(repair.flows, hall).with_commas()} of {load.with_commas()} kW")
   }
 
-  expect tab.texts(css(".permit :is(h2, .outcome)")) == ["Repairing {repair.item.tag()}", "{outcome} be done while running"]
+  expect tab.texts(css(".permit :is(h2, .outcome)"))
+    == ["Repairing {repair.item.tag()}", "{outcome} be done while running"]
   expect tab.count(css(".outcome.passes")) == Int(repair.is_safe)
   expect tab.count(css(".advice")) == Int(not repair.is_safe)
   expect tab.texts(css(".meters .number")) == meters

@@ -109,6 +109,7 @@ proof fn tags_count_as_items(entries: [Entry], site: Site) {
   claim entries.count(entry => entry.tag == site.tag())
     == entries.count(entry => entry.item == :valve(site))
 
+  // Nothing else has this valve's tag.
   prove every entry in entries { (entry.tag == site.tag()) == (entry.item == :valve(site)) } by {
     tags_differ(entry.item, :valve(site))
   }
