@@ -22,7 +22,8 @@ It's written in Stet, whose pages are experimental, and it has only been tried i
   equipment schedule. Both download as CSV.
 
 The plant is kept in your browser, and **Copy link** shares it. Ctrl+Z undoes a change, and Escape
-reopens the valves.
+reopens the valves, once it has closed any tooltip. All your tabs work on one plant, and a change in
+one ends the others' Undo. A repair's plan goes when its part does, and comes back with it.
 
 ## The rules
 
@@ -45,42 +46,69 @@ The brief leaves the following open, so these are the page's own choices:
 
 ## What's proved
 
-These hold for any network of parts and valves.
+These hold for every design, whenever the code returns. That it never panics is only tested. The page
+takes its network, verdict, plans and schedule from one `Survey`, and no code can make one whose
+parts disagree with its design (survey.stet).
 
+- **The network is the design's** (pipework.stet). It has just the chillers, pumps and coolers that
+  were chosen, at their sizes, and each machine's part and tees are its own. Each main has a pipe from
+  every tee to the next, and a ring one from the last to the first. It has those parts and joints and
+  no others, and a valve just where the design says. blueprint.stet says all that apart from the code
+  that lays the pipes, and is the place to check that it's the plant you mean.
 - **Isolation** (isolation.stet, groups.stet). The part under repair is lost, or for a valve, the
   parts on both its sides. Every joint between a lost part and a surviving one has a valve, and those
   are exactly the valves to close. They're the nearest: nothing is lost that can't be reached from the
-  repair without passing a valve.
+  repair without passing a valve. No valve is closed to repair itself. What's listed as lost is
+  exactly the lost parts, and the valves that have one on both sides.
 - **Cooling** (cooling.stet, review.stet). All the cooling that a hall is credited with has a whole
   circuit, which touches nothing that's lost and passes no closed valve. No machine carries more than
-  its rating.
-- **The verdict** (review.stet). A repair is tried for every part and every fitted valve. The plant is
-  called maintainable exactly when the cooling found for each of them covers every hall, and the
-  blocked repairs are exactly the others.
-- **The schedule** (schedule.stet) lists each of the network's valves once, and no other valve. That
-  rests on no two joints having the same site, which is checked whenever a network is built.
-- **A design's network** (pipework.stet) has the design's hall loads, and each of its joints has a
-  valve just if the design says so. Fitting or removing one valve changes no other (design.stet).
+  its rating, and no hall gets more than its load. Every whole circuit is found, and a hall goes short
+  only if each of its circuits has a machine that's used up by that hall and those before it.
+- **The verdict** (review.stet, promises.stet). A repair is tried for every part and fitted valve of
+  the design, and for nothing else. The plant is called maintainable exactly when the cooling found for
+  each of them covers every hall, and the blocked repairs are exactly those that fall short. No plant
+  is passed unless its chillers could carry the whole load with one missing, and so could its pumps.
+- **The schedule** (schedule.stet, promises.stet). Each fitted valve's tag is on exactly one line, and
+  no other valve's is on any. No two things share a tag (names.stet). Each line has its repair's tag,
+  valves to close, answer, halls left short and shortfall. It passes a repair just when it names no
+  hall and has no shortfall, and the plant is maintainable just when every line passes.
+- **Changes** (design.stet, remedy.stet). Fitting or removing one valve changes nothing else. A remedy
+  keeps the halls' loads, never removes or shrinks a machine, never opens a ring, and takes out no
+  valve. Taking out unneeded valves changes nothing else, and fits none.
 
-That a suggested remedy works is checked on every call, by the same review.
+## What's checked as it runs
+
+A failure of either is a panic, and not a wrong answer.
+
+- That a suggested remedy works, and that a trimmed plant is still maintainable, is checked on every
+  call, by the same review.
+- That no two joints have the same site is checked whenever a network is built. The proof that a
+  valve is listed once rests on it.
 
 ## What's only tested
 
-- That all the available cooling is found. It's compared with a separate flow model on generated
-  plants. A miss would block a repair needlessly, and couldn't pass an unsafe one.
-- That the network's pipes join the right machines, and that those have the sizes that were chosen.
-- That the drawing, the plan, the tables and the CSV show what was worked out. One test compares
-  every tag on the drawing with every page of the schedule. For every number of machines and halls,
-  tags are unique and no pipes cross.
-- That a remedy is always found and takes nothing away, and that a trimmed plant needs all its valves.
-  It may not have the fewest possible.
-- Undo, saving, links, the keyboard and the layout.
+- That no other way of sharing out the machines would cool more. It's compared with a separate flow
+  model on generated plants, whose sizes are round, uneven, tiny, huge or barely enough. A miss would
+  block a repair needlessly, and couldn't pass an unsafe one.
+- That the page shows what was worked out. readback.tests reads the controls, the verdict, the
+  drawing, the plan and the open table. On twelve plants, which have each number of chillers, pumps
+  and halls in both layouts, every drawn tag is also matched with every page of the schedule.
+- That edits, Undo, examples, links, remedies, reloads and other tabs lead to the right design. Six
+  sessions take every kind of step in shuffled orders, and read the page back after each.
+- A line's kind, description and size, and the CSV, which is read back for generated plants. So is
+  that "Drain the whole plant" means that all of it is lost.
+- That no pipes cross, for every number of machines and halls. The moving dots, each machine's duty,
+  the list of those cut off and the count of spares are only tested too.
+- That a remedy is always found, and that a trimmed plant needs all its valves. It may not have the
+  fewest possible.
+- Saving, the text of links, the keyboard and the layout.
 
 ## The code
 
 It's all in site/src. The rules have no vars or views, and read best in this order: names, design,
-plant, pipework, groups, isolation, cooling, review, schedule and remedy. sheet, currents and duty
-work out what to draw. workspace.stet has the state, and app.stet puts the views together.
+plant, pipework, groups, isolation, cooling, review, schedule, survey and remedy. blueprint and
+promises are only for the proofs. sheet, currents and duty work out what to draw. workspace.stet has
+the state, and app.stet puts the views together.
 
 The page uses Stet's look, data_table, zoomable, undo, tabs, menus, dialog, toasts, tooltips,
 shortcuts and icons. It leaves out extra/panes, since those fill a parent of fixed size, whereas these
