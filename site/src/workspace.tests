@@ -52,3 +52,22 @@ test "an edit is made to the newest plant, unless its hall has gone" {
   enter(tab, "Hall {hall} load in kW", "100")
   expect tab.texts(css("output")) == ["2", "2", "3"] and tab.is_visible("{total} kW in all")
 }
+
+test "a remedy for the plant that was showing doesn't replace a newer one" {
+  tab = open_tab("/")
+  tab.click("Show me one")
+  miss_a_change(tab)
+  tab.click(each("Fix them all", "Do that"))
+  expect tab.texts(css("output")) == ["2", "2", "3"]
+  expect tab.is_visible("The plant was changed in another tab. Have a look, and try again.")
+  expect not tab.screen().contains("The fix was")
+}
+
+test "a link asks before it replaces a plant that this tab never heard of" {
+  tab = open_tab("/")
+  miss_a_change(tab)
+  tab.visit("/#branching_2_900_1_40_500_machines__end")
+  expect tab.texts(css("dialog button")) == ["Keep mine", "Open it"]
+  tab.click("Keep mine")
+  expect tab.texts(css("output")) == ["2", "2", "3"]
+}
