@@ -1,0 +1,108 @@
+// What no control may do to someone's plant. The controls are found by pressing Tab, so that a new
+// one is tried as soon as it's on the page.
+import json
+import test_tabs { BrowserTab, css, open_tab }
+import ./design { Design }
+import ./examples { first_design }
+import ./link { write_link }
+import ./samples { largest, sound }
+
+with test_tabs
+
+type Use =
+  | press(button: Text)
+  | tick(box: Text, is_wanted: Bool)
+  | fill(field: Text, entry: Text)
+  | choose(menu: Text, item: Text)
+  | follow_link
+
+// One chiller and its sockets stand for all that's drawn, and the zoom needs a real browser.
+const left_out = ".zoomable :not([aria-label*='CH1'])"
+
+// Works back from the tables, which only show results, to the top of the page.
+fn every_use(tab: BrowserTab) -> List<Use> {
+  var uses: List<Use> = [:follow_link]
+  tab.press_in("Fit valves", "enter")
+  tab.press_in(css("[role=tab][aria-selected=true]"), "shift+tab")
+  while is_on(tab, "body :not(.reports *)") {
+    if not is_on(tab, left_out) { uses.append(uses_of_focused(tab)) }
+    if is_on(tab, ".zoomable-frame") { tab.focus("Fit valves") } else { tab.press("shift+tab") }
+  }
+
+  expect uses.has(:press("Add a hall")) and uses.has(:choose("Examples", "The lowest bid"))
+  uses
+}
+
+fn uses_of_focused(tab: BrowserTab) -> List<Use> {
+  name = tab.name_of(css(":focus"))
+  if is_on(tab, "input") { return [:fill(name, "77")] }
+  if is_on(tab, "select") { return [:fill(name, "At machines only")] }
+  if is_on(tab, "[role=checkbox]") { return [:tick(name, not tab.is_checked(name))] }
+  if not is_on(tab, "[aria-haspopup=menu]") { return [:press(name)] }
+  tab.press("enter")
+  items = tab.texts(css("[role=menuitem]"))
+  tab.press("escape")
+  items.map(item => Use.choose(name, item))
+}
+
+fn is_on(tab: BrowserTab, selector: Str) -> Bool { tab.count(css("{selector}:focus")) > 0 }
+
+fn can_use(tab: BrowserTab, name: Str) -> Bool { tab.count(name) == 1 and tab.is_enabled(name) }
+
+// Does nothing if the page hasn't got the control, and leaves any question unanswered.
+fn Use.try_on(self, tab: BrowserTab) {
+  match self {
+    :press(button) => if can_use(tab, button) { tab.press_in(button, "enter") }
+    :tick(box, is_wanted) => {
+      tab.press_in("Fit valves", "enter")
+      if can_use(tab, box) and tab.is_checked(box) != is_wanted { tab.press_in(box, "space") }
+    }
+    :fill(field, entry) => if can_use(tab, field) {
+      tab.type(field, entry)
+      tab.press("tab")
+    }
+    :choose(menu, item) => for name in [menu, item] { tab.press_in(name, "enter") }
+    :follow_link => tab.visit("/#{write_link(largest)}")
+  }
+}
+
+// Shows this plant, with a blocked repair and its advice if there is one.
+fn start_from(tab: BrowserTab, design: Design) {
+  Use.press("Keep mine").try_on(tab)
+  tab.store(:local, "design", json.encode(design))
+  Use.press("Show me one").try_on(tab)
+}
+
+fn saved_in(tab: BrowserTab) -> Design? {
+  json.try_decode<Design>(try tab.stored(:local, "design"))
+}
+
+// Its sizes are like no other plant's here, and its counts are at their limits.
+const own_plant = Design {
+  layout: :ring,
+  chillers: 1,
+  chiller_kw: 911,
+  pumps: 6,
+  pump_flow: 13,
+  hall_loads: [321],
+  pattern: :double,
+}
+
+test "a tab that has fallen behind does what one that's up to date would, or nothing" {
+  set_time_limit(300s)
+  shown = each(first_design, Design { ..sound, chillers: 2, pumps: 2, hall_loads: [500] })
+  (behind, up_to_date) = (open_tab("/"), open_tab("/", browser: "other"))
+  start_from(behind, shown)
+  var harmful = List<Use>()
+  for use in every_use(behind) {
+    start_from(behind, shown)
+    behind.store(:local, "design", json.encode(own_plant), is_heard: false)
+    use.try_on(behind)
+    if saved_in(behind) == own_plant { continue }
+    start_from(up_to_date, own_plant)
+    use.try_on(up_to_date)
+    if saved_in(behind) != saved_in(up_to_date) { harmful.push(use) }
+  }
+
+  expect harmful == []
+}
