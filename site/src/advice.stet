@@ -18,8 +18,8 @@ pub view RepairAdvice(item: Item) {
 pub view MendButton() {
   fn mend() {
     better = make_maintainable(workspace.design)
-    toasts.show("The fix was to {describe_remedy(workspace.design, better)}.")
-    workspace.replace_design(better)
+    fix = describe_remedy(workspace.design, better)
+    if workspace.replace_design(better) { toasts.show("The fix was to {fix}.") }
   }
 
   <button on.click={mend()}>"Fix them all"</button>
@@ -28,7 +28,7 @@ pub view MendButton() {
 pub view TrimButton() {
   fn trim() {
     before = workspace.plant.valves().size
-    workspace.replace_design(trim_valves(workspace.design))
+    if not workspace.replace_design(trim_valves(workspace.design)) { return }
     saved = before - workspace.plant.valves().size
     toasts.show(
       if saved == 0 {

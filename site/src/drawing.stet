@@ -106,7 +106,7 @@ view Valve(site: Site) {
 // It lies over a site, and fits a valve there or takes it out.
 view Socket(site: Site, has_valve: Bool) {
   fn toggle() {
-    workspace.change(design => design.set_valve(site, not design.has_valve(site)))
+    workspace.change(design => design.set_valve(site, not has_valve))
   }
 
   middle = workspace.sheet.site_at(site)

@@ -51,7 +51,7 @@ view ChillerSettings() {
         noun="chiller"
         count={design.chillers}
         most={max_machines}
-        on.step={change(it => it.chillers = value)}
+        on.step={change(it => it.chillers = stepped(it.chillers, value, max_machines))}
       />
       "×"
       <Amount
@@ -75,7 +75,7 @@ view PumpSettings() {
         noun="pump"
         count={design.pumps}
         most={max_machines}
-        on.step={change(it => it.pumps = value)}
+        on.step={change(it => it.pumps = stepped(it.pumps, value, max_machines))}
       />
       "×"
       <Amount
@@ -100,7 +100,7 @@ view HallSettings() {
         noun="hall"
         count={design.hall_loads.size}
         most={max_halls}
-        on.step={change(it => it.set_hall_count(value))}
+        on.step={change(it => it.set_hall_count(stepped(it.hall_loads.size, value, max_halls)))}
       />
       <span class="muted">"{design.load().with_commas()} kW in all"</span>
     </div>
@@ -142,23 +142,16 @@ view Amount(label: Str, unit: Str, amount: Int, most: Int, on.enter: Int) {
   </span>
 }
 
+// Another tab may have just taken the count to its limit, and then it stays there.
+fn stepped(count: Int, step: Int, most: Int) -> Int { (count + step).clamp(1, most) }
+
 view Stepper(noun: Str, count: Int, most: Int, on.step: Int) {
   <span class="stepper">
-    <button
-      class="icon"
-      aria-label="Remove a {noun}"
-      disabled={count <= 1}
-      on.click={on.step(count - 1)}
-    >
+    <button class="icon" aria-label="Remove a {noun}" disabled={count <= 1} on.click={on.step(-1)}>
       <Icon name={icons.minus}/>
     </button>
     <output aria-label="Number of {noun}s">{count}</output>
-    <button
-      class="icon"
-      aria-label="Add a {noun}"
-      disabled={count >= most}
-      on.click={on.step(count + 1)}
-    >
+    <button class="icon" aria-label="Add a {noun}" disabled={count >= most} on.click={on.step(1)}>
       <Icon name={icons.plus}/>
     </button>
   </span>

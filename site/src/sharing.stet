@@ -31,7 +31,8 @@ fn open_link(text: Str) {
     return
   }
 
-  has_own_work = workspace.design != first_design and workspace.design != shared
+  mine = workspace.newest_design()
+  has_own_work = mine != first_design and mine != shared
   if has_own_work { @offered = shared } else { accept(shared) }
 }
 

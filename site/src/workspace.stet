@@ -1,6 +1,7 @@
 // The page's state: the design, the item that's being repaired, and all that follows from them.
 import storage
 import extra/undo
+import widgets/toasts
 import ./cooling { intact_circuits, share_cooling }
 import ./design { Design }
 import ./duty { duty_of }
@@ -37,7 +38,7 @@ pub live duties = Map.of(
 )
 
 // A tab that was frozen may have missed another's change, and mustn't save over it.
-fn newest_design() -> Design {
+pub fn newest_design() -> Design {
   @saved.read_again()
   @design
 }
@@ -48,7 +49,18 @@ pub fn change(make_change: fn(edit Design)) {
   @saved.set(next)
 }
 
-pub fn replace_design(next: Design) { change(it => it = next) }
+// Replaces the plant that's showing. If there turns out to be a newer one, which the person hasn't
+// seen, this shows that instead and returns false.
+pub fn replace_design(next: Design) -> ignorable Bool {
+  shown = copy @design
+  if newest_design() != shown {
+    toasts.show("The plant was changed in another tab. Have a look, and try again.", kind: :warning)
+    return false
+  }
+
+  change(it => it = next)
+  true
+}
 
 pub fn undo_change() {
   var next = newest_design()
