@@ -71,3 +71,28 @@ test "a link asks before it replaces a plant that this tab never heard of" {
   tab.click("Keep mine")
   expect tab.texts(css("output")) == ["2", "2", "3"]
 }
+
+// Returns a tab that has a fourth pump, and a fifth hall to redo, but couldn't save them.
+fn tab_with_unsaved_work() -> BrowserTab {
+  tab = open_tab("/")
+  tab.set_storage_full(true)
+  for label in ["Add a pump", "Add a hall", "Undo"] { tab.click(label) }
+  tab.set_storage_full(false)
+  tab
+}
+
+test "changes that couldn't be saved are saved with the next one" {
+  tab = tab_with_unsaved_work()
+  tab.click("Add a chiller")
+  tab.reload()
+  expect tab.texts(css("output")) == ["4", "4", "4"]
+}
+
+test "a tab that couldn't save doesn't go on to save over another's work" {
+  (tab, other) = (tab_with_unsaved_work(), open_tab("/"))
+  other.click("Add a chiller")
+  tab.click(each("Remove a hall", "Undo", "Redo", "Fix them all"))
+  other.reload()
+  expect other.texts(css("output")) == ["4", "3", "4"]
+  expect tab.is_visible("Your changes couldn't be saved on this device.")
+}
