@@ -43,10 +43,14 @@ pub fn newest_design() -> Design {
   @design
 }
 
+// After a failed save, the slot doesn't take in another tab's plant. Its `set` would erase that,
+// whereas `change` goes on failing, and says so.
+fn save(next: Design) { @saved.change(it => it = next) }
+
 pub fn change(make_change: fn(edit Design)) {
   var next = newest_design()
   @history.change(edit next, make_change)
-  @saved.set(next)
+  save(next)
 }
 
 // Replaces the plant that's showing. If there turns out to be a newer one, which the person hasn't
@@ -64,12 +68,12 @@ pub fn replace_design(next: Design) -> ignorable Bool {
 
 pub fn undo_change() {
   var next = newest_design()
-  if @history.undo(edit next) { @saved.set(next) }
+  if @history.undo(edit next) { save(next) }
 }
 
 pub fn redo_change() {
   var next = newest_design()
-  if @history.redo(edit next) { @saved.set(next) }
+  if @history.redo(edit next) { save(next) }
 }
 
 pub fn select(item: Item?) { @selected = item }

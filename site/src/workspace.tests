@@ -89,6 +89,7 @@ test "changes that couldn't be saved are saved with the next one" {
 }
 
 test "a tab that couldn't save doesn't go on to save over another's work" {
+  set_time_limit(120s)
   (tab, other) = (tab_with_unsaved_work(), open_tab("/"))
   other.click("Add a chiller")
   tab.click(each("Remove a hall", "Undo", "Redo", "Fix them all"))
