@@ -28,3 +28,12 @@ test "an example replaces the plant, and Undo brings that back" {
   tab.click("Undo")
   expect tab.texts(css("output")) == ["3", "4", "4"]
 }
+
+test "someone who picks an example and then leaves still has their own plant" {
+  tab = open_tab("/")
+  tab.click("Add a pump")
+  tab.click("Examples")
+  tab.click("The lowest bid")
+  tab.reload()
+  expect tab.texts(css("output")) == ["3", "4", "4"]
+}
