@@ -106,3 +106,29 @@ test "a tab that has fallen behind does what one that's up to date would, or not
 
   expect harmful == []
 }
+
+// Counts the sections of the settings in which two plants differ.
+fn sections_changed(a: Design, b: Design) -> Int {
+  [
+    (a.layout, a.pattern, a.exceptions) != (b.layout, b.pattern, b.exceptions),
+    (a.chillers, a.chiller_kw) != (b.chillers, b.chiller_kw),
+    (a.pumps, a.pump_flow) != (b.pumps, b.pump_flow),
+    a.hall_loads != b.hall_loads,
+  ].count(differs => differs)
+}
+
+// All that this plant lacks is a spare chiller, so even its remedies change just one section.
+test "nothing replaces more than one section of someone's own plant without asking" {
+  set_time_limit(300s)
+  tab = open_tab("/")
+  start_from(tab, own_plant)
+  var harmful = List<Use>()
+  for use in every_use(tab) {
+    start_from(tab, own_plant)
+    use.try_on(tab)
+    saved = saved_in(tab) else panic("a plant is saved")
+    if sections_changed(own_plant, saved) > 1 { harmful.push(use) }
+  }
+
+  expect harmful == []
+}
