@@ -2,6 +2,7 @@ import widgets/shortcuts
 import widgets/toasts
 import widgets/tooltips
 import ./board { Board }
+import ./offer { OfferDialog }
 import ./permit { Permit }
 import ./reports { Reports }
 import ./settings { Settings }
@@ -29,6 +30,7 @@ view Page() {
       <Settings/>
       <Reports/>
     </main>
+    <OfferDialog/>
     <toasts.ToastList/>
     <tooltips.Tooltips/>
   </div>

@@ -119,8 +119,7 @@ fn Session.carry_out(edit self, step: Step) {
       example = Example.all[@rng.below(Example.all.size)]
       @tab.click("Examples")
       @tab.click(example.title)
-      @change_to(example.design())
-      @picked = none
+      @answer_offer(example.design(), is_wanted: true)
     }
     :open_link => @follow_link(is_wanted: true)
     :refuse_link => @follow_link(is_wanted: false)
@@ -248,12 +247,17 @@ fn Session.any_design(edit self) -> Design { Sketch.numbered(@rng.below(10_000))
 fn Session.follow_link(edit self, is_wanted: Bool) {
   shared = @any_design()
   @tab.visit("/#{write_link(shared)}")
-  if @design != first_design {
+  @answer_offer(shared, is_wanted)
+}
+
+fn Session.answer_offer(edit self, offered: Design, is_wanted: Bool) {
+  if Example.all.all(example => example.design() != @design) {
     @tab.click(if is_wanted { "Open it" } else { "Keep mine" })
     if not is_wanted { return }
   }
 
-  @change_to(shared)
+  @change_to(offered)
+  @picked = none
 }
 
 fn Session.download(self, survey: Survey) {

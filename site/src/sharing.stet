@@ -2,16 +2,10 @@
 import browser
 import icons { Icon }
 import router
-import widgets/dialog
 import widgets/toasts
-import ./examples { first_design }
 import ./link { read_link, write_link }
+import ./offer { offer_plant }
 import ./workspace
-import ./design
-
-// A link's plant, while the person decides whether it should replace their own. This isn't asked by
-// dialog.confirm, since a change of address can decline that.
-var offered: design.Design? = none
 
 task follow_link {
   restart on router.fragment()
@@ -31,14 +25,7 @@ fn open_link(text: Str) {
     return
   }
 
-  mine = workspace.newest_design()
-  has_own_work = mine != first_design and mine != shared
-  if has_own_work { @offered = shared } else { accept(shared) }
-}
-
-fn accept(shared: design.Design) {
-  workspace.replace_design(shared)
-  @offered = none
+  offer_plant(shared, "Open the plant in this link?")
 }
 
 action copy_link() {
@@ -54,18 +41,4 @@ action copy_link() {
 
 pub view Sharing() {
   <button class="ghost" on.click={copy_link()}><Icon name={icons.link}/>"Copy link"</button>
-  if @offered is some(shared) {
-    <dialog.AlertDialog
-      class="confirm"
-      aria-label="Open the plant in this link?"
-      on.close={@offered = none}
-    >
-      <h2>"Open the plant in this link?"</h2>
-      <p>"It will replace the one that's saved in this browser."</p>
-      <div class="confirm-buttons">
-        <button on.click={@offered = none}>"Keep mine"</button>
-        <button class="primary" on.click={accept(shared)}>"Open it"</button>
-      </div>
-    </dialog.AlertDialog>
-  }
 }

@@ -3,6 +3,7 @@ import icons { Icon }
 import widgets/menus
 import widgets/shortcuts { Command }
 import ./examples { Example }
+import ./offer { offer_plant }
 import ./sharing { Sharing }
 import ./workspace
 
@@ -48,10 +49,7 @@ pub view Toolbar() {
 }
 
 view Examples() {
-  fn open(example: Example) {
-    workspace.select(none)
-    workspace.replace_design(example.design())
-  }
+  fn open(example: Example) { offer_plant(example.design(), "Open this example plant?") }
 
   <menus.Menu class="ghost">
     view label() { "Examples" <Icon name={icons.chevron_down}/> }

@@ -23,6 +23,7 @@ test "an example replaces the plant, and Undo brings that back" {
   tab.click("Show me one")
   tab.click("Examples")
   tab.click("A maintainable campus")
+  tab.click("Open it")
   expect tab.texts(css("output")) == ["5", "4", "6"]
   expect tab.is_visible("Maintainable") and tab.is_visible("All valves open")
   tab.click("Undo")
@@ -36,4 +37,18 @@ test "someone who picks an example and then leaves still has their own plant" {
   tab.click("The lowest bid")
   tab.reload()
   expect tab.texts(css("output")) == ["3", "4", "4"]
+}
+
+test "one example follows another unasked, until it has been changed" {
+  tab = open_tab("/")
+  for label in ["Examples", "A maintainable campus", "Examples", "The lowest bid"] {
+    tab.click(label)
+  }
+
+  expect tab.texts(css("output")) == ["2", "2", "3"]
+  for label in ["Add a pump", "Show me one", "Examples", "The lowest bid"] { tab.click(label) }
+  expect tab.texts(css("dialog h2")) == ["Open this example plant?"]
+  tab.click("Keep mine")
+  expect tab.texts(css("output")) == ["2", "3", "3"]
+  expect tab.count(css(".permit")) == 1 and tab.is_focused("Examples")
 }

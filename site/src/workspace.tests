@@ -33,7 +33,8 @@ test "a saved plant that breaks the limits gives way to the first one" {
 
 // Another tab saves a plant with two chillers, two pumps and three halls, while this one is frozen.
 fn miss_a_change(tab: BrowserTab) {
-  tab.store(:local, "design", json.encode(Example.lowest_bid.design()), is_heard: false)
+  theirs = Design { ..Example.lowest_bid.design(), chiller_kw: 1300 }
+  tab.store(:local, "design", json.encode(theirs), is_heard: false)
 }
 
 test "Undo and Redo can't erase a change that this tab never heard of" {

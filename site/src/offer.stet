@@ -1,0 +1,35 @@
+// Opens a plant from a link or an example, and asks first if it would replace someone's own.
+import widgets/dialog
+import ./design { Design }
+import ./examples { Example }
+import ./workspace
+
+data Offer { design: Design, question: Text }
+
+// This isn't asked by dialog.confirm, since a change of address can decline that.
+var waiting: Offer? = none
+
+pub fn offer_plant(design: Design, question: Str) {
+  mine = workspace.newest_design()
+  has_own_work = mine != design and not Example.all.any(example => example.design() == mine)
+  if has_own_work { @waiting = Offer { design, question } } else { accept(design) }
+}
+
+fn accept(design: Design) {
+  if not workspace.replace_design(design) { return }
+  workspace.select(none)
+  @waiting = none
+}
+
+pub view OfferDialog() {
+  offer = @waiting else return
+
+  <dialog.AlertDialog class="confirm" aria-label={offer.question} on.close={@waiting = none}>
+    <h2>{offer.question}</h2>
+    <p>"It will replace the one that's saved in this browser."</p>
+    <div class="confirm-buttons">
+      <button on.click={@waiting = none}>"Keep mine"</button>
+      <button class="primary" on.click={accept(offer.design)}>"Open it"</button>
+    </div>
+  </dialog.AlertDialog>
+}
