@@ -89,3 +89,11 @@ test "the download of the blocked repairs has only those" {
   expect text.lines()[1]
     == "V-P3-6,Valve,Pumped valve north of P3,,V-P2-2, V-P3-2, V-P2-6, V-CH3-4,No,B, C, D,950"
 }
+
+test "a printed schedule has each of the valves in the drawing above it" {
+  set_time_limit(120s)
+  tab = open_tab("/")
+  open_schedule(tab)
+  tab.set_printing(true)
+  expect tab.texts(css(".reports tbody button")).count(tag => tag.starts_with("V-")) == 56
+}
