@@ -97,3 +97,24 @@ test "a printed schedule has each of the valves in the drawing above it" {
   tab.set_printing(true)
   expect tab.texts(css(".reports tbody button")).count(tag => tag.starts_with("V-")) == 56
 }
+
+type Narrowing = next_page | search
+
+test "paper has every line of the open table, and the screen then goes back to how it was" {
+  set_time_limit(120s)
+  survey = Survey(Sketch.numbered(each(1, 4, 11)).design())
+  is_schedule = each(true, false)
+  tab = open_tab("/#{write_link(survey.design)}")
+  if is_schedule { open_schedule(tab) }
+  match each(Narrowing.all) {
+    :next_page => tab.click("Next page")
+    :search => tab.type("Search", "CH1")
+  }
+
+  rows = css(".reports tbody tr")
+  on_screen = tab.texts(rows)
+  tab.set_printing(true)
+  expect tab.texts(rows) == if is_schedule { schedule_rows(survey) } else { blocked_rows(survey) }
+  tab.set_printing(false)
+  expect tab.texts(rows) == on_screen
+}
