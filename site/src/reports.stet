@@ -1,7 +1,7 @@
 // The two results: the repairs that can't be done while running, and the equipment schedule.
 import browser
 import icons { Icon }
-import extra/data_table { Column, DataTable, column }
+import extra/data_table { Column, DataTable, Query, column }
 import widgets/tabs
 import ./schedule { Entry, to_csv }
 import ./workspace
@@ -30,6 +30,17 @@ const schedule_columns = [
 ]
 
 live blocked_entries = schedule.blocked_among(workspace.entries)
+
+var is_printing = false
+
+task follow_printing {
+  loop {
+    await Window.wait_for(["beforeprint"])
+    @is_printing = true
+    await Window.wait_for(["afterprint"])
+    @is_printing = false
+  }
+}
 
 pub view Reports() {
   var open = Report.blocked
@@ -66,7 +77,18 @@ pub view Reports() {
 }
 
 view Listing(report: Report, rows: List<Entry>, columns: [Column], order: Str = "") {
-  live table = data_table.table(rows, entry => entry.tag, columns, default_sort: order)
+  var asked = Query {}
+
+  // Paper gets every line, as the download does.
+  live query = if @is_printing { Query { sort: @asked.sort, page_size: rows.size } } else { @asked }
+  live table = data_table.table(
+    rows,
+    entry => entry.tag,
+    columns,
+    @query,
+    default_sort: order,
+    on.query: @asked = value,
+  )
 
   <DataTable table={@table} label={report.title}>
     view buttons() {
