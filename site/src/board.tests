@@ -1,5 +1,5 @@
 import test_tabs { css, open_tab }
-import ./steps { drawn, pick, toggle_valve, verdict }
+import ./steps { drawn, pick, piece, toggle_valve, verdict }
 
 with test_tabs
 
@@ -45,4 +45,21 @@ test "the keyboard can fit a valve, take it out again, and isolate a machine" {
   expect tab.is_visible("Repairing P1")
   tab.press("escape")
   expect tab.is_visible("All valves open")
+}
+
+test "a key that's held on the drawing counts as one press" {
+  socket = css(".socket[aria-label^='Fit V-CH1-5']")
+  (target, key, state) = each(
+    (socket, "space", "aria-checked"),
+    (piece("P1"), "space", "aria-pressed"),
+    (piece("P1"), "enter", "aria-pressed"),
+  )
+
+  tab = open_tab("/")
+  tab.click("Fit valves")
+  tab.focus(target)
+  tab.key_down(key)
+  tab.key_repeat(key)
+  tab.key_up(key)
+  expect tab.attribute(target, state) == "true"
 }
