@@ -120,7 +120,7 @@ view Socket(site: Site, has_valve: Bool) {
     aria-checked={has_valve}
     data-tip="{if has_valve { "Take out" } else { "Fit" }} {site.tag()}"
     on.click={toggle()}
-    on.keydown.space.prevent={toggle()}
+    on.keydown.space.prevent={if not event.repeat { toggle() }}
     on.dblclick={event.stop_propagation()}
   >
     <circle class="spot" r="14"/>
@@ -160,8 +160,8 @@ view Piece(item: Item, children: view(), ...g) {
     aria-pressed={@is_selected}
     data-tip={@label}
     on.click={pick()}
-    on.keydown.enter={pick()}
-    on.keydown.space.prevent={pick()}
+    on.keydown.enter={if not event.repeat { pick() }}
+    on.keydown.space.prevent={if not event.repeat { pick() }}
     on.dblclick={event.stop_propagation()}
     ...
   >
