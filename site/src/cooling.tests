@@ -40,7 +40,7 @@ test "a chiller whose tee is lost can't run, though it's outside the valves" {
 }
 
 // A model that knows nothing of groups or circuits. It pushes water from part to part, and can take
-// back an earlier choice to make room, so it would find any cooling that share_cooling misses.
+// back an earlier choice of pump or chiller to make room. It never takes back a choice of cooler.
 type Model { room: List<Map<Int, Int>> }
 
 fn Model.new(plant: Plant, lost: [Bool]) -> Model {
@@ -103,5 +103,29 @@ test "each hall gets as much as a flow model can find for it" (sketch: Sketch) {
     }
 
     expect shares(plant, lost) == expected
+  }
+}
+
+fn are_same_or_apart(a: Set<Machine>, b: Set<Machine>) -> Bool {
+  a == b or not a.any(machine => b.has(machine))
+}
+
+// This is why no choice has to be taken back. Any of a hall's pumps can feed any of its chillers,
+// and two halls share all of those pumps or chillers, or none. So it can't matter which it takes.
+test "each hall draws on one pool of pumps and one of chillers" (sketch: Sketch) {
+  set_time_limit(120s)
+  plant = build(sketch.design())
+  items = plant.items()
+  for index in Int(sketch.seed) % 9..items.size by 9 {
+    circuits = intact_circuits(plant, isolate(plant, items[index]).lost)
+    var pools = List<Set<Machine>>()
+    for hall in 0..plant.halls.size {
+      own = circuits.filter(it => it.hall == hall)
+      (pumps, chillers) = (Set.of(own.map(it => it.pump)), Set.of(own.map(it => it.chiller)))
+      expect Set.of(own.map(it => (it.pump, it.chiller))).size == pumps.size * chillers.size
+      pools.extend([pumps, chillers])
+    }
+
+    expect pools.all(a => pools.all(b => are_same_or_apart(a, b)))
   }
 }
