@@ -19,11 +19,15 @@ It's written in Stet, whose pages are experimental, and it has only been tried i
 - **Mend it.** Each blocked repair comes with a change that would allow it, and **Fix them all** makes
   the whole plant maintainable. You can then take out the valves that it doesn't need.
 - **The results** are below the drawing: the repairs that can't be done while running, and the
-  equipment schedule. Both download as CSV.
+  equipment schedule. Both download as CSV, and a printout has every line of the one that's open.
 
-The plant is kept in your browser, and **Copy link** shares it. Ctrl+Z undoes a change, and Escape
-reopens the valves, once it has closed any tooltip. All your tabs work on one plant, and a change in
-one ends the others' Undo. A repair's plan goes when its part does, and comes back with it.
+The plant is kept in your browser, and **Copy link** shares it. A link or an example asks before it
+replaces a plant of your own. Ctrl+Z undoes a change, or in a field, just your typing. Escape reopens
+the valves.
+
+All your tabs work on one plant, and a change in one ends the others' Undo. A tab that has fallen
+behind makes an edit to the newest plant, and shows you that plant in place of applying a remedy. One
+that couldn't save says so, and won't save over what another has saved since, until it's reloaded.
 
 ## The rules
 
@@ -43,6 +47,22 @@ The brief leaves the following open, so these are the page's own choices:
 - **It checks capacity and connection, and isn't a hydraulic model.** Pipes carry any flow, valves
   never leak, and nothing else fails during a repair. Pressure, condenser water and power are left
   out. The moving dots only illustrate the direction of flow.
+
+## Open questions
+
+The brief doesn't settle these. Each says what the page does today.
+
+- **Should the advice for one repair look after the others?** It doesn't. A machine that it adds has
+  only the pattern's valves, which may be none, so it can block a repair that was possible. It also
+  adds machines up to a full spare, where this repair may need one fewer. The verdict stays right.
+- **Should smaller losses ask first too?** Choosing a pattern forgets the valves that were set by
+  hand, and removing a hall forgets its load. Undo brings them back until a reload. A number that's
+  typed counts only after Enter or leaving the field.
+- **Should the page say when it can't read the saved plant?** It quietly shows the first one.
+- **Should a repair's plan stay closed once its part has gone?** It comes back with the part.
+- **Should one Escape do both jobs?** A tooltip that's showing takes the first.
+- **Should a zoomed drawing follow the keyboard?** Tab can reach a machine or a valve that's out of
+  view, until you pan or zoom out.
 
 ## What's proved
 
@@ -88,27 +108,31 @@ A failure of either is a panic, and not a wrong answer.
 ## What's only tested
 
 - That no other way of sharing out the machines would cool more. It's compared with a separate flow
-  model on generated plants, whose sizes are round, uneven, tiny, huge or barely enough. A miss would
+  model on generated plants, whose sizes are round, uneven, tiny, huge or barely enough. The reason is
+  tested too: two halls share all their pumps or none, and likewise their chillers. A miss would
   block a repair needlessly, and couldn't pass an unsafe one.
 - That the page shows what was worked out. readback.tests reads the controls, the verdict, the
   drawing, the plan and the open table. On twelve plants, which have each number of chillers, pumps
   and halls in both layouts, every drawn tag is also matched with every page of the schedule.
 - That edits, Undo, examples, links, remedies, reloads and other tabs lead to the right design. Six
   sessions take every kind of step in shuffled orders, and read the page back after each.
+- That no control replaces your plant unasked, or saves over a change that its tab has missed.
+  controls.tests finds them by walking the page. It leaves out the tables and the zoom, and one
+  chiller stands for the drawing.
 - A line's kind, description and size, and the CSV, which is read back for generated plants. So is
   that "Drain the whole plant" means that all of it is lost.
 - That no pipes cross, for every number of machines and halls. The moving dots, each machine's duty,
   the list of those cut off and the count of spares are only tested too.
-- That a remedy is always found, and that a trimmed plant needs all its valves. It may not have the
-  fewest possible.
-- Saving, the text of links, the keyboard and the layout.
+- That a remedy is always found, and still has the pipe or valve that's to be repaired.
+- That a trimmed plant needs all its valves. It may not have the fewest possible.
+- Saving, printing, the text of links, the keyboard and the layout.
 
 ## The code
 
 It's all in site/src. The rules have no vars or views, and read best in this order: names, design,
 plant, pipework, groups, isolation, cooling, review, schedule, survey and remedy. blueprint and
 promises are only for the proofs. sheet, currents and duty work out what to draw. workspace.stet has
-the state, and app.stet puts the views together.
+the state, offer.stet opens links' and examples' plants, and app.stet puts the views together.
 
 The page uses Stet's look, data_table, zoomable, undo, tabs, menus, dialog, toasts, tooltips,
 shortcuts and icons. It leaves out extra/panes, since those fill a parent of fixed size, whereas these
