@@ -27,7 +27,8 @@ the valves.
 
 All your tabs work on one plant, and a change in one ends the others' Undo. A tab that has fallen
 behind makes an edit to the newest plant, and shows you that plant in place of applying a remedy. One
-that couldn't save says so, and won't save over what another has saved since, until it's reloaded.
+that couldn't save says so, and won't save over what another has saved since. Copy its link before
+you reload it, if you want its plant.
 
 ## The rules
 
@@ -54,7 +55,7 @@ The brief doesn't settle these. Each says what the page does today.
 
 - **Should the advice for one repair look after the others?** It doesn't. A machine that it adds has
   only the pattern's valves, which may be none, so it can block a repair that was possible. It also
-  adds machines up to a full spare, where this repair may need one fewer. The verdict stays right.
+  adds machines up to a full spare, where this repair may need fewer. The verdict stays right.
 - **Should smaller losses ask first too?** Choosing a pattern forgets the valves that were set by
   hand, and removing a hall forgets its load. Undo brings them back until a reload. A number that's
   typed counts only after Enter or leaving the field.
