@@ -1,5 +1,5 @@
 import test_tabs { css, open_tab }
-import ./steps { pick, verdict }
+import ./steps { drawn, pick, verdict }
 
 with test_tabs
 
@@ -10,6 +10,19 @@ test "following the advice allows the repair" {
   tab.click("Do that")
   expect tab.is_visible("Can be done while running") and not tab.is_visible("Do that")
   expect verdict(tab).contains(" 15 of 127 ")
+}
+
+test "following the advice leaves possible every repair that was" {
+  set_time_limit(120s)
+  tab = open_tab("/#branching_3_1200_3_50_700.600.500_machines_V-C1-4.V-C1-6_end")
+  possible = drawn(tab, ".piece:not(.blocked)")
+  expect possible.size == 18 and verdict(tab).contains(" 65 of 83 ")
+  pick(tab, "ST-C1")
+  tab.click("Do that")
+  still_possible = drawn(tab, ".piece:not(.blocked)")
+  expect possible.filter(tag => not still_possible.has(tag)) == []
+  expect still_possible.has("ST-C1")
+  expect tab.texts(css(".settings output")) == ["3", "3", "3"]
 }
 
 test "fixing them all is one step, which says what it did" {
