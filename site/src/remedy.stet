@@ -25,9 +25,16 @@ spec fn differs_only_in_valves(before: Design, after: Design) -> Bool {
   after == Design { ..before, exceptions: after.exceptions }
 }
 
+// The picked repair is possible, and so is every one that was before. What's new needn't be.
+spec fn serves(before: Design, picked: Item, after: Design) -> Bool {
+  allows(after, picked) and every item in build(before).items() {
+    if allows(before, item) { allows(after, item) }
+  }
+}
+
 // Returns the design with what it needs for this repair to be done while running.
 pub fn allow_repair(design: Design, item: Item) -> Design {
-  claim allows(result, item)
+  claim serves(design, item, result)
   claim keeps_equipment(design, result) and keeps_valves(design, result)
 
   // The dearest things are the first to be taken back.

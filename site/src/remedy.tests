@@ -1,4 +1,6 @@
+import ./design { Pattern }
 import ./samples { Sketch, largest, sound, tagged }
+import ./survey { Survey }
 import ./wording { describe_remedy }
 
 fn advice(design: Design, tag: Str) -> Text {
@@ -40,6 +42,32 @@ test "there's a remedy for any design, and it takes nothing away" (sketch: Sketc
   items = build(design).items()
   expect only_adds(design, allow_repair(design, items[sketch.seed % items.size]))
   expect only_adds(design, make_maintainable(design))
+}
+
+// The tags of the schedule's lines that say Yes. Something that has gone isn't among them.
+fn possible_tags(design: Design) -> List<Text> {
+  Survey(design).entries.filter(entry => entry.is_safe).map(entry => entry.tag)
+}
+
+// The pattern only decides which valves a new machine or ring comes with.
+fn with_pattern(design: Design, pattern: Pattern) -> Design {
+  var same_plant = Design { ..design, pattern, exceptions: [] }
+  for joint in build(design).joints { same_plant.set_valve(joint.site, joint.has_valve) }
+  same_plant
+}
+
+test "advice allows its repair, and blocks none that was possible" (
+  sketch: Sketch,
+  pattern: Pattern,
+) {
+  set_time_limit(120s)
+  design = with_pattern(sketch.design(), pattern)
+  blocked = Survey(design).review.blocked
+  if blocked.is_empty() { return }
+  picked = blocked[sketch.seed % blocked.size].item
+  wanted = possible_tags(design) + [picked.tag()]
+  possible = possible_tags(allow_repair(design, picked))
+  expect wanted.filter(tag => not possible.has(tag)) == []
 }
 
 test "a trimmed plant needs every valve that it has left" {
