@@ -35,6 +35,8 @@ you reload it, if you want its plant.
 1. A plant is called maintainable only if every single isolation leaves each hall its full load.
 2. An isolation closes the nearest valves, and everything inside them counts as lost.
 3. Every drawn valve appears exactly once in the schedule.
+4. Taking the advice for one repair allows it, and never blocks a repair that was possible. The parts
+   and valves that it adds may not be repairable themselves.
 
 The brief leaves the following open, so these are the page's own choices:
 
@@ -53,9 +55,6 @@ The brief leaves the following open, so these are the page's own choices:
 
 The brief doesn't settle these. Each says what the page does today.
 
-- **Should the advice for one repair look after the others?** It doesn't. A machine that it adds has
-  only the pattern's valves, which may be none, so it can block a repair that was possible. It also
-  adds machines up to a full spare, where this repair may need fewer. The verdict stays right.
 - **Should smaller losses ask first too?** Choosing a pattern forgets the valves that were set by
   hand, and removing a hall forgets its load. Undo brings them back until a reload. A number that's
   typed counts only after Enter or leaving the field.

@@ -3,6 +3,7 @@
 import ./design { Design, kw_per_liter }
 import ./names { Item, Site, max_machines }
 import ./pipework { build }
+import ./plant { Plant }
 import ./review { plan_repair, review_plant }
 
 // The halls ask for just as much, and no machine or ring has gone or shrunk.
@@ -32,50 +33,81 @@ spec fn serves(before: Design, picked: Item, after: Design) -> Bool {
   }
 }
 
-// Returns the design with what it needs for this repair to be done while running.
+// Returns the design with what it needs for this repair to be done while running, and for the
+// repairs that were possible to stay so.
 pub fn allow_repair(design: Design, item: Item) -> Design {
   claim serves(design, item, result)
   claim keeps_equipment(design, result) and keeps_valves(design, result)
 
-  // The dearest things are the first to be taken back.
-  var better = with_rings_and_spares(design)
-  better.set_pattern(:double)
-  keep_if_it_allows(
-    item,
-    Design { ..better, chillers: design.chillers, chiller_kw: design.chiller_kw },
-    edit better,
-  )
-  keep_if_it_allows(
-    item,
-    Design { ..better, pumps: design.pumps, pump_flow: design.pump_flow },
-    edit better,
-  )
-  keep_if_it_allows(item, Design { ..better, layout: design.layout }, edit better)
+  plant = build(design)
+  wanted = [item] + plant.items().filter(other => plan_repair(plant, other).is_safe)
+  equipped = with_equipment_for(design, item)
 
-  nearest = plan_repair(build(better), item).isolation.closed.map(joint => joint.site)
-  added = nearest.filter(site => not design.has_valve(site))
-  better = with_valves(
-    Design { ..better, pattern: design.pattern, exceptions: design.exceptions },
-    added,
-    true,
-  )
+  // A valve never blocks another repair, so only those that need one have to be watched.
+  equipped_plant = build(equipped)
+  at_risk = wanted.filter(other => not plan_repair(equipped_plant, other).is_safe)
+  added = valves_worth_trying(plant, equipped, item)
+  var better = with_valves(equipped, added, true)
   for site in added {
-    keep_if_it_allows(item, with_valves(better, [site], false), edit better)
+    keep_if_it_allows(at_risk, with_valves(better, [site], false), edit better)
   }
 
-  if not allows(better, item) {
-    panic("rings, spares and the nearest valves allow any repair")
+  if not allows_all(better, wanted) {
+    panic("valves round a repair and round all that's new allow it, and block nothing")
   }
 
   better
 }
 
+// Adds the machines and rings that no valves could make up for.
+fn with_equipment_for(design: Design, item: Item) -> Design {
+  claim keeps_equipment(design, result)
+  claim result.pattern == design.pattern and result.exceptions == design.exceptions
+
+  // The dearest things are the first to be taken back.
+  var better = with_rings_and_spares(design)
+  better.set_pattern(:double)
+  keep_if_it_allows(
+    [item],
+    Design { ..better, chillers: design.chillers, chiller_kw: design.chiller_kw },
+    edit better,
+  )
+  keep_if_it_allows(
+    [item],
+    Design { ..better, pumps: design.pumps, pump_flow: design.pump_flow },
+    edit better,
+  )
+  keep_if_it_allows([item], Design { ..better, layout: design.layout }, edit better)
+  Design { ..better, pattern: design.pattern, exceptions: design.exceptions }
+}
+
+// The empty sites nearest to the item, and those at new machines and pipes, which would otherwise
+// let water between parts that were apart. They're in the order to do without them, so a new
+// machine keeps valves of its own rather than some on the mains.
+fn valves_worth_trying(before: Plant, equipped: Design, item: Item) -> List<Site> {
+  claim every site in result { not equipped.has_valve(site) }
+
+  complete = build(Design { ..equipped, pattern: :double, exceptions: [] })
+  nearest = plan_repair(complete, item).isolation.closed.map(joint => joint.site)
+  known = Set.of(before.joints.map(joint => joint.site) + nearest)
+  fresh = complete.joints.map(joint => joint.site).filter(site => not known.has(site))
+  sites = fresh.sorted_by(site => site.arm == :branch) + nearest
+  sites.filter(site => not equipped.has_valve(site))
+}
+
 fn allows(design: Design, item: Item) -> Bool { plan_repair(build(design), item).is_safe }
 
-fn keep_if_it_allows(item: Item, take trial: Design, edit best: Design) {
+fn allows_all(design: Design, items: [Item]) -> Bool {
+  claim result == every item in items { allows(design, item) }
+
+  plant = build(design)
+  items.all(item => plan_repair(plant, item).is_safe)
+}
+
+fn keep_if_it_allows(items: [Item], take trial: Design, edit best: Design) {
   claim best == old trial or best == old best
 
-  if allows(trial, item) { best = trial }
+  if allows_all(trial, items) { best = trial }
 }
 
 // Returns the design with what it needs for every repair. Nothing is taken out of it.
