@@ -25,6 +25,30 @@ test "following the advice leaves possible every repair that was" {
   expect tab.texts(css(".settings output")) == ["3", "3", "3"]
 }
 
+test "the advice buys a spare only of the kind of machine that the repair takes out" {
+  set_time_limit(120s)
+  (plant, tag, remedy) = each(
+    ("ring_1_1200_3_50", "P2", "add 1 chiller"),
+    ("ring_1_1200_3_50", "CH1", "add 2 chillers"),
+    ("ring_3_1200_1_50", "CH2", "add 1 pump"),
+    ("ring_6_300_3_50", "P2", "use 367 kW chillers"),
+    ("ring_6_300_3_50", "CH1", "use 440 kW chillers"),
+  )
+
+  tab = open_tab("/#{plant}_700.600.500.400_double__end")
+  pick(tab, tag)
+  expect tab.texts(css(".advice p")) == ["To allow it, {remedy}."]
+  tab.click("Do that")
+  expect tab.is_visible("Can be done while running")
+}
+
+test "a chiller that's added has the pattern's valves, and needn't be repairable itself" {
+  tab = open_tab("/#ring_1_1200_3_50_700.600.500.400_double__end")
+  pick(tab, "P2")
+  tab.click("Do that")
+  expect verdict(tab) == "Not maintainable: 18 of 143 repairs can't be done while running."
+}
+
 test "fixing them all is one step, which says what it did" {
   tab = open_tab("/")
   tab.click("Branching")
