@@ -33,10 +33,39 @@ spec fn serves(before: Design, picked: Item, after: Design) -> Bool {
   }
 }
 
+// Nothing that was added can be taken back. The valves that a new machine or ring comes with are
+// part of it.
+spec fn has_nothing_to_spare(before: Design, picked: Item, after: Design) -> Bool {
+  (every lesser: Design {
+    if is_a_step_back(before, after, lesser) { not serves(before, picked, lesser) }
+  })
+    and (every site: Site {
+      if after.has_valve(site) and not before.has_valve(site) {
+        not serves(before, picked, with_valves(after, [site], false))
+      }
+    })
+}
+
+// `lesser` is `after` without one added machine, 1 kW or 1 L/s of added size, or the added rings.
+spec fn is_a_step_back(before: Design, after: Design, lesser: Design) -> Bool {
+  steps = (after.chillers - lesser.chillers)
+    + (after.chiller_kw - lesser.chiller_kw)
+    + (after.pumps - lesser.pumps)
+    + (after.pump_flow - lesser.pump_flow)
+    + Int(after.layout != lesser.layout)
+
+  keeps_equipment(before, lesser)
+    and keeps_equipment(lesser, after)
+    and steps == 1
+    and lesser.pattern == after.pattern
+    and lesser.exceptions == after.exceptions
+}
+
 // Returns the design with what it needs for this repair to be done while running, and for the
 // repairs that were possible to stay so.
 pub fn allow_repair(design: Design, item: Item) -> Design {
   claim serves(design, item, result)
+  claim has_nothing_to_spare(design, item, result)
   claim keeps_equipment(design, result) and keeps_valves(design, result)
 
   plant = build(design)

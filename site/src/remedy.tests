@@ -56,18 +56,75 @@ fn with_pattern(design: Design, pattern: Pattern) -> Design {
   same_plant
 }
 
+// A design, the tags of the repairs that its advice has to allow, and the design that's advised.
+data Advised { before: Design, wanted: List<Text>, after: Design }
+
+fn advise(sketch: Sketch, pattern: Pattern) -> Advised? {
+  before = with_pattern(sketch.design(), pattern)
+  blocked = Survey(before).review.blocked
+  if blocked.is_empty() { return none }
+  picked = blocked[sketch.seed % blocked.size].item
+  wanted = possible_tags(before) + [picked.tag()]
+  Advised { wanted, after: allow_repair(before, picked), before }
+}
+
+fn Advised.blocked_in(self, design: Design) -> List<Text> {
+  possible = possible_tags(design)
+  @wanted.filter(tag => not possible.has(tag))
+}
+
 test "advice allows its repair, and blocks none that was possible" (
   sketch: Sketch,
   pattern: Pattern,
 ) {
   set_time_limit(120s)
-  design = with_pattern(sketch.design(), pattern)
-  blocked = Survey(design).review.blocked
-  if blocked.is_empty() { return }
-  picked = blocked[sketch.seed % blocked.size].item
-  wanted = possible_tags(design) + [picked.tag()]
-  possible = possible_tags(allow_repair(design, picked))
-  expect wanted.filter(tag => not possible.has(tag)) == []
+  advised = advise(sketch, pattern) else return
+  expect advised.blocked_in(advised.after) == []
+}
+
+test "nothing that the advice adds can be taken back" (sketch: Sketch, pattern: Pattern) {
+  set_time_limit(120s)
+  advised = advise(sketch, pattern) else return
+  Advised { before, after, .. } = advised
+  var trials = [
+    Design { ..after, layout: before.layout },
+    Design { ..after, chillers: max(before.chillers, after.chillers - 1) },
+    Design { ..after, chiller_kw: max(before.chiller_kw, after.chiller_kw - 1) },
+    Design { ..after, pumps: max(before.pumps, after.pumps - 1) },
+    Design { ..after, pump_flow: max(before.pump_flow, after.pump_flow - 1) },
+  ].filter(trial => trial != after)
+  for joint in build(after).valves() {
+    if not before.has_valve(joint.site) { trials.push(with_valves(after, [joint.site], false)) }
+  }
+
+  expect trials.filter(trial => advised.blocked_in(trial).is_empty()) == []
+}
+
+test "advice turns to rings, then machines, then larger ones, only when nothing cheaper would do" (
+  sketch: Sketch,
+  pattern: Pattern,
+) {
+  set_time_limit(120s)
+  advised = advise(sketch, pattern) else return
+  Advised { before, after, .. } = advised
+  valved = Design { ..after, pattern: :double, exceptions: [] }
+  ringed = Design { ..valved, layout: :ring }
+  var cheaper = List<Design>()
+  if after.layout != before.layout { cheaper.push(Design { ..valved, layout: before.layout }) }
+  if after.chillers > before.chillers {
+    cheaper.push(Design { ..ringed, chillers: after.chillers - 1 })
+  }
+
+  if after.pumps > before.pumps { cheaper.push(Design { ..ringed, pumps: after.pumps - 1 }) }
+  if after.chiller_kw > before.chiller_kw {
+    cheaper.push(Design { ..ringed, chillers: 6, chiller_kw: after.chiller_kw - 1 })
+  }
+
+  if after.pump_flow > before.pump_flow {
+    cheaper.push(Design { ..ringed, pumps: 6, pump_flow: after.pump_flow - 1 })
+  }
+
+  expect cheaper.filter(trial => advised.blocked_in(trial).is_empty()) == []
 }
 
 test "a trimmed plant needs every valve that it has left" {
