@@ -37,6 +37,10 @@ you reload it, if you want its plant.
 3. Every drawn valve appears exactly once in the schedule.
 4. Taking the advice for one repair allows it, and never blocks a repair that was possible. The parts
    and valves that it adds may not be repairable themselves.
+5. The advice asks for nothing that could be spared: not a machine, a valve, the rings, or 1 kW or
+   1 L/s of size. It prefers valves to rings, and rings to a machine, and makes machines larger only
+   when six are too few. A new machine or ring comes with the pattern's valves, as it would if you
+   added it yourself, and those count as part of it.
 
 The brief leaves the following open, so these are the page's own choices:
 

@@ -7,7 +7,7 @@ import ./wording { describe_remedy }
 import ./workspace
 
 pub view RepairAdvice(item: Item) {
-  live better = allow_repair(workspace.design, item)
+  live better = allow_repair(workspace.survey, item)
 
   <div class="advice">
     <p>"To allow it, {describe_remedy(workspace.design, @better)}."</p>

@@ -5,6 +5,7 @@ import ./names { Item, Site, max_machines }
 import ./pipework { build }
 import ./plant { Plant }
 import ./review { plan_repair, review_plant }
+import ./survey { Survey }
 
 // The halls ask for just as much, and no machine or ring has gone or shrunk.
 spec fn keeps_equipment(before: Design, after: Design) -> Bool {
@@ -27,21 +28,21 @@ spec fn differs_only_in_valves(before: Design, after: Design) -> Bool {
 }
 
 // The picked repair is possible, and so is every one that was before. What's new needn't be.
-spec fn serves(before: Design, picked: Item, after: Design) -> Bool {
-  allows(after, picked) and every item in build(before).items() {
-    if allows(before, item) { allows(after, item) }
+spec fn serves(before: Survey, picked: Item, after: Design) -> Bool {
+  allows(after, picked) and every repair in before.review.repairs {
+    if repair.is_safe { allows(after, repair.item) }
   }
 }
 
 // Nothing that was added can be taken back. The valves that a new machine or ring comes with are
 // part of it.
-spec fn has_nothing_to_spare(before: Design, picked: Item, after: Design) -> Bool {
+spec fn has_nothing_to_spare(before: Survey, picked: Item, after: Design) -> Bool {
   (every lesser: Design {
-    if is_a_step_back(before, after, lesser) { not serves(before, picked, lesser) }
+    if is_a_step_back(before.design, after, lesser) { not serves(before, picked, lesser) }
   })
     and (every site: Site {
-      if after.has_valve(site) and not before.has_valve(site) {
-        not serves(before, picked, with_valves(after, [site], false))
+      if after.has_valve(site) and not before.design.has_valve(site) {
+        not serves(before, picked, without_valve(after, site))
       }
     })
 }
@@ -63,29 +64,85 @@ spec fn is_a_step_back(before: Design, after: Design, lesser: Design) -> Bool {
 
 // Returns the design with what it needs for this repair to be done while running, and for the
 // repairs that were possible to stay so.
-pub fn allow_repair(design: Design, item: Item) -> Design {
-  claim serves(design, item, result)
-  claim has_nothing_to_spare(design, item, result)
-  claim keeps_equipment(design, result) and keeps_valves(design, result)
+pub fn allow_repair(survey: Survey, item: Item) -> Design {
+  claim serves(survey, item, result)
+  claim has_nothing_to_spare(survey, item, result)
+  claim keeps_equipment(survey.design, result) and keeps_valves(survey.design, result)
 
-  plant = build(design)
-  wanted = [item] + plant.items().filter(other => plan_repair(plant, other).is_safe)
+  Survey { design, plant, review, .. } = survey
+  possible = review.repairs.filter(repair => repair.is_safe).map(repair => repair.item)
   equipped = with_equipment_for(design, item)
 
-  // A valve never blocks another repair, so only those that need one have to be watched.
-  equipped_plant = build(equipped)
-  at_risk = wanted.filter(other => not plan_repair(equipped_plant, other).is_safe)
+  // A valve never blocks a repair, so only those that new equipment blocks have to be watched.
+  var watched: List<Item> = [item]
+  if equipped != design { watched.append(blocked_among(equipped, possible)) }
   added = valves_worth_trying(plant, equipped, item)
-  var better = with_valves(equipped, added, true)
-  for site in added {
-    keep_if_it_allows(at_risk, with_valves(better, [site], false), edit better)
+  better = pare_down(design, with_valves(equipped, added, true), added, watched)
+  prove every other in watched {
+    other == item or any repair in review.repairs { repair.is_safe and repair.item == other }
   }
 
-  if not allows_all(better, wanted) {
+  if not allows_all(better, [item] + possible) {
     panic("valves round a repair and round all that's new allow it, and block nothing")
   }
 
   better
+}
+
+// Takes back what `after` adds to `before`, until the items' repairs need all that's left. Its
+// added valves are at the sites in `added`, and the first of those are the first to go.
+fn pare_down(before: Design, take after: Design, added: [Site], items: [Item]) -> Design {
+  proved require keeps_equipment(before, after) and keeps_valves(before, after)
+  proved require every site: Site {
+    added.has(site) == (after.has_valve(site) and not before.has_valve(site))
+  }
+
+  claim keeps_equipment(before, result) and keeps_valves(before, result)
+  claim every lesser: Design {
+    if is_a_step_back(before, result, lesser) {
+      any item in items { not allows(lesser, item) }
+    }
+  }
+
+  claim every site: Site {
+    if result.has_valve(site) and not before.has_valve(site) {
+      any item in items { not allows(without_valve(result, site), item) }
+    }
+  }
+
+  loop {
+    invariant every site: Site {
+      if after.has_valve(site) { before.has_valve(site) or added.has(site) }
+    }
+
+    fitted = added.filter(site => after.has_valve(site))
+    trials = fitted.map(site => without_valve(after, site)) + steps_back(before, after)
+    after = trials.first_where(trial => allows_all(trial, items)) else return after
+  }
+}
+
+fn without_valve(design: Design, site: Site) -> Design { with_valves(design, [site], false) }
+
+fn steps_back(before: Design, after: Design) -> List<Design> {
+  proved require keeps_equipment(before, after)
+  claim every design: Design { result.has(design) == is_a_step_back(before, after, design) }
+
+  var lesser = List<Design>()
+  if after.layout != before.layout { lesser.push(Design { ..after, layout: before.layout }) }
+  if after.chillers > before.chillers {
+    lesser.push(Design { ..after, chillers: after.chillers - 1 })
+  }
+
+  if after.chiller_kw > before.chiller_kw {
+    lesser.push(Design { ..after, chiller_kw: after.chiller_kw - 1 })
+  }
+
+  if after.pumps > before.pumps { lesser.push(Design { ..after, pumps: after.pumps - 1 }) }
+  if after.pump_flow > before.pump_flow {
+    lesser.push(Design { ..after, pump_flow: after.pump_flow - 1 })
+  }
+
+  lesser
 }
 
 // Adds the machines and rings that no valves could make up for.
@@ -93,20 +150,13 @@ fn with_equipment_for(design: Design, item: Item) -> Design {
   claim keeps_equipment(design, result)
   claim result.pattern == design.pattern and result.exceptions == design.exceptions
 
-  // The dearest things are the first to be taken back.
+  // The dearest things are the first to be taken back, which are the spares.
+  Design { chillers, chiller_kw, pumps, pump_flow, .. } = with_rings_and_spares(design, spares: 0)
   var better = with_rings_and_spares(design)
   better.set_pattern(:double)
-  keep_if_it_allows(
-    [item],
-    Design { ..better, chillers: design.chillers, chiller_kw: design.chiller_kw },
-    edit better,
-  )
-  keep_if_it_allows(
-    [item],
-    Design { ..better, pumps: design.pumps, pump_flow: design.pump_flow },
-    edit better,
-  )
-  keep_if_it_allows([item], Design { ..better, layout: design.layout }, edit better)
+  keep_if_it_allows(item, Design { ..better, chillers, chiller_kw }, edit better)
+  keep_if_it_allows(item, Design { ..better, pumps, pump_flow }, edit better)
+  keep_if_it_allows(item, Design { ..better, layout: design.layout }, edit better)
   Design { ..better, pattern: design.pattern, exceptions: design.exceptions }
 }
 
@@ -133,10 +183,17 @@ fn allows_all(design: Design, items: [Item]) -> Bool {
   items.all(item => plan_repair(plant, item).is_safe)
 }
 
-fn keep_if_it_allows(items: [Item], take trial: Design, edit best: Design) {
+fn blocked_among(design: Design, items: [Item]) -> List<Item> {
+  claim every item in result { items.has(item) }
+
+  plant = build(design)
+  items.filter(item => not plan_repair(plant, item).is_safe)
+}
+
+fn keep_if_it_allows(item: Item, take trial: Design, edit best: Design) {
   claim best == old trial or best == old best
 
-  if allows_all(trial, items) { best = trial }
+  if allows(trial, item) { best = trial }
 }
 
 // Returns the design with what it needs for every repair. Nothing is taken out of it.
@@ -198,15 +255,16 @@ fn with_valves(take design: Design, sites: [Site], is_fitted: Bool) -> Design {
 }
 
 // Machines are only made larger if there's no room for enough of the present size.
-fn with_rings_and_spares(take design: Design) -> Design {
+fn with_rings_and_spares(take design: Design, spares: Int = 1) -> Design {
+  require 0 <= spares <= 1
   claim keeps_equipment(old design, result)
   claim result.pattern == (old design).pattern and result.exceptions == (old design).exceptions
 
-  least_kw = design.load().ceil_div(max_machines - 1)
+  least_kw = design.load().ceil_div(max_machines - spares)
   design.layout = :ring
   design.chiller_kw = max(design.chiller_kw, least_kw)
   design.pump_flow = max(design.pump_flow, least_kw.ceil_div(kw_per_liter))
-  design.chillers = max(design.chillers, design.chillers_needed() + 1)
-  design.pumps = max(design.pumps, design.pumps_needed() + 1)
+  design.chillers = max(design.chillers, design.chillers_needed() + spares)
+  design.pumps = max(design.pumps, design.pumps_needed() + spares)
   design
 }

@@ -1,10 +1,10 @@
+import random
 import ./design { Pattern }
 import ./samples { Sketch, largest, sound, tagged }
-import ./survey { Survey }
 import ./wording { describe_remedy }
 
 fn advice(design: Design, tag: Str) -> Text {
-  describe_remedy(design, allow_repair(design, tagged(build(design), tag)))
+  describe_remedy(design, allow_repair(Survey(design), tagged(build(design), tag)))
 }
 
 test "the advice for a repair names only what that repair needs" {
@@ -40,7 +40,7 @@ test "there's a remedy for any design, and it takes nothing away" (sketch: Sketc
   set_time_limit(120s)
   design = sketch.design()
   items = build(design).items()
-  expect only_adds(design, allow_repair(design, items[sketch.seed % items.size]))
+  expect only_adds(design, allow_repair(Survey(design), items[sketch.seed % items.size]))
   expect only_adds(design, make_maintainable(design))
 }
 
@@ -49,9 +49,14 @@ fn possible_tags(design: Design) -> List<Text> {
   Survey(design).entries.filter(entry => entry.is_safe).map(entry => entry.tag)
 }
 
-// The pattern only decides which valves a new machine or ring comes with.
-fn with_pattern(design: Design, pattern: Pattern) -> Design {
-  var same_plant = Design { ..design, pattern, exceptions: [] }
+// The sketch's plant, in which a new machine or ring would come with the pattern's valves. For half
+// of the sketches, some of those were changed by hand before it was taken away.
+fn with_pattern(sketch: Sketch, pattern: Pattern) -> Design {
+  design = sketch.design()
+  var rng = random.new(sketch.seed)
+  sites = build(largest).joints.map(joint => joint.site)
+  exceptions = sites.filter(_ => sketch.seed % 2 == 0 and rng.below(3) == 0)
+  var same_plant = Design { ..design, pattern, exceptions }
   for joint in build(design).joints { same_plant.set_valve(joint.site, joint.has_valve) }
   same_plant
 }
@@ -60,12 +65,13 @@ fn with_pattern(design: Design, pattern: Pattern) -> Design {
 data Advised { before: Design, wanted: List<Text>, after: Design }
 
 fn advise(sketch: Sketch, pattern: Pattern) -> Advised? {
-  before = with_pattern(sketch.design(), pattern)
-  blocked = Survey(before).review.blocked
+  before = with_pattern(sketch, pattern)
+  survey = Survey(before)
+  blocked = survey.review.blocked
   if blocked.is_empty() { return none }
   picked = blocked[sketch.seed % blocked.size].item
   wanted = possible_tags(before) + [picked.tag()]
-  Advised { wanted, after: allow_repair(before, picked), before }
+  Advised { wanted, after: allow_repair(survey, picked), before }
 }
 
 fn Advised.blocked_in(self, design: Design) -> List<Text> {
@@ -94,7 +100,7 @@ test "nothing that the advice adds can be taken back" (sketch: Sketch, pattern: 
     Design { ..after, pump_flow: max(before.pump_flow, after.pump_flow - 1) },
   ].filter(trial => trial != after)
   for joint in build(after).valves() {
-    if not before.has_valve(joint.site) { trials.push(with_valves(after, [joint.site], false)) }
+    if not before.has_valve(joint.site) { trials.push(without_valve(after, joint.site)) }
   }
 
   expect trials.filter(trial => advised.blocked_in(trial).is_empty()) == []
@@ -125,6 +131,25 @@ test "advice turns to rings, then machines, then larger ones, only when nothing 
   }
 
   expect cheaper.filter(trial => advised.blocked_in(trial).is_empty()) == []
+}
+
+test "a new chiller gets a valve of its own, where that does the job of those on the mains" {
+  sketch = Sketch {
+    layout: :ring,
+    chillers: 4,
+    chiller_size: 1,
+    pumps: 4,
+    pump_size: 1,
+    last_hall: 2,
+    sizes: :uneven,
+    seed: 27,
+  }
+
+  design = with_pattern(sketch, :bare)
+  better = allow_repair(Survey(design), tagged(build(design), "V-CH4-5"))
+  added = build(better).valves().filter(joint => not design.has_valve(joint.site))
+  expect better.chillers == 5
+  expect added.map(joint => joint.site.tag()) == ["V-CH5-2", "V-CH5-6"]
 }
 
 test "a trimmed plant needs every valve that it has left" {

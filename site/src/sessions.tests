@@ -98,7 +98,7 @@ fn Session.carry_out(edit self, step: Step) {
     :take_advice => if not survey.review.is_maintainable() {
       @show_next(survey)
       @tab.click("Do that")
-      @change_to(allow_repair(@design, @picked else panic("a blocked repair is showing")))
+      @change_to(allow_repair(survey, @picked else panic("a blocked repair is showing")))
     }
     :mend_or_trim => {
       if not survey.review.is_maintainable() {

@@ -18,7 +18,7 @@ pub var selected: Item? = none
 live saved = storage.slot("design", first_design, on.outside_change: @history.clear())
 
 pub live design = @saved.value
-live survey = Survey(@design)
+pub live survey = Survey(@design)
 pub live plant = @survey.plant
 pub live sheet = Sheet(@design)
 pub live review = @survey.review
