@@ -74,6 +74,20 @@ test "unneeded valves can be taken out, but only once" {
   expect tab.is_visible("It needs every valve that it has.")
 }
 
+test "taking out unneeded valves leaves each machine its own" {
+  set_time_limit(120s)
+  tab = open_tab("/")
+  tab.click("Fix them all")
+  tab.click("Take out unneeded valves")
+  valves = drawn(tab, ".piece").filter(tag => tag.starts_with("V-"))
+  expect valves.count(tag => tag.ends_with("-1") or tag.ends_with("-2")) == 28
+  expect valves.size < 72 and verdict(tab).starts_with("Maintainable")
+  pick(tab, "CH2")
+  expect tab.texts(css(".to-close code")) == ["V-CH2-1", "V-CH2-2"]
+  tab.click("Take out unneeded valves")
+  expect tab.is_visible("It needs every valve on its mains.")
+}
+
 test "a double click on the fix doesn't go on to press the button that takes its place" {
   tab = open_tab("/")
   tab.resize(1440, 900)
