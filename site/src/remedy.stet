@@ -1,7 +1,7 @@
 // Suggests changes to a design. Each search starts from a plant that has everything, and takes back
 // whatever turns out not to be needed. Its answer is then judged as any other design would be.
 import ./design { Design, kw_per_liter }
-import ./names { Item, Site, max_machines }
+import ./names { Item, Site, Tee, max_machines }
 import ./pipework { build }
 import ./plant { Plant }
 import ./review { plan_repair, review_plant }
@@ -211,6 +211,12 @@ pub fn make_maintainable(design: Design) -> Design {
 pub fn trim_valves(design: Design) -> Design {
   claim is_maintainable(result)
   claim differs_only_in_valves(design, result) and keeps_valves(result, design)
+
+  // A machine that could be shut off by its own inlet or outlet valve still can.
+  claim every tee: Tee {
+    own = Site { tee, arm: :branch }
+    result.has_valve(own) == design.has_valve(own)
+  }
 
   // People expect a machine to have valves of its own, so those go last.
   sites = build(design).valves().map(joint => joint.site)
