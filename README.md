@@ -17,7 +17,7 @@ It's written in Stet, whose pages are experimental, and it has only been tried i
   lost inside them, where the water goes instead, and what each hall gets. Whatever is marked in red
   can't be repaired while running.
 - **Mend it.** Each blocked repair comes with a change that would allow it, and **Fix them all** makes
-  the whole plant maintainable. You can then take out the valves that it doesn't need.
+  the whole plant maintainable. You can then take out the valves that its mains don't need.
 - **The results** are below the drawing: the repairs that can't be done while running, and the
   equipment schedule. Both download as CSV, and a printout has every line of the one that's open.
 
@@ -41,6 +41,8 @@ you reload it, if you want its plant.
    1 L/s of size. It prefers valves to rings, and rings to a machine, and makes machines larger only
    when six are too few. A new machine or ring comes with the pattern's valves, as it would if you
    added it yourself, and those count as part of it.
+6. Taking out unneeded valves leaves the plant maintainable, and every machine with the inlet and
+   outlet valves that it had. Each valve that's left on the mains is needed.
 
 The brief leaves the following open, so these are the page's own choices:
 

@@ -32,7 +32,7 @@ pub view TrimButton() {
     saved = before - workspace.plant.valves().size
     toasts.show(
       if saved == 0 {
-        "It needs every valve that it has."
+        "It needs every valve on its mains."
       } else {
         "Took out {saved} of the {before} valves."
       }

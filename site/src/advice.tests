@@ -71,7 +71,7 @@ test "unneeded valves can be taken out, but only once" {
   expect left < 84 and tab.is_visible("Took out {84 - left} of the 84 valves.")
   expect verdict(tab) == "Maintainable: All {70 + left} repairs can be done while running."
   tab.click("Take out unneeded valves")
-  expect tab.is_visible("It needs every valve that it has.")
+  expect tab.is_visible("It needs every valve on its mains.")
 }
 
 test "taking out unneeded valves leaves each machine its own" {

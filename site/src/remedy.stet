@@ -206,8 +206,8 @@ pub fn make_maintainable(design: Design) -> Design {
   without_unneeded(with_valves(better, added, true), added)
 }
 
-// Takes valves out of a maintainable design until it needs every one that's left. Another choice of
-// valves might be smaller still.
+// Takes valves off a maintainable design's mains until it needs every one that's left there.
+// Another choice of valves might be smaller still.
 pub fn trim_valves(design: Design) -> Design {
   claim is_maintainable(result)
   claim differs_only_in_valves(design, result) and keeps_valves(result, design)
@@ -218,9 +218,8 @@ pub fn trim_valves(design: Design) -> Design {
     result.has_valve(own) == design.has_valve(own)
   }
 
-  // People expect a machine to have valves of its own, so those go last.
   sites = build(design).valves().map(joint => joint.site)
-  without_unneeded(design, sites.sorted_by(site => site.arm == :branch))
+  without_unneeded(design, sites.filter(site => site.arm != :branch))
 }
 
 fn is_maintainable(design: Design) -> Bool { review_plant(build(design)).is_maintainable() }
@@ -234,7 +233,7 @@ fn without_unneeded(design: Design, sites: [Site]) -> Design {
 
   var lean = design
   for site in sites {
-    trial = with_valves(lean, [site], false)
+    trial = without_valve(lean, site)
     if allows_repairs_near(trial, site) { lean = trial }
   }
 

@@ -152,10 +152,17 @@ test "a new chiller gets a valve of its own, where that does the job of those on
   expect added.map(joint => joint.site.tag()) == ["V-CH5-2", "V-CH5-6"]
 }
 
-test "a trimmed plant needs every valve that it has left" {
+test "a trimmed plant needs every valve that it has left on its mains" {
   set_time_limit(120s)
   lean = trim_valves(Design { ..sound, chillers: each(3, 5) })
   for joint in build(lean).valves() {
-    expect not is_maintainable(with_valves(lean, [joint.site], false))
+    if joint.site.arm != :branch { expect not is_maintainable(without_valve(lean, joint.site)) }
   }
+}
+
+test "whatever the plant, no valve on its mains is left to spare after trimming" (sketch: Sketch) {
+  set_time_limit(120s)
+  lean = trim_valves(make_maintainable(sketch.design()))
+  on_mains = build(lean).valves().filter(joint => joint.site.arm != :branch)
+  expect not is_maintainable(without_valve(lean, on_mains[sketch.seed % on_mains.size].site))
 }
