@@ -1,7 +1,14 @@
-import test_tabs { css, open_tab }
+import test_tabs { BrowserTab, css, open_tab }
 import ./steps { enter, verdict }
 
 with test_tabs
+
+const chiller_rule = "Chiller size has to be a whole number from 1 to 99,999 kW."
+
+// The page's own toasts, and whatever Stet says of a field by itself.
+fn messages(tab: BrowserTab) -> List<Text> {
+  tab.texts(css(".toast > :not(button), #notices > *, .field-error"))
+}
 
 test "a second valve between tees makes the first plant maintainable, but only as a ring" {
   tab = open_tab("/")
@@ -48,4 +55,33 @@ test "a size that makes no sense leaves the plant as it was" {
   }
 
   expect tab.is_visible("Chiller size has to be from 1 to 99,999 kW.")
+}
+
+test "a mistyped size or load is told what it has to be" {
+  set_time_limit(120s)
+  (field, typed, kept, message) = each(
+    ("Chiller size in kW", "1500.5", "1200", chiller_rule),
+    ("Chiller size in kW", "abc", "1200", chiller_rule),
+    ("Chiller size in kW", "0", "1200", chiller_rule),
+    ("Chiller size in kW", "100000", "1200", chiller_rule),
+    ("Chiller size in kW", "", "1200", chiller_rule),
+    (
+      "Hall B load in kW",
+      "12.5",
+      "600",
+      "Hall B load has to be a whole number from 1 to 50,000 kW.",
+    ),
+  )
+
+  tab = open_tab("/")
+  enter(tab, field, typed)
+  tab.press("tab")
+  expect messages(tab) == [message]
+  expect tab.value(field) == kept and tab.is_disabled("Undo")
+}
+
+test "a size can be typed with its comma" {
+  tab = open_tab("/")
+  enter(tab, "Chiller size in kW", "1,500")
+  expect tab.texts(css(".caption text")).has("3 × 1,500 kW") and messages(tab) == []
 }
