@@ -85,3 +85,44 @@ test "a size can be typed with its comma" {
   enter(tab, "Chiller size in kW", "1,500")
   expect tab.texts(css(".caption text")).has("3 × 1,500 kW") and messages(tab) == []
 }
+
+// The ways to type a number, and whether each is a whole number.
+fn spellings(number: Int) -> List<(Text, Bool)> {
+  whole: List<Text> = ["{number}", number.with_commas(), " {number} "]
+  others: List<Text> = ["{number}.5", "{number},5", "{number} kW", "{number}e1", "", " ", "many"]
+  whole.map(text => (text, true)) + others.map(text => (text, false))
+}
+
+test "each field takes a whole number in its range, and answers all else with its one rule" {
+  set_time_limit(300s)
+  tab = open_tab("/#ring_1_900_1_40_500.400_bare__end")
+  fields = [
+    ("Chiller size", "kW", 99_999),
+    ("Pump size", "L/s", 9_999),
+    ("Hall A load", "kW", 50_000),
+    ("Hall B load", "kW", 50_000),
+  ]
+
+  expect tab.count(css(".settings input")) == fields.size
+  (label, unit, most) = fields[each(0..fields.size)]
+  field = "{label} in {unit}"
+  rule = "{label} has to be a whole number from 1 to {most.with_commas()} {unit}."
+  for number in [-1, 0, 1, most, most + 1, Int.max_value()] {
+    for (typed, is_whole) in spellings(number) {
+      enter(tab, field, "77")
+      saved = tab.stored(:local, "design")
+      tab.type(field, typed)
+      tab.press(if number % 2 == 0 { "enter" } else { "tab" })
+      tab.focus("Ring")
+      if is_whole and 1 <= number <= most {
+        expect (typed, messages(tab)) == (typed, [])
+        tab.reload()
+        expect tab.value(field) == "{number}"
+      } else {
+        expect (typed, messages(tab)) == (typed, [rule])
+        expect tab.value(field) == "77" and tab.stored(:local, "design") == saved
+        tab.click("Dismiss")
+      }
+    }
+  }
+}
