@@ -30,6 +30,10 @@ behind makes an edit to the newest plant, and shows you that plant in place of a
 that couldn't save says so, and won't save over what another has saved since. Copy its link before
 you reload it, if you want its plant.
 
+A size or a load is a whole number, and counts once you press Enter or leave its field. It can be
+typed as 1,500, unless your browser's language has a decimal comma. Anything else leaves the plant as
+it was, and you're told what the field takes.
+
 ## The rules
 
 1. A plant is called maintainable only if every single isolation leaves each hall its full load.

@@ -123,11 +123,22 @@ view HallSettings() {
 }
 
 view Amount(label: Str, unit: Str, amount: Int, most: Int, on.enter: Int) {
-  fn enter(typed: Int) {
-    if 1 <= typed <= most {
-      on.enter(typed)
+  // A handler that names `value` isn't run for text that isn't a number. A tied var is none then.
+  var typed: Int? = amount
+
+  task follow_amount {
+    restart on amount
+
+    @typed = amount
+  }
+
+  fn enter() {
+    if @typed is some(number) and 1 <= number <= most {
+      on.enter(number)
     } else {
-      toasts.show("{label} has to be from 1 to {most.with_commas()} {unit}.", kind: :warning)
+      rule = "{label} has to be a whole number from 1 to {most.with_commas()} {unit}."
+      toasts.show(rule, kind: :warning)
+      @typed = amount
     }
   }
 
@@ -135,8 +146,8 @@ view Amount(label: Str, unit: Str, amount: Int, most: Int, on.enter: Int) {
     <input
       aria-label="{label} in {unit}"
       inputmode="numeric"
-      value={amount}
-      on.change={enter(value)}
+      value={edit @typed}
+      on.change={enter()}
     />
     {unit}
   </span>

@@ -54,7 +54,7 @@ test "a size that makes no sense leaves the plant as it was" {
     expect tab.value("Chiller size in kW") == "1200"
   }
 
-  expect tab.is_visible("Chiller size has to be from 1 to 99,999 kW.")
+  expect messages(tab) == List.filled(5, Text(chiller_rule))
 }
 
 test "a mistyped size or load is told what it has to be" {
@@ -78,6 +78,15 @@ test "a mistyped size or load is told what it has to be" {
   tab.press("tab")
   expect messages(tab) == [message]
   expect tab.value(field) == kept and tab.is_disabled("Undo")
+}
+
+test "a click elsewhere gets the same one message, and does its own job" {
+  tab = open_tab("/")
+  tab.resize(1440, 900)
+  tab.type("Chiller size in kW", "1500.5")
+  tab.click("Add a pump")
+  expect messages(tab) == [chiller_rule] and tab.value("Chiller size in kW") == "1200"
+  expect tab.texts(css("output")) == ["3", "4", "4"]
 }
 
 test "a size can be typed with its comma" {
@@ -105,23 +114,24 @@ test "each field takes a whole number in its range, and answers all else with it
 
   expect tab.count(css(".settings input")) == fields.size
   (label, unit, most) = fields[each(0..fields.size)]
-  field = "{label} in {unit}"
+  field = css("input[aria-label='{label} in {unit}']")
   rule = "{label} has to be a whole number from 1 to {most.with_commas()} {unit}."
+  enter(tab, field, "77")
+  saved = tab.stored(:local, "design")
   for number in [-1, 0, 1, most, most + 1, Int.max_value()] {
     for (typed, is_whole) in spellings(number) {
-      enter(tab, field, "77")
-      saved = tab.stored(:local, "design")
       tab.type(field, typed)
       tab.press(if number % 2 == 0 { "enter" } else { "tab" })
-      tab.focus("Ring")
+      tab.focus(css(".settings select"))
       if is_whole and 1 <= number <= most {
         expect (typed, messages(tab)) == (typed, [])
         tab.reload()
         expect tab.value(field) == "{number}"
+        enter(tab, field, "77")
       } else {
         expect (typed, messages(tab)) == (typed, [rule])
         expect tab.value(field) == "77" and tab.stored(:local, "design") == saved
-        tab.click("Dismiss")
+        tab.click(css(".toast button"))
       }
     }
   }
