@@ -31,6 +31,34 @@ test "a saved plant that breaks the limits gives way to the first one" {
   expect tab.texts(css("output")) == ["3", "3", "4"]
 }
 
+const unreadable = "Your saved plant couldn't be read, so this is the starting plant."
+
+// Returns a tab that has just opened with half of a saved plant.
+fn tab_with_damaged_plant() -> BrowserTab {
+  tab = open_tab("/")
+  tab.click("Add a hall")
+  text = tab.stored(:local, "design") else panic("each change is saved")
+  tab.store(:local, "design", text[..text.size / 2], is_heard: false)
+  tab.reload()
+  tab
+}
+
+test "a saved plant that was cut short is reported, until the plant is changed" {
+  tab = tab_with_damaged_plant()
+  expect tab.texts(css("output")) == ["3", "3", "4"] and tab.is_visible(unreadable)
+  tab.click("Add a pump")
+  expect not tab.is_visible(unreadable)
+  tab.reload()
+  expect tab.texts(css("output")) == ["3", "4", "4"] and not tab.is_visible(unreadable)
+}
+
+test "a first visit says nothing of a saved plant" {
+  tab = open_tab("/")
+  expect not tab.is_visible(unreadable)
+  tab.reload()
+  expect not tab.is_visible(unreadable)
+}
+
 // Another tab saves a plant with two chillers, two pumps and three halls, while this one is frozen.
 fn miss_a_change(tab: BrowserTab) {
   theirs = Design { ..Example.lowest_bid.design(), chiller_kw: 1300 }
