@@ -6,6 +6,7 @@ import ./design { Design }
 import ./examples { first_design }
 import ./link { write_link }
 import ./samples { largest, sound }
+import ./steps { unreadable }
 
 with test_tabs
 
@@ -131,4 +132,21 @@ test "nothing replaces more than one section of someone's own plant without aski
   }
 
   expect harmful == []
+}
+
+test "the starting plant never passes for a saved one that couldn't be read, until it's changed" {
+  set_time_limit(300s)
+  tab = open_tab("/")
+  start_from(tab, first_design)
+  var misleading = List<Use>()
+  for use in every_use(tab) {
+    tab.store(:local, "design", "damaged")
+    tab.reload()
+    Use.press("Show me one").try_on(tab)
+    use.try_on(tab)
+    is_unchanged = (saved_in(tab) else first_design) == first_design
+    if tab.is_visible(unreadable) != is_unchanged { misleading.push(use) }
+  }
+
+  expect misleading == []
 }

@@ -3,6 +3,8 @@ import test_tabs { BrowserTab, css }
 import ./pipework { build }
 import ./samples { largest }
 
+pub const unreadable = "Your saved plant couldn't be read, so this is the starting plant."
+
 pub fn enter(tab: BrowserTab, field: Str, text: Str) {
   tab.type(field, text)
   tab.press("enter")

@@ -1,7 +1,7 @@
 import json
-import test_tabs { BrowserTab, css, open_tab }
+import test_tabs { BrowserTab, css, open_tab, wait }
 import ./examples { Example }
-import ./steps { enter, verdict }
+import ./steps { enter, unreadable, verdict }
 
 with test_tabs
 
@@ -31,8 +31,6 @@ test "a saved plant that breaks the limits gives way to the first one" {
   expect tab.texts(css("output")) == ["3", "3", "4"]
 }
 
-const unreadable = "Your saved plant couldn't be read, so this is the starting plant."
-
 // Returns a tab that has just opened with half of a saved plant.
 fn tab_with_damaged_plant() -> BrowserTab {
   tab = open_tab("/")
@@ -49,6 +47,50 @@ test "a saved plant that was cut short is reported, until the plant is changed" 
   tab.click("Add a pump")
   expect not tab.is_visible(unreadable)
   tab.reload()
+  expect tab.texts(css("output")) == ["3", "4", "4"] and not tab.is_visible(unreadable)
+}
+
+test "however a saved plant is damaged, the page says so until that's dismissed" {
+  set_time_limit(120s)
+  text = json.encode(Example.lowest_bid.design())
+  damaged: List<Text> = [
+    "",
+    "null",
+    "\{}",
+    "not a plant",
+    text[..text.size - 1],
+    text.replace(`"chillers":2`, `"chillers":7`),
+    text.replace("700,600,500", ""),
+    text.replace("branching", "mesh"),
+  ]
+
+  tab = open_tab("/")
+  for bad in damaged {
+    tab.store(:local, "design", bad)
+    tab.reload()
+    expect (bad, tab.is_visible(unreadable)) == (bad, true)
+    expect tab.texts(css("output")) == ["3", "3", "4"]
+    tab.click("Dismiss")
+    expect not tab.is_visible(unreadable) and tab.stored(:local, "design") == bad
+  }
+}
+
+test "the message outlasts a wait and a refused size, but not a change, even one that isn't saved" {
+  tab = tab_with_damaged_plant()
+  enter(tab, "Chiller size in kW", "abc")
+  wait(10m)
+  expect tab.is_visible(unreadable)
+  tab.set_storage_full(each(false, true))
+  for label in ["Add a pump", "Undo"] {
+    tab.click(label)
+    expect not tab.is_visible(unreadable)
+  }
+}
+
+test "a tab that still has its plant doesn't call that the starting plant" {
+  tab = open_tab("/")
+  tab.click("Add a pump")
+  tab.store(:local, "design", "damaged")
   expect tab.texts(css("output")) == ["3", "4", "4"] and not tab.is_visible(unreadable)
 }
 
