@@ -25,6 +25,9 @@ The plant is kept in your browser, and **Copy link** shares it. A link or an exa
 replaces a plant of your own. Ctrl+Z undoes a change, or in a field, just your typing. Escape reopens
 the valves.
 
+If your saved plant can't be read, the page shows the starting plant, and says so until you dismiss
+that or change the plant. Only a change replaces what was saved, so until then a reload says it again.
+
 All your tabs work on one plant, and a change in one ends the others' Undo. A tab that has fallen
 behind makes an edit to the newest plant, and shows you that plant in place of applying a remedy. One
 that couldn't save says so, and won't save over what another has saved since. Copy its link before
@@ -68,7 +71,6 @@ The brief doesn't settle these. Each says what the page does today.
 - **Should smaller losses ask first too?** Choosing a pattern forgets the valves that were set by
   hand, and removing a hall forgets its load. Undo brings them back until a reload. A number that's
   typed counts only after Enter or leaving the field.
-- **Should the page say when it can't read the saved plant?** It quietly shows the first one.
 - **Should a repair's plan stay closed once its part has gone?** It comes back with the part.
 - **Should one Escape do both jobs?** A tooltip that's showing takes the first.
 - **Should a zoomed drawing follow the keyboard?** Tab can reach a machine or a valve that's out of

@@ -19,6 +19,9 @@
 .masthead p { margin: 0; color: var(--muted-foreground) }
 .toolbar { --gap: 0.15rem }
 
+.lost-plant { display: flex; align-items: center; justify-content: space-between; gap: 1rem; margin-bottom: 1rem }
+.lost-plant p { margin: 0 }
+
 .bench {
   display: grid;
   grid-template: "settings board findings" "reports reports reports" / 15.5rem minmax(0, 1fr) 19rem;
@@ -71,5 +74,5 @@
 
 @media print {
   .bench { display: block }
-  .app :is(.toolbar, .settings, .introduction, .findings button) { display: none }
+  .app :is(.toolbar, .settings, .introduction, .findings button, .lost-plant button) { display: none }
 }

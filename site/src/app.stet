@@ -21,6 +21,7 @@ view Page() {
       </hgroup>
       <Toolbar/>
     </header>
+    <LostPlantNotice/>
     <main class="bench">
       <Board/>
       <aside class="findings" aria-label="Findings" tabindex="-1">
@@ -34,6 +35,18 @@ view Page() {
     <toasts.ToastList/>
     <tooltips.Tooltips/>
   </div>
+}
+
+// This isn't a toast, since it has to go by itself once the plant is changed.
+view LostPlantNotice() {
+  var is_dismissed = false
+
+  if workspace.has_lost_plant and not @is_dismissed {
+    <div class="alert warning lost-plant" role="alert">
+      <p>"Your saved plant couldn't be read, so this is the starting plant."</p>
+      <button class="small" on.click={@is_dismissed = true}>"Dismiss"</button>
+    </div>
+  }
 }
 
 view Introduction() {

@@ -17,6 +17,9 @@ pub var selected: Item? = none
 // Undo would erase what another tab has done, so a change there ends this tab's history.
 live saved = storage.slot("design", first_design, on.outside_change: @history.clear())
 
+// The first plant is standing in for a saved one. A tab that already has a plant keeps it instead.
+pub live has_lost_plant = @saved.is_unreadable and @saved.found is none
+
 pub live design = @saved.value
 pub live survey = Survey(@design)
 pub live plant = @survey.plant
@@ -45,7 +48,11 @@ pub fn newest_design() -> Design {
 
 // After a failed save, the slot doesn't take in another tab's plant. Its `set` would erase that,
 // whereas `change` goes on failing, and says so.
-fn save(next: Design) { @saved.change(it => it = next) }
+fn save(next: Design) {
+  // A press that changes nothing doesn't make the stand-in their own plant.
+  if @has_lost_plant and next == @design { return }
+  @saved.change(it => it = next)
+}
 
 pub fn change(make_change: fn(edit Design)) {
   var next = newest_design()
