@@ -12,10 +12,13 @@ It's written in Stet, whose pages are experimental, and it has only been tried i
 ## Using it
 
 - **Design** the plant: ring or branching mains, a pattern of valves, and up to six each of chillers,
-  pumps and halls. **Fit valves** adds or removes single valves on the drawing.
+  pumps and halls. **Fit valves** adds or removes single valves on the drawing. Choosing a pattern
+  forgets the valves that were set by hand, and removing a hall forgets its load. Neither asks, and
+  Undo brings them back until a reload.
 - **Try a repair** by picking any machine, pipe, tee or valve. You see the valves to close, what's
   lost inside them, where the water goes instead, and what each hall gets. Whatever is marked in red
-  can't be repaired while running.
+  can't be repaired while running. If you remove the part that's picked, its plan goes, and comes
+  back with the part.
 - **Mend it.** Each blocked repair comes with a change that would allow it, and **Fix them all** makes
   the whole plant maintainable. You can then take out the valves that its mains don't need.
 - **The results** are below the drawing: the repairs that can't be done while running, and the
@@ -23,7 +26,8 @@ It's written in Stet, whose pages are experimental, and it has only been tried i
 
 The plant is kept in your browser, and **Copy link** shares it. A link or an example asks before it
 replaces a plant of your own. Ctrl+Z undoes a change, or in a field, just your typing. Escape reopens
-the valves.
+the valves, though a tooltip that's showing takes the first press. A zoomed drawing doesn't follow
+the keyboard, so pan or zoom out if Tab reaches something that's out of view.
 
 If your saved plant can't be read, the page shows the starting plant, and says so until you dismiss
 that or change the plant. Only a change replaces what was saved, so until then a reload says it again.
@@ -64,18 +68,6 @@ The brief leaves the following open, so these are the page's own choices:
   never leak, and nothing else fails during a repair. Pressure, condenser water and power are left
   out. The moving dots only illustrate the direction of flow.
 
-## Open questions
-
-The brief doesn't settle these. Each says what the page does today.
-
-- **Should smaller losses ask first too?** Choosing a pattern forgets the valves that were set by
-  hand, and removing a hall forgets its load. Undo brings them back until a reload. A number that's
-  typed counts only after Enter or leaving the field.
-- **Should a repair's plan stay closed once its part has gone?** It comes back with the part.
-- **Should one Escape do both jobs?** A tooltip that's showing takes the first.
-- **Should a zoomed drawing follow the keyboard?** Tab can reach a machine or a valve that's out of
-  view, until you pan or zoom out.
-
 ## What's proved
 
 These hold for every design, whenever the code returns. That it never panics is only tested. The page
@@ -106,14 +98,18 @@ parts disagree with its design (survey.stet).
   hall and has no shortfall, and the plant is maintainable just when every line passes.
 - **Changes** (design.stet, remedy.stet). Fitting or removing one valve changes nothing else. A remedy
   keeps the halls' loads, never removes or shrinks a machine, never opens a ring, and takes out no
-  valve. Taking out unneeded valves changes nothing else, and fits none.
+  valve. Taking out unneeded valves takes only valves on the mains, changes nothing else, and fits
+  none.
+- **The advice has nothing to spare** (remedy.stet). Without any one machine or extra valve that it
+  adds, or its rings, or 1 kW or 1 L/s of added size, the picked repair or one that was possible
+  would be blocked. That doesn't make it the cheapest advice, or the one with the fewest valves.
 
 ## What's checked as it runs
 
 A failure of either is a panic, and not a wrong answer.
 
-- That a suggested remedy works, and that a trimmed plant is still maintainable, is checked on every
-  call, by the same review.
+- That the advice allows its repair and every one that was possible, and that a fixed or trimmed
+  plant is maintainable, is checked on every call, by the same review.
 - That no two joints have the same site is checked whenever a network is built. The proof that a
   valve is listed once rests on it.
 
@@ -135,8 +131,10 @@ A failure of either is a panic, and not a wrong answer.
   that "Drain the whole plant" means that all of it is lost.
 - That no pipes cross, for every number of machines and halls. The moving dots, each machine's duty,
   the list of those cut off and the count of spares are only tested too.
-- That a remedy is always found, and still has the pipe or valve that's to be repaired.
-- That a trimmed plant needs all its valves. It may not have the fewest possible.
+- That a remedy is always found, and still has every pipe and valve that was there to repair.
+- That the advice turns to rings, more machines and larger ones only when nothing cheaper would do.
+- That a trimmed plant needs all the valves on its mains. It may not have the fewest possible.
+- What each field takes and says, and the notice of a saved plant that can't be read.
 - Saving, printing, the text of links, the keyboard and the layout.
 
 ## The code
@@ -148,4 +146,5 @@ the state, offer.stet opens links' and examples' plants, and app.stet puts the v
 
 The page uses Stet's look, data_table, zoomable, undo, tabs, menus, dialog, toasts, tooltips,
 shortcuts and icons. It leaves out extra/panes, since those fill a parent of fixed size, whereas these
-columns scroll with the page and stack on a phone.
+columns scroll with the page and stack on a phone. The notice of an unreadable plant is the look's
+alert and not a toast, since it has to go when the plant is changed.
