@@ -55,6 +55,24 @@ it was, and you're told what the field takes.
 6. Taking out unneeded valves leaves the plant maintainable, and every machine with the inlet and
    outlet valves that it had. Each valve that's left on the mains is needed.
 
+While there's work under way:
+
+7. Each job holds shut the valves that it would close alone, and everything inside any job's valves is
+   lost. Handing back a job never opens a valve that another job holds shut.
+8. A valve can't be both held shut and repaired. A repair clashes with a job if either is a valve that
+   the other closes, and then it can't be started.
+9. A repair is Yes now only if it clashes with no job, and every hall is cooled with it and all the
+   jobs out together. Otherwise it's No if it would be blocked with no jobs, and else Wait. A job that
+   would leave halls short can still be started, once you've confirmed it.
+10. Halls are served from A onward. Each gets the most that any sharing of the machines could give it
+    without shorting those before it, even when jobs cut the rings into pieces.
+11. No change of design removes a job's part, or alters its valves or what's inside them. One that
+    would is refused whole, and names the earliest such job.
+12. The verdict, the blocked repairs, the advice and all of the schedule but its Now column describe
+    the plant with no jobs.
+13. Jobs belong to the plant, so they're saved, shared, undone and replaced with it. A link is damaged
+    if its jobs repeat, clash or aren't in its plant.
+
 The brief leaves the following open, so these are the page's own choices:
 
 - **Valves are parts too.** Repairing one drains the pipe on both of its sides. That's why a ring
@@ -62,7 +80,6 @@ The brief leaves the following open, so these are the page's own choices:
 - **Water has to go all the way round,** through a pump, a chiller and a hall's cooler, and back to
   the same pump. It goes either way along a main, and only forward through a machine.
 - **Each hall has two coolers,** either of which can carry its whole load.
-- **When cooling is short, halls are served from A onward.**
 - **Chillers are all one size, and so are pumps.** A pump moves 25 kW for each L/s, as at a 6 °C rise.
 - **It checks capacity and connection, and isn't a hydraulic model.** Pipes carry any flow, valves
   never leak, and nothing else fails during a repair. Pressure, condenser water and power are left
