@@ -1,6 +1,7 @@
 // Works out how much cooling each hall still gets when some parts are lost.
 import ./groups { are_joined, group_parts, is_grouping }
 import ./plant { Joint, Machine, Plant }
+import ./pools { best_turns }
 
 // One way for water to go round the plant. `hall` is the position of the cooler's hall.
 pub data Circuit { pump: Machine, chiller: Machine, cooler: Machine, hall: Size }
@@ -191,30 +192,44 @@ fn room_on(plant: Plant, flows: [Flow], circuit: Circuit) -> Int {
 
 fn unused(flows: [Flow], machine: Machine) -> Int { machine.rating - carried(flows, machine) }
 
+// A circuit's chance to bring its hall's cooling up to this many kW, or with none, to its load.
+pub data Turn { circuit: Circuit, up_to: Int? = none }
+
 // Fills each circuit in turn. So the last machines stand by when there's plenty, and the last halls
 // go short when there isn't.
-fn fill(plant: Plant, circuits: [Circuit]) -> List<Flow> {
-  require every circuit in circuits { circuit.hall < plant.halls.size }
-  proved require is_in_hall_order(circuits)
-  claim every flow in result { circuits.has(flow.circuit) }
+fn fill(plant: Plant, turns: [Turn]) -> List<Flow> {
+  require every turn in turns { turn.circuit.hall < plant.halls.size }
+  proved require is_in_hall_order(turns.map(turn => turn.circuit))
+  claim every flow in result {
+    any turn in turns { turn.circuit == flow.circuit }
+  }
+
   claim every machine: Machine { total_through(result, machine) <= machine.rating }
   claim every index, hall in plant.halls { total_to(result, index) <= hall.load }
 
   // No hall is left short while a circuit to it has room.
-  claim every circuit in circuits { is_full(plant, result, circuit) }
+  claim every turn in turns {
+    if turn.up_to is none { is_full(plant, result, turn.circuit) }
+  }
 
   var flows = List<Flow>()
-  for done, circuit in circuits {
-    invariant every flow in flows { circuits[..done].has(flow.circuit) }
+  for done, turn in turns {
+    invariant every flow in flows {
+      any taken in turns[..done] { taken.circuit == flow.circuit }
+    }
 
     // No machine is ever overloaded.
     invariant every machine: Machine { total_through(flows, machine) <= machine.rating }
 
     // No hall ever has more than it needs.
     invariant every index, hall in plant.halls { total_to(flows, index) <= hall.load }
-    invariant every filled in circuits[..done] { is_full(plant, flows, filled) }
+    invariant every taken in turns[..done] {
+      if taken.up_to is none { is_full(plant, flows, taken.circuit) }
+    }
 
-    kw = room_on(plant, flows, circuit)
+    circuit = turn.circuit
+    var kw = room_on(plant, flows, circuit)
+    if turn.up_to is some(most) { kw = min(kw, most - received(flows, circuit.hall)) }
     if kw > 0 { flows.push(Flow { circuit, kw }) }
   }
 
@@ -225,5 +240,13 @@ pub fn share_cooling(plant: Plant, lost: [Bool]) -> List<Flow> {
   claim is_workable(plant, lost, result)
   claim is_shared_in_turn(plant, lost, result)
 
-  fill(plant, intact_circuits(plant, lost))
+  circuits = intact_circuits(plant, lost)
+  plain = circuits.map(circuit => Turn { circuit })
+  flows = fill(plant, plain)
+  if circuits.all(it => received(flows, it.hall) == plant.halls[it.hall].load) { return flows }
+
+  // An earlier hall may have taken machines that a later one needs, when it could have had others.
+  chosen = best_turns(plant, circuits, group_parts(plant.parts.size, live_mains(plant, lost)))
+  if chosen.is_empty() { return flows }
+  fill(plant, (chosen + plain).sorted_by(turn => turn.circuit.hall))
 }

@@ -110,8 +110,9 @@ fn are_same_or_apart(a: Set<Machine>, b: Set<Machine>) -> Bool {
   a == b or not a.any(machine => b.has(machine))
 }
 
-// This is why no choice has to be taken back. Any of a hall's pumps can feed any of its chillers,
-// and two halls share all of those pumps or chillers, or none. So it can't matter which it takes.
+// This is why one repair calls for no choice of pools. Any of a hall's pumps can feed any of its
+// chillers, and two halls share all of those pumps or chillers, or none. So it can't matter which
+// it takes.
 test "each hall draws on one pool of pumps and one of chillers" (sketch: Sketch) {
   set_time_limit(120s)
   plant = build(sketch.design())
@@ -127,5 +128,16 @@ test "each hall draws on one pool of pumps and one of chillers" (sketch: Sketch)
     }
 
     expect pools.all(a => pools.all(b => are_same_or_apart(a, b)))
+  }
+}
+
+test "during one repair, the machines are simply filled in order" (sketch: Sketch) {
+  set_time_limit(120s)
+  plant = build(sketch.design())
+  items = plant.items()
+  for index in Int(sketch.seed) % 9..items.size by 9 {
+    lost = isolate(plant, items[index]).lost
+    in_order = fill(plant, intact_circuits(plant, lost).map(circuit => Turn { circuit }))
+    expect share_cooling(plant, lost) == in_order
   }
 }

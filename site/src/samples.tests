@@ -16,6 +16,14 @@ pub const sound = Design {
   pattern: :double,
 }
 
+// The page's first plant with two valves between tees, which makes it maintainable.
+pub const roomy = Design {
+  ..sound,
+  chiller_kw: 1200,
+  pump_flow: 50,
+  hall_loads: [700, 600, 500, 400],
+}
+
 pub const largest = Design { ..sound, chillers: 6, pumps: 6, hall_loads: List.filled(6, 700) }
 
 pub fn site(unit: Unit, end: End, arm: Arm) -> Site { Site { tee: Tee { unit, end }, arm } }

@@ -1,0 +1,63 @@
+// Chooses which machines each hall draws on, when the mains are in pieces and its choice matters to
+// the halls after it. This only proposes. cooling.stet fills the circuits, and overloads nothing.
+//
+// The machines that join the same two pieces are a pool, and any of them can stand in for another.
+// Only two pieces of a main can have both of its kinds of machine, one at the north and one at the
+// south, and no pipes cross. So the ways round the plant lie side by side, and each shares a pool
+// only with its neighbor. That's why the best sharing comes out in whole kilowatts.
+import ./cooling { Circuit, Turn }
+import ./plant { Machine, Plant }
+import ./simplex { Limit, best_amounts }
+
+// A hall's circuits through one pool of pumps and one of chillers.
+data Route { hall: Size, pumps: Set<Machine>, chillers: Set<Machine>, circuits: List<Circuit> }
+
+// `pieces` gives each part the number of the piece of main that it's in.
+fn routes_among(circuits: [Circuit], pieces: [Int]) -> List<Route> {
+  var found = Map<List<Int>, Route>()
+  for circuit in circuits {
+    Circuit { pump, chiller, cooler, hall } = circuit
+    edit route = found.get_or_insert(
+      [hall, pieces[pump.inlet], pieces[chiller.inlet], pieces[cooler.inlet]],
+      Route { hall, pumps: Set(), chillers: Set(), circuits: [] },
+    )
+
+    route.pumps.add(pump)
+    route.chillers.add(chiller)
+    route.circuits.push(circuit)
+  }
+
+  found.values()
+}
+
+// The kW that each route carries, when each hall has the most that those before it can leave it.
+fn best_sharing(plant: Plant, routes: [Route]) -> List<Int> {
+  var limits = List<Limit>()
+  for index, hall in plant.halls {
+    limits.push(Limit { covers: routes.map(it => it.hall == index), most: hall.load })
+  }
+
+  for pool in routes.map(it => it.pumps) + routes.map(it => it.chillers) {
+    covers = routes.map(it => it.pumps == pool or it.chillers == pool)
+    limit = Limit { covers, most: pool.map(machine => Int(machine.rating)).sum() }
+    if not limits.has(limit) { limits.push(limit) }
+  }
+
+  // A kilowatt for one hall is worth more than one for each of those after it.
+  best_amounts(routes.map(it => 1 << (plant.halls.size - it.hall)), limits)
+}
+
+// The turns that give each route its share. There are none if no hall has a choice of routes.
+pub fn best_turns(plant: Plant, circuits: [Circuit], pieces: [Int]) -> List<Turn> {
+  routes = routes_among(circuits, pieces)
+  if Set.of(routes.map(it => it.hall)).size == routes.size { return [] }
+
+  var turns = List<Turn>(), given = List.filled(plant.halls.size, 0)
+  for index, kw in best_sharing(plant, routes) {
+    route = routes[index]
+    given[route.hall] += kw
+    for circuit in route.circuits { turns.push(Turn { circuit, up_to: given[route.hall] }) }
+  }
+
+  turns
+}
