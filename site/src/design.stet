@@ -1,6 +1,6 @@
 // The choices that a cooling team makes. All the rest is worked out from these.
 import json { Json }
-import ./names { Arm, Site, max_halls, max_machines }
+import ./names { Arm, Item, Site, max_halls, max_machines }
 
 // A liter of water a second carries about 25 kW when it warms by 6 °C.
 pub const kw_per_liter = 25
@@ -46,6 +46,8 @@ pub data Design {
   pattern: Pattern,
   // The sites that have a valve where the pattern has none, or none where it has one.
   exceptions: List<Site> = [],
+  // The repairs that are under way, in the order that they were started.
+  jobs: List<Item> = [],
 } where 1 <= hall_loads.size <= max_halls
 
 pub Design is Json

@@ -1,18 +1,23 @@
 // A design as a short text for a link, such as "ring_3_1200_3_50_700.600_single_V-CH1-5_end".
+// If it has jobs, their tags come before the last word, as in "…_V-CH1-5_P1.CH1_end".
 import ./design { Design, HallLoad, Kilowatts, Layout, LitersPerSecond, MachineCount, Pattern }
+import ./jobs { has_possible_jobs }
 import ./names { Site, max_halls }
+import ./pipework { build }
 
 pub fn write_link(design: Design) -> Text {
   machines = "{design.chillers}_{design.chiller_kw}_{design.pumps}_{design.pump_flow}"
   loads = design.hall_loads.map(load => "{load}").join(".")
   tags = design.exceptions.map(site => site.tag()).join(".")
+  jobs = if design.jobs.is_empty() { "" } else { design.jobs.map(job => job.tag()).join(".") + "_" }
 
   // The last word shows that the link hasn't been cut short, which would lose valves unnoticed.
-  "{design.layout.name}_{machines}_{loads}_{design.pattern.name}_{tags}_end"
+  "{design.layout.name}_{machines}_{loads}_{design.pattern.name}_{tags}_{jobs}end"
 }
 
 pub fn read_link(text: Str) -> Design? {
-  words = text.split('_').list()
+  var words = text.split('_').list()
+  jobs: Str? = if words.size == 10 { words.remove(8) } else { none }
   [layout, chillers, chiller_kw, pumps, pump_flow, loads, pattern, tags, "end"] =
     words else return none
 
@@ -23,7 +28,7 @@ pub fn read_link(text: Str) -> Design? {
     if not tag.is_empty() { exceptions.push(try Site.from_tag(tag)) }
   }
 
-  Design {
+  var design = Design {
     layout: try Layout.from_name(layout),
     chillers: try MachineCount.of(try chillers.to_int()),
     chiller_kw: try Kilowatts.of(try chiller_kw.to_int()),
@@ -33,4 +38,12 @@ pub fn read_link(text: Str) -> Design? {
     pattern: try Pattern.from_name(pattern),
     exceptions,
   }
+
+  job_tags = jobs else return design
+  items = build(design).items()
+  for tag in job_tags.split('.') {
+    design.jobs.push(try items.first_where(it => it.tag() == tag))
+  }
+
+  if has_possible_jobs(design) { design } else { none }
 }

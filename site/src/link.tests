@@ -1,4 +1,4 @@
-import ./samples { Sketch }
+import ./samples { Sketch, roomy, with_jobs }
 
 test "a link reads back as the design that it was made from" (sketch: Sketch, pattern: Pattern) {
   design = Design { ..sketch.design(), pattern }
@@ -14,4 +14,26 @@ test "a link that's cut short or out of range is refused" {
   ] {
     expect read_link(good.replace(from, to)) is none
   }
+}
+
+test "a link keeps its jobs in their order" (sketch: Sketch) {
+  design = sketch.at_work()
+  expect read_link(write_link(design)) == design
+}
+
+const roomy_link = "ring_3_1200_3_50_700.600.500.400_double_"
+
+test "a plant with no jobs has the link that it always had" {
+  expect write_link(roomy) == "{roomy_link}_end" and read_link("{roomy_link}_end") == roomy
+}
+
+test "a link is refused if it's cut short, or its jobs repeat, clash or aren't in its plant" {
+  good = "{roomy_link}_P1.CH1_end"
+  expect read_link(good) == with_jobs(roomy, ["P1", "CH1"])
+  for size in 0..good.size { expect read_link(good[..size]) is none }
+  for jobs in ["CH1.P1.CH1", "CH1.P1.V-CH1-1", "V-CH1-1.CH1", "CH4", "P1.", "", "P1_CH1"] {
+    expect (jobs, read_link("{roomy_link}_{jobs}_end")) == (jobs, none)
+  }
+
+  expect read_link("{roomy_link}V-CH1-5_V-CH1-5_end") is none
 }

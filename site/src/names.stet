@@ -36,6 +36,7 @@ pub type Part = machine(Unit) | tee(Tee) | pipe(Tee)
 
 // Anything that may need repair.
 pub type Item = part(Part) | valve(Site)
+pub Item is Json
 
 pub fn hall_letter(hall: HallIndex) -> Str { "ABCDEF"[hall..hall + 1] }
 

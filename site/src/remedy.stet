@@ -7,9 +7,10 @@ import ./plant { Plant }
 import ./review { plan_repair, review_plant }
 import ./survey { Survey }
 
-// The halls ask for just as much, and no machine or ring has gone or shrunk.
+// The halls ask for just as much, the jobs are the same, and no machine or ring has gone or shrunk.
 spec fn keeps_equipment(before: Design, after: Design) -> Bool {
   after.hall_loads == before.hall_loads
+    and after.jobs == before.jobs
     and after.chillers >= before.chillers
     and after.chiller_kw >= before.chiller_kw
     and after.pumps >= before.pumps

@@ -1,6 +1,7 @@
 // Plants and names for the other tests to share.
 import random
 import ./design { Design, HallLoad, Layout, MachineCount }
+import ./jobs { has_possible_jobs }
 import ./names { Arm, End, HallIndex, Item, Site, Tee, Unit }
 import ./pipework { build }
 import ./plant { Plant }
@@ -30,6 +31,11 @@ pub fn site(unit: Unit, end: End, arm: Arm) -> Site { Site { tee: Tee { unit, en
 
 pub fn tagged(plant: Plant, tag: Str) -> Item {
   plant.items().first_where(item => item.tag() == tag) else panic("nothing has that tag")
+}
+
+pub fn with_jobs(design: Design, tags: [Str]) -> Design {
+  plant = build(design)
+  Design { ..design, jobs: tags.map(tag => tagged(plant, tag)) }
 }
 
 pub type Hundreds = Int where 1 <= it <= 12
@@ -96,6 +102,18 @@ pub fn Sketch.design(self) -> Design {
   tenths_missing = rng.below(7)
   for joint in build(design).joints {
     if rng.below(10) < tenths_missing { design.set_valve(joint.site, false) }
+  }
+
+  design
+}
+
+// The sketch's plant, with up to five jobs under way.
+pub fn Sketch.at_work(self) -> Design {
+  var design = @design(), rng = random.new(@seed)
+  items = build(design).items()
+  for _ in 0..1 + rng.below(5) {
+    design.jobs.push(items[rng.below(items.size)])
+    if not has_possible_jobs(design) { _ = design.jobs.pop() }
   }
 
   design

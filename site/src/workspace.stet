@@ -1,4 +1,5 @@
 // The page's state: the design, the item that's being repaired, and all that follows from them.
+import json
 import storage
 import extra/undo
 import widgets/toasts
@@ -7,6 +8,7 @@ import ./design { Design }
 import ./duty { duty_of }
 import ./examples { first_design }
 import ./isolation { Isolation, items_inside }
+import ./jobs { has_possible_jobs }
 import ./names { Item }
 import ./sheet { Sheet }
 import ./survey { Survey }
@@ -14,8 +16,14 @@ import ./survey { Survey }
 pub var history = undo.History<Design>.new()
 pub var selected: Item? = none
 
+fn read_saved(text: Str) -> Design? {
+  found = try json.try_decode<Design>(text)
+  if has_possible_jobs(found) { found } else { none }
+}
+
 // Undo would erase what another tab has done, so a change there ends this tab's history.
-live saved = storage.slot("design", first_design, on.outside_change: @history.clear())
+live saved =
+  storage.slot("design", first_design, from_text: read_saved, on.outside_change: @history.clear())
 
 // The first plant is standing in for a saved one. A tab that already has a plant keeps it instead.
 pub live has_lost_plant = @saved.is_unreadable and @saved.found is none

@@ -1,6 +1,7 @@
 import json
 import test_tabs { BrowserTab, css, open_tab, wait }
 import ./examples { Example }
+import ./samples { roomy, with_jobs }
 import ./steps { enter, unreadable, verdict }
 
 with test_tabs
@@ -62,6 +63,9 @@ test "however a saved plant is damaged, the page says so until that's dismissed"
     text.replace(`"chillers":2`, `"chillers":7`),
     text.replace("700,600,500", ""),
     text.replace("branching", "mesh"),
+    json.encode(with_jobs(roomy, ["CH1", "CH1"])),
+    json.encode(with_jobs(roomy, ["CH1", "V-CH1-1"])),
+    json.encode(Design { ..with_jobs(roomy, ["CH3"]), chillers: 2 }),
   ]
 
   tab = open_tab("/")
