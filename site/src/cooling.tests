@@ -131,13 +131,16 @@ test "each hall draws on one pool of pumps and one of chillers" (sketch: Sketch)
   }
 }
 
+pub fn fill_in_order(plant: Plant, lost: [Bool]) -> List<Flow> {
+  fill(plant, intact_circuits(plant, lost).map(circuit => Turn { circuit }))
+}
+
 test "during one repair, the machines are simply filled in order" (sketch: Sketch) {
   set_time_limit(120s)
   plant = build(sketch.design())
   items = plant.items()
   for index in Int(sketch.seed) % 9..items.size by 9 {
     lost = isolate(plant, items[index]).lost
-    in_order = fill(plant, intact_circuits(plant, lost).map(circuit => Turn { circuit }))
-    expect share_cooling(plant, lost) == in_order
+    expect share_cooling(plant, lost) == fill_in_order(plant, lost)
   }
 }

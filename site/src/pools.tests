@@ -1,14 +1,15 @@
 import random
-import ./cooling { intact_circuits, received, share_cooling }
+import ./cooling { Flow, fill_in_order, intact_circuits, received, share_cooling }
 import ./design { Design, HallLoad, kw_per_liter }
 import ./names { End, Item, Main, Part }
 import ./pipework { build, pipes_along }
 import ./samples { roomy }
 
-fn shares(plant: Plant, lost: [Bool]) -> List<Int> {
-  flows = share_cooling(plant, lost)
+fn by_hall(plant: Plant, flows: [Flow]) -> List<Int> {
   List.filled_by(plant.halls.size, hall => received(flows, hall))
 }
+
+fn shares(plant: Plant, lost: [Bool]) -> List<Int> { by_hall(plant, share_cooling(plant, lost)) }
 
 fn without(design: Design, tags: [Str]) -> List<Int> {
   plant = build(design)
@@ -65,15 +66,15 @@ fn by_trying_everything(plant: Plant, lost: [Bool]) -> List<Int> {
   given
 }
 
-// Most mains are cut once at each of their two kinds of machine, which leaves two pieces that work.
+// A main that's cut among each of its two kinds of machine is left with two pieces that work. The
+// halls on those only compete if another main joins them, so one is usually left whole.
 fn draw_cuts(design: Design, edit rng: random.Rng) -> List<Part> {
+  whole = [Main.supply, :supply, :returning, :returning, :pumped].get(rng.below(6))
   var cuts = List<Part>()
-  for main in Main.all {
-    pipes = pipes_along(design, main).filter(((from, to)) => from.end == to.end)
-    for end in [End.inlet, End.outlet] {
-      choices = pipes.filter(((from, _)) => from.end == end)
-      if choices.is_empty() or rng.below(8) == 0 { continue }
-      cuts.push(:pipe(choices[rng.below(choices.size)].0))
+  for main in Main.all.filter(main => main != whole) {
+    for end in End.all {
+      pipes = pipes_along(design, main).filter(((from, to)) => from.end == end and to.end == end)
+      cuts.push(:pipe(pipes[rng.below(pipes.size)].0))
     }
   }
 
@@ -84,29 +85,33 @@ fn draw_cuts(design: Design, edit rng: random.Rng) -> List<Part> {
 fn draw_cut_plant(seed: u32, machines: Int, lots: Int) -> (Plant, List<Bool>) {
   var rng = random.new(seed)
   design = Design {
-    layout: if rng.below(6) == 0 { :branching } else { :ring },
-    chillers: 2 + rng.below(machines - 1),
+    layout: if rng.below(3) == 0 { :branching } else { :ring },
+    chillers: machines - rng.below(2),
     chiller_kw: lot * (1 + rng.below(lots)),
-    pumps: 2 + rng.below(machines - 1),
+    pumps: machines - rng.below(2),
     pump_flow: 1 + rng.below(lots),
-    hall_loads: List.filled_by(1 + rng.below(6), _ => HallLoad(lot * (1 + rng.below(lots)))),
+    hall_loads: List.filled_by(2 + rng.below(5), _ => HallLoad(lot * (1 + rng.below(lots)))),
     pattern: :double,
   }
 
   (plant, cuts) = (build(design), draw_cuts(design, edit rng))
-  lost = plant.parts.map(part => cuts.has(part) or rng.below(100) == 0)
+  lost = plant.parts.map(part => cuts.has(part) or rng.below(300) == 0)
   (plant, lost)
 }
 
-test "each hall gets the most that any sharing could give it, after those before it" (seed: u32) {
+// Few plants call for a choice, so this takes many, and counts those where filling in order fails.
+test "each hall gets the most that any sharing could give it, after those before it" {
   set_time_limit(120s)
-  (plant, lost) = if seed % 2 == 0 {
-    draw_cut_plant(seed, 4, 2)
-  } else {
-    draw_cut_plant(seed, 3, 4)
+  (machines, lots) = each((4, 2), (4, 3), (6, 1))
+  var hard_ones = 0
+  for seed in 0..6000 {
+    (plant, lost) = draw_cut_plant(u32(seed), machines, lots)
+    best = by_trying_everything(plant, lost)
+    expect (seed, shares(plant, lost)) == (seed, best)
+    if by_hall(plant, fill_in_order(plant, lost)) != best { hard_ones += 1 }
   }
 
-  expect shares(plant, lost) == by_trying_everything(plant, lost)
+  expect hard_ones >= 20
 }
 
 // The model is too slow for these, but a hall's share can't depend on those after it.
