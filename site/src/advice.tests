@@ -1,5 +1,5 @@
 import test_tabs { css, open_tab }
-import ./steps { drawn, pick, verdict }
+import ./steps { drawn, messages, pick, roomy_with, verdict }
 
 with test_tabs
 
@@ -93,4 +93,20 @@ test "a double click on the fix doesn't go on to press the button that takes its
   tab.resize(1440, 900)
   tab.double_click("Fix them all")
   expect tab.count(css(".drawing .valve")) == 56 + 16
+}
+
+test "a remedy that would disturb a job is refused whole" {
+  set_time_limit(120s)
+  first_plant = "/#ring_3_1200_3_50_700.600.500.400_single__P1.PT-CH2_end"
+  (link, button, job) = each(
+    (Text(first_plant), "Fix them all", "PT-CH2"),
+    (Text(first_plant), "Do that", "PT-CH2"),
+    (roomy_with(["PT-CH2", "SP-A2"]), "Take out unneeded valves", "SP-A2"),
+  )
+
+  tab = open_tab(link)
+  saved = tab.stored(:local, "design")
+  pick(tab, "V-CH1-4")
+  tab.click(button)
+  expect messages(tab) == ["Hand back {job} first."] and tab.stored(:local, "design") == saved
 }

@@ -1,6 +1,6 @@
 // The repairs that are under way, and the valves that they hold shut.
 import ./design { Design }
-import ./isolation { Isolation, isolate, isolates }
+import ./isolation { Isolation, isolate, isolates, items_inside }
 import ./names { Item, Site }
 import ./pipework { build }
 import ./plant { Plant }
@@ -53,4 +53,40 @@ pub fn has_possible_jobs(design: Design) -> Bool {
   }
 
   true
+}
+
+// The job's part is still there, with the same valves round it and the same things inside them.
+spec fn is_undisturbed(before: Plant, after: Plant, item: Item) -> Bool {
+  (was, now) = (job_on(before, item), job_on(after, item))
+  after.items().has(item)
+    and (every site: Site { was.holds(site) == now.holds(site) })
+    and (every other: Item {
+      items_inside(before, was.isolation).has(other)
+        == items_inside(after, now.isolation).has(other)
+    })
+}
+
+// The earliest job that has to be handed back before the design can be changed in this way.
+pub fn first_in_the_way(before: Design, after: Design) -> Item? {
+  claim result
+    == before.jobs.first_where(item => not is_undisturbed(build(before), build(after), item))
+
+  if before.jobs.is_empty() { return none }
+  (was, next) = (build(before), build(after))
+  before.jobs.first_where(item => not leaves_alone(was, next, item))
+}
+
+fn leaves_alone(before: Plant, after: Plant, item: Item) -> Bool {
+  claim result == is_undisturbed(before, after, item)
+
+  (was, now) = (job_on(before, item), job_on(after, item))
+  (was_inside, now_inside) =
+    (items_inside(before, was.isolation), items_inside(after, now.isolation))
+
+  // A change elsewhere can put the same things in another order.
+  after.items().has(item)
+    and was.isolation.closed.all(joint => now.holds(joint.site))
+    and now.isolation.closed.all(joint => was.holds(joint.site))
+    and was_inside.all(other => now_inside.has(other))
+    and now_inside.all(other => was_inside.has(other))
 }

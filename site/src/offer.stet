@@ -16,7 +16,7 @@ pub fn offer_plant(design: Design, question: Str) {
 }
 
 fn accept(design: Design) {
-  if not workspace.replace_design(design) { return }
+  if not workspace.open_plant(design) { return }
   workspace.select(none)
   @waiting = none
 }

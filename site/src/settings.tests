@@ -1,14 +1,9 @@
-import test_tabs { BrowserTab, css, open_tab }
-import ./steps { enter, verdict }
+import test_tabs { css, open_tab }
+import ./steps { enter, messages, roomy_with, toggle_valve, verdict }
 
 with test_tabs
 
 const chiller_rule = "Chiller size has to be a whole number from 1 to 99,999 kW."
-
-// The page's own toasts, and whatever Stet says of a field by itself.
-fn messages(tab: BrowserTab) -> List<Text> {
-  tab.texts(css(".toast > :not(button), #notices > *, .field-error"))
-}
 
 test "a second valve between tees makes the first plant maintainable, but only as a ring" {
   tab = open_tab("/")
@@ -135,4 +130,18 @@ test "each field takes a whole number in its range, and answers all else with it
       }
     }
   }
+}
+
+test "a change that would disturb a job leaves the plant and its controls as they were" {
+  set_time_limit(120s)
+  tab = open_tab(roomy_with(["CH3"]))
+  for label in ["Add a pump", "Undo", "Fit valves"] { tab.click(label) }
+  saved = tab.stored(:local, "design")
+  tab.click("Remove a chiller")
+  toggle_valve(tab, "V-CH3-1")
+  tab.type("Valves", "No valves")
+  expect messages(tab) == List.filled(3, Text("Hand back CH3 first."))
+  expect tab.stored(:local, "design") == saved and tab.is_enabled("Redo")
+  expect tab.texts(css("output")) == ["3", "3", "4"] and tab.value("Valves") == "double"
+  expect tab.is_checked(css(".socket[aria-label^='Fit V-CH3-1']"))
 }

@@ -1,13 +1,22 @@
 // Steps and readings for the page tests to share.
 import test_tabs { BrowserTab, css }
+import ./link { write_link }
 import ./pipework { build }
-import ./samples { largest }
+import ./samples { largest, roomy, with_jobs }
 
 pub const unreadable = "Your saved plant couldn't be read, so this is the starting plant."
 
 pub fn enter(tab: BrowserTab, field: Str, text: Str) {
   tab.type(field, text)
   tab.press("enter")
+}
+
+// The link to the page's first plant with two valves between tees, and these jobs under way.
+pub fn roomy_with(jobs: [Str]) -> Text { "/#{write_link(with_jobs(roomy, jobs))}" }
+
+// The page's own toasts, and whatever Stet says of a field by itself.
+pub fn messages(tab: BrowserTab) -> List<Text> {
+  tab.texts(css(".toast > :not(button), #notices > *, .field-error"))
 }
 
 pub fn verdict(tab: BrowserTab) -> Text { tab.texts(css(".verdict h2, .verdict p")).join(": ") }

@@ -8,7 +8,7 @@ import ./design { Design }
 import ./duty { duty_of }
 import ./examples { first_design }
 import ./isolation { Isolation, items_inside }
-import ./jobs { has_possible_jobs }
+import ./jobs { first_in_the_way, has_possible_jobs }
 import ./names { Item }
 import ./sheet { Sheet }
 import ./survey { Survey }
@@ -62,22 +62,42 @@ fn save(next: Design) {
   @saved.change(it => it = next)
 }
 
-pub fn change(make_change: fn(edit Design)) {
-  var next = newest_design()
-  @history.change(edit next, make_change)
+// Saves a plant as one step that can be undone. The caller has just read the newest.
+fn record(next: Design) {
+  if next != @design { @history.record(@design) }
   save(next)
 }
 
-// Replaces the plant that's showing. If there turns out to be a newer one, which the person hasn't
-// seen, this shows that instead and returns false.
-pub fn replace_design(next: Design) -> ignorable Bool {
-  shown = copy @design
-  if newest_design() != shown {
-    toasts.show("The plant was changed in another tab. Have a look, and try again.", kind: :warning)
+// Every change of design comes through here. It's refused whole if it would disturb a job.
+pub fn change(make_change: fn(edit Design)) -> ignorable Bool {
+  var next = newest_design()
+  make_change(edit next)
+  if first_in_the_way(@design, next) is some(job) {
+    toasts.show("Hand back {job.tag()} first.", kind: :warning)
     return false
   }
 
-  change(it => it = next)
+  record(next)
+  true
+}
+
+// If there turns out to be a newer plant than the one that the person saw, this shows it instead.
+fn is_newest(take seen: Design) -> Bool {
+  if newest_design() == seen { return true }
+  toasts.show("The plant was changed in another tab. Have a look, and try again.", kind: :warning)
+  false
+}
+
+// Makes a change that was worked out for the plant that's showing. Returns false if it's refused.
+pub fn replace_design(next: Design) -> ignorable Bool {
+  is_newest(@design) and change(it => it = next)
+}
+
+// Replaces the plant that's showing, and its jobs along with it. Returns false if there's a newer
+// one.
+pub fn open_plant(next: Design) -> Bool {
+  if not is_newest(@design) { return false }
+  record(next)
   true
 }
 
