@@ -7,6 +7,8 @@
 
 .outcome { color: var(--bad); font-weight: 650 }
 .outcome.passes { color: var(--good) }
+.outcome.waits { color: var(--waiting) }
+.outcome.started { color: var(--job) }
 
 .meters { display: grid; grid-template-columns: auto 1fr auto; gap: 0.2rem 0.6rem }
 .meters li { display: grid; grid-column: 1 / -1; grid-template-columns: subgrid; align-items: center }
@@ -30,5 +32,6 @@
   line-height: 1.2rem;
   text-align: center;
 }
+.to-close .badge { flex: none; margin-inline-start: auto; color: var(--job) }
 
 .tags { display: flex; flex-wrap: wrap; gap: 0.25rem }

@@ -9,6 +9,8 @@
   --radius: 8px;
   --good: light-dark(#0b7048, #5fd9a4);
   --bad: light-dark(#b91f32, #ff8791);
+  --waiting: light-dark(#9a4a00, #ffab5e);
+  --job: light-dark(#a3218e, #ff9bee);
 }
 
 .app { max-width: 120rem; margin-inline: auto; padding: 0 1.25rem 3rem }

@@ -26,7 +26,11 @@ view Page() {
       <Board/>
       <aside class="findings" aria-label="Findings" tabindex="-1">
         <Verdict/>
-        if workspace.repair is some(repair) { <Permit repair={repair}/> } else { <Introduction/> }
+        if workspace.repair is some(repair) and workspace.outlook is some(outlook) {
+          <Permit repair={repair} outlook={outlook}/>
+        } else {
+          <Introduction/>
+        }
       </aside>
       <Settings/>
       <Reports/>

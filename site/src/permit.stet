@@ -1,14 +1,15 @@
 // The plan for one repair: what to close, what goes with it, and how the halls fare.
 import icons { Icon }
 import ./advice { RepairAdvice }
-import ./cooling { received }
+import ./cooling { Flow, received }
 import ./isolation { items_inside }
 import ./names { Item, hall_letter }
+import ./outlook { Now, Outlook, waits_for }
 import ./review { Repair }
-import ./wording { describe }
+import ./wording { describe, describe_wait }
 import ./workspace
 
-pub view Permit(repair: Repair) {
+pub view Permit(repair: Repair, outlook: Outlook) {
   live also_lost =
     items_inside(workspace.plant, repair.isolation).filter(item => item != repair.item)
   live cut_off = workspace.plant.machines()
@@ -22,21 +23,36 @@ pub view Permit(repair: Repair) {
         <Icon name={icons.x}/>
       </button>
     </header>
-    <p class="outcome" class.passes={repair.is_safe} role="status">
-      if repair.is_safe { "Can be done while running" } else { "Can't be done while running" }
-    </p>
-    <HallMeters repair={repair}/>
-    if not repair.is_safe { <RepairAdvice item={repair.item}/> }
-    <ValvesToClose repair={repair}/>
+    <Outcome repair={repair} now={outlook.now}/>
+    <HallMeters flows={outlook.outage.flows}/>
+    if outlook.now == :no { <RepairAdvice item={repair.item}/> }
+    <ValvesToClose repair={repair} is_started={outlook.now == :under_way}/>
     <Tags class="also-lost" heading="Lost along with it" items={@also_lost}/>
     <Tags class="left-idle" heading="Outside the valves, but cut off" items={@cut_off}/>
   </article>
 }
 
-view HallMeters(repair: Repair) {
+view Outcome(repair: Repair, now: Now) {
+  <p
+    class="outcome"
+    class.passes={now == :yes}
+    class.waits={now == :wait}
+    class.started={now == :under_way}
+    role="status"
+  >
+    match now {
+      :yes => "Can be done while running"
+      :wait => "{describe_wait(waits_for(workspace.plant, workspace.jobs, repair))}"
+      :no => "Can't be done while running"
+      :under_way => "Under way"
+    }
+  </p>
+}
+
+view HallMeters(flows: [Flow]) {
   <ul class="meters">
     for index, hall in workspace.plant.halls key index {
-      kw = received(repair.flows, index)
+      kw = received(flows, index)
       <li class.short={kw < hall.load}>
         <b>"Hall {hall_letter(index)}"</b>
         <span class="meter"><span style.width="{kw * 100 / hall.load}%"></span></span>
@@ -46,17 +62,26 @@ view HallMeters(repair: Repair) {
   </ul>
 }
 
-view ValvesToClose(repair: Repair) {
+view ValvesToClose(repair: Repair, is_started: Bool) {
   closed = repair.isolation.closed
 
   <section>
     if closed.is_empty() {
       <p>"No valves can shut this off, so the whole plant has to be drained."</p>
     } else {
-      <h3>"Close {closed.size.with_noun("valve", "valves")}"</h3>
+      valves = closed.size.with_noun("valve", "valves")
+      <h3>
+        if is_started { "Holds {valves} shut" } else { "Close {valves}" }
+      </h3>
       <ol class="to-close">
         for joint in closed key joint.site.tag() {
-          <li><code>{joint.site.tag()}</code><span>{describe(:valve(joint.site))}</span></li>
+          <li>
+            <code>{joint.site.tag()}</code>
+            <span>{describe(:valve(joint.site))}</span>
+            if not is_started and workspace.jobs.any(job => job.holds(joint.site)) {
+              <small class="badge">"Already shut"</small>
+            }
+          </li>
         }
       </ol>
     }

@@ -1,5 +1,5 @@
 import test_tabs { css, open_tab }
-import ./steps { drawn, enter, pick, piece }
+import ./steps { drawn, enter, pick, piece, roomy_with }
 
 with test_tabs
 
@@ -96,4 +96,50 @@ test "valves, their numbers and the halls' meters are drawn where the plan says"
     expect tab.attribute(css(".meters li:nth-child({row + 1}) .meter span"), "style")
       == "width: {percent}%;"
   }
+}
+
+test "a plan is judged with the jobs out too, and one that only has to wait gets no advice" {
+  tab = open_tab(roomy_with(["CH1"]))
+  pick(tab, "P1")
+  expect tab.texts(css(".outcome")) == ["Can be done while running"]
+  pick(tab, "CH2")
+  expect tab.texts(css(".outcome")) == ["Has to wait for CH1"] and tab.count(css(".advice")) == 0
+  expect tab.texts(css(".meters .number"))
+    == ["700 of 700 kW", "500 of 600 kW", "0 of 500 kW", "0 of 400 kW"]
+  expect tab.texts(css(".duty")) == ["isolated", "isolated", "100%", "96%", "standby", "standby"]
+  pick(tab, "CH1")
+  expect tab.texts(css(".outcome")) == ["Under way"] and tab.is_visible("Holds 2 valves shut")
+}
+
+test "a waiting plan names each job whose handing back alone would allow it" {
+  set_time_limit(120s)
+  (plant, jobs, tag, outcome, gets) = each(
+    ("3", "CH1", "V-CH1-1", "Has to wait for CH1", "700 600 500 400"),
+    ("3", "CH2.PT-CH2", "CH1", "Has to wait for more than one job", "700 500 0 0"),
+    ("4", "CH2.CH1", "CH3", "Has to wait for CH2 or CH1", "700 500 0 0"),
+    ("5", "CH2.CH5.CH1", "CH3", "Has to wait for CH2, CH5 or CH1", "700 500 0 0"),
+    ("3", "SP-A2", "SP-C2", "Has to wait for SP-A2", "700 600 0 400"),
+    ("3", "PP-P2.PP-CH2.SP-CH2", "SP-C2", "Can be done while running", "700 600 500 400"),
+  )
+
+  tab = open_tab("/#ring_{plant}_1200_3_50_700.600.500.400_double__{jobs}_end")
+  pick(tab, tag)
+  expect tab.texts(css(".outcome")) == [outcome]
+  expect tab.texts(css(".meters .number")).map(text => text.cut(' ').0).join(" ") == gets
+}
+
+test "a repair that's blocked anyway gets the advice that it would with no jobs" {
+  tab = open_tab("/#ring_3_1200_3_50_700.600.500.400_single__CH3_end")
+  pick(tab, "V-CH2-6")
+  expect tab.texts(css(".advice p")) == ["To allow it, fit V-CH1-5 (Supply valve south of CH1)."]
+  tab.click("Do that")
+  expect tab.texts(css(".outcome")) == ["Has to wait for CH3"]
+}
+
+test "a plan marks the valves that are already shut" {
+  tab = open_tab(roomy_with(["CH2"]))
+  pick(tab, "PT-CH2")
+  expect tab.texts(css(".to-close code")) == ["V-CH2-1", "V-CH2-3", "V-CH2-4"]
+  expect tab.texts(css(".to-close li", showing: "Already shut"))
+    == ["V-CH2-1 CH2 inlet valve Already shut"]
 }

@@ -52,6 +52,17 @@ pub fn describe_remedy(before: Design, after: Design) -> Text {
     several => steps.push("fit {several.size} extra valves")
   }
 
-  last = steps.pop() else return "change nothing"
-  if steps.is_empty() { last } else { "{steps.join(", ")} and {last}" }
+  if steps.is_empty() { "change nothing" } else { in_words(steps, "and") }
+}
+
+// As in "A, B and C".
+pub fn in_words(take words: List<Text>, conjunction: Str) -> Text {
+  last = words.pop() else return ""
+  if words.is_empty() { last } else { "{words.join(", ")} {conjunction} {last}" }
+}
+
+// Handing back any one of these jobs would allow the repair.
+pub fn describe_wait(jobs: [Item]) -> Text {
+  if jobs.is_empty() { return "Has to wait for more than one job" }
+  "Has to wait for {in_words(jobs.map(job => job.tag()), "or")}"
 }

@@ -3,13 +3,14 @@ import json
 import storage
 import extra/undo
 import widgets/toasts
-import ./cooling { intact_circuits, share_cooling }
+import ./cooling { intact_circuits }
 import ./design { Design }
 import ./duty { duty_of }
 import ./examples { first_design }
 import ./isolation { Isolation, items_inside }
-import ./jobs { first_in_the_way, has_possible_jobs }
+import ./jobs { first_in_the_way, has_possible_jobs, job_on }
 import ./names { Item }
+import ./outlook { judge, outage_for }
 import ./sheet { Sheet }
 import ./survey { Survey }
 
@@ -36,16 +37,21 @@ pub live review = @survey.review
 pub live entries = @survey.entries
 pub live blocked_items = Set.of(@review.blocked.map(blocked => blocked.item))
 
-// The drawing shows the plant during this repair, or running as usual if there's none.
+pub live jobs = @design.jobs.map(item => job_on(@plant, item))
+pub live jobs_outage = outage_for(@plant, @jobs)
+
+// The drawing shows the plant with its jobs out, and during this repair if there is one.
 pub live repair = @review.repairs.first_where(it => it.item == @selected)
+pub live outlook = @repair.map(it => judge(@plant, @jobs, it))
+live outage = @outlook?.outage else @jobs_outage
+pub live flows = @outage.flows
 pub live isolation = @repair?.isolation else Isolation.nothing(@plant)
-pub live flows = share_cooling(@plant, @isolation.lost)
 pub live lost_items = Set.of(items_inside(@plant, @isolation))
-live circuits = intact_circuits(@plant, @isolation.lost)
+live circuits = intact_circuits(@plant, @outage.lost)
 
 pub live duties = Map.of(
   @plant.machines(),
-  machine => (machine.unit, duty_of(machine, @isolation.lost, @circuits, @flows)),
+  machine => (machine.unit, duty_of(machine, @outage.lost, @circuits, @flows)),
 )
 
 // A tab that was frozen may have missed another's change, and mustn't save over it.
