@@ -34,4 +34,7 @@
 }
 .to-close .badge { flex: none; margin-inline-start: auto; color: var(--job) }
 
+.handover { display: grid; gap: 0.4rem; font-size: 0.8rem }
+.clash { font-weight: 650 }
+
 .tags { display: flex; flex-wrap: wrap; gap: 0.25rem }

@@ -69,7 +69,7 @@ fn Use.try_on(self, tab: BrowserTab) {
 
 // Shows this plant, with a blocked repair and its advice if there is one.
 fn start_from(tab: BrowserTab, design: Design) {
-  Use.press("Keep mine").try_on(tab)
+  for answer in ["Keep mine", "Cancel"] { Use.press(answer).try_on(tab) }
   tab.store(:local, "design", json.encode(design))
   Use.press("Show me one").try_on(tab)
 }

@@ -20,6 +20,30 @@ pub fn Job.holds(self, site: Site) -> Bool {
   @isolation.closed.any(joint => joint.site == site)
 }
 
+// The jobs for which this valve stays shut, once this one has been handed back.
+pub fn Job.others_holding(self, site: Site, jobs: [Job]) -> List<Item> {
+  claim every item: Item {
+    result.has(item) == (item != @item and any job in jobs { job.item == item and job.holds(site) })
+  }
+
+  jobs.filter(job => job.item != @item and job.holds(site)).map(job => job.item)
+}
+
+pub fn Job.valves_to_open(self, jobs: [Job]) -> List<Site> {
+  // Water is never let into another job.
+  claim every job in jobs {
+    job.item == @item or every joint in job.isolation.closed { not result.has(joint.site) }
+  }
+
+  // No valve is left shut for nobody, and none is opened that this job didn't close.
+  claim every site: Site {
+    is_needed = any job in jobs { job.item != @item and job.holds(site) }
+    result.has(site) == (@holds(site) and not is_needed)
+  }
+
+  @isolation.closed.map(joint => joint.site).filter(site => @others_holding(site, jobs).is_empty())
+}
+
 pub spec fn clash(a: Job, b: Job) -> Bool {
   (any joint in a.isolation.closed { b.item == :valve(joint.site) })
     or (any joint in b.isolation.closed { a.item == :valve(joint.site) })

@@ -2,9 +2,10 @@
 import icons { Icon }
 import ./advice { RepairAdvice }
 import ./cooling { Flow, received }
+import ./handover { HandBack, StartJob }
 import ./isolation { items_inside }
 import ./names { Item, hall_letter }
-import ./outlook { Now, Outlook, waits_for }
+import ./outlook { Now, Outlook, as_job, waits_for }
 import ./review { Repair }
 import ./wording { describe, describe_wait }
 import ./workspace
@@ -27,6 +28,11 @@ pub view Permit(repair: Repair, outlook: Outlook) {
     <HallMeters flows={outlook.outage.flows}/>
     if outlook.now == :no { <RepairAdvice item={repair.item}/> }
     <ValvesToClose repair={repair} is_started={outlook.now == :under_way}/>
+    if outlook.now == :under_way {
+      <HandBack job={as_job(repair)}/>
+    } else {
+      <StartJob job={as_job(repair)} outage={outlook.outage}/>
+    }
     <Tags class="also-lost" heading="Lost along with it" items={@also_lost}/>
     <Tags class="left-idle" heading="Outside the valves, but cut off" items={@cut_off}/>
   </article>

@@ -27,6 +27,14 @@ pub fn labeled(tag: Str) -> Text { "[aria-label^=\"{tag}:\"]" }
 
 pub fn pick(tab: BrowserTab, tag: Str) { tab.click(piece(tag)) }
 
+// The middle of a tee's box may be under one of its valves, where a click can't reach it.
+pub fn pick_by_key(tab: BrowserTab, tag: Str) { tab.press_in(piece(tag), "enter") }
+
+pub fn start(tab: BrowserTab, tag: Str) {
+  pick_by_key(tab, tag)
+  tab.click("Start this job")
+}
+
 pub fn toggle_valve(tab: BrowserTab, tag: Str) { tab.click(css(".socket{labeled("Fit {tag}")}")) }
 
 // The sorted tags of the things in the drawing that match a selector, once for each time they're

@@ -1,7 +1,11 @@
 // Describes things in a cooling team's words.
+import ./cooling { received }
 import ./design { Design }
+import ./jobs { Job }
 import ./names { Item, Unit, hall_letter }
+import ./outlook { Outage }
 import ./pipework { build }
+import ./plant { Plant }
 import ./sheet { side_of_tee }
 
 pub fn describe(item: Item) -> Text {
@@ -65,4 +69,24 @@ pub fn in_words(take words: List<Text>, conjunction: Str) -> Text {
 pub fn describe_wait(jobs: [Item]) -> Text {
   if jobs.is_empty() { return "Has to wait for more than one job" }
   "Has to wait for {in_words(jobs.map(job => job.tag()), "or")}"
+}
+
+// Says why a repair can't be started while a job that it clashes with is under way.
+pub fn describe_clash(tried: Job, job: Job) -> Text {
+  if tried.item is :valve(site) and job.holds(site) {
+    "It can't be started while {job.item.tag()} holds this valve shut."
+  } else {
+    "It can't be started, since it closes {job.item.tag()}, which is being repaired."
+  }
+}
+
+// As in "halls C and D short, by 500 kW in all". It's none if every hall gets its load.
+pub fn describe_shortage(plant: Plant, outage: Outage) -> Text? {
+  short = outage.short_halls(plant)
+  missing = short.sum(hall => plant.halls[hall].load - received(outage.flows, hall)).with_commas()
+  match short.map(hall => Text(hall_letter(hall))) {
+    [] => none
+    [only] => "hall {only} short by {missing} kW"
+    several => "halls {in_words(several, "and")} short, by {missing} kW in all"
+  }
 }

@@ -107,6 +107,19 @@ pub fn open_plant(next: Design) -> Bool {
   true
 }
 
+// `seen` is the plant for which the person was told what the job would do to the halls.
+pub fn start_job(item: Item, seen: Design) {
+  if not is_newest(seen) { return }
+  next = Design { ..seen, jobs: seen.jobs + [item] }
+  if not has_possible_jobs(next) { panic("only a repair that clashes with no job is offered") }
+  record(next)
+}
+
+// In a newer plant, another job may hold a valve that the person has been told to open.
+pub fn hand_back(item: Item) {
+  if is_newest(@design) { record(Design { ..@design, jobs: @design.jobs.filter(it => it != item) }) }
+}
+
 pub fn undo_change() {
   var next = newest_design()
   if @history.undo(edit next) { save(next) }

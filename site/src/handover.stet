@@ -1,0 +1,59 @@
+// The part of a plan that starts its job, or hands that back.
+import widgets/dialog
+import ./jobs { Job }
+import ./outlook { Outage }
+import ./wording { describe_clash, describe_shortage, in_words }
+import ./workspace
+
+// `outage` has this job and all the others out together.
+pub view StartJob(job: Job, outage: Outage) {
+  live clashing = workspace.jobs.filter(other => other.clashes_with(job))
+
+  fn start() {
+    (seen, item) = (copy workspace.design, job.item)
+    if describe_shortage(workspace.plant, outage) is some(shortage) {
+      is_wanted = await dialog.confirm(
+        "Start {item.tag()} anyway?",
+        detail: "That would leave {shortage}.",
+        accept: "Start it",
+        is_destructive: true,
+      )
+
+      if not is_wanted { return }
+    }
+
+    workspace.start_job(item, seen)
+  }
+
+  <section class="handover">
+    for other in @clashing key other.item.tag() {
+      <p class="clash">{describe_clash(job, other)}</p>
+    }
+
+    // Each of the two buttons takes the other's place, so it may get half of a double click.
+    <button
+      disabled={not @clashing.is_empty()}
+      on.click={if event.click_count < 2 { await start() }}
+    >
+      "Start this job"
+    </button>
+  </section>
+}
+
+pub view HandBack(job: Job) {
+  live opened = job.valves_to_open(workspace.jobs).map(site => site.tag())
+
+  <section class="handover">
+    <p>
+      "Handing it back opens {if @opened.is_empty() { "no valves" } else { in_words(@opened, "and") }}."
+    </p>
+    for joint in job.isolation.closed key joint.site.tag() {
+      others = job.others_holding(joint.site, workspace.jobs).map(item => item.tag())
+      if others.is_empty() { continue }
+      <p>"{joint.site.tag()} stays shut for {in_words(others, "and")}."</p>
+    }
+    <button on.click={if event.click_count < 2 { workspace.hand_back(job.item) }}>
+      "Hand back"
+    </button>
+  </section>
+}
