@@ -55,6 +55,18 @@
 .verdict button { margin-top: 0.6rem }
 .verdict button:not(.primary, :hover) { background: var(--card) }
 
+.work { display: grid; gap: 0.5rem; padding-inline: 0.25rem }
+.work ol { display: grid; gap: 0.3rem; margin: 0; padding: 0; list-style: none }
+.work li { margin: 0; break-inside: avoid }
+.work button { display: grid; width: 100%; padding: 0.3rem 0.6rem; border-inline-start: 3px solid var(--job); border-radius: 0 var(--radius) var(--radius) 0; background: color-mix(in srgb, var(--job) 7%, transparent); outline-offset: -2px }
+.work button:is(:hover, [aria-current="true"]) { background: color-mix(in srgb, var(--job) 18%, transparent) }
+.work small { color: var(--muted-foreground) }
+
+/* A long list mustn't push the plan out of sight. */
+@media screen {
+  .work ol { max-height: 11rem; overflow-y: auto }
+}
+
 .introduction { padding-inline: 0.25rem; color: var(--muted-foreground) }
 .introduction h2 { color: var(--foreground) }
 .introduction ol { display: grid; gap: 0.5rem; margin-block: 0.6rem; padding-inline-start: 1.2rem }
@@ -76,5 +88,5 @@
 
 @media print {
   .bench { display: block }
-  .app :is(.toolbar, .settings, .introduction, .findings button, .lost-plant button) { display: none }
+  .app :is(.toolbar, .settings, .introduction, .verdict button, .permit button, .lost-plant button) { display: none }
 }

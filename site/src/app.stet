@@ -9,6 +9,7 @@ import ./reports { Reports }
 import ./settings { Settings }
 import ./toolbar { Toolbar, commands, run }
 import ./verdict { Verdict }
+import ./worklist { WorkList }
 import ./workspace
 
 view Page() {
@@ -27,6 +28,7 @@ view Page() {
       <Board/>
       <aside class="findings" aria-label="Findings" tabindex="-1">
         <Verdict/>
+        <WorkList/>
         if workspace.repair is some(repair) and workspace.outlook is some(outlook) {
           <Permit repair={repair} outlook={outlook}/>
         } else {

@@ -21,6 +21,8 @@ pub fn messages(tab: BrowserTab) -> List<Text> {
 
 pub fn verdict(tab: BrowserTab) -> Text { tab.texts(css(".verdict h2, .verdict p")).join(": ") }
 
+pub fn listed_jobs(tab: BrowserTab) -> List<Text> { tab.texts(css(".work li b")) }
+
 pub fn piece(tag: Str) -> Text { css(".drawing {labeled(tag)}") }
 
 pub fn labeled(tag: Str) -> Text { "[aria-label^=\"{tag}:\"]" }

@@ -10,7 +10,7 @@ import ./examples { first_design }
 import ./isolation { Isolation, items_inside }
 import ./jobs { first_in_the_way, has_possible_jobs, job_on }
 import ./names { Item }
-import ./outlook { judge, outage_for }
+import ./outlook { Now, judge, outage_for }
 import ./sheet { Sheet }
 import ./survey { Survey }
 
@@ -39,6 +39,15 @@ pub live blocked_items = Set.of(@review.blocked.map(blocked => blocked.item))
 
 pub live jobs = @design.jobs.map(item => job_on(@plant, item))
 pub live jobs_outage = outage_for(@plant, @jobs)
+
+// Each repair's answer with the jobs out, in the review's order. It's empty if there are no jobs.
+pub live answers: Map<Item, Now> = if @jobs.is_empty() {
+  Map()
+} else {
+  Map.of(@review.repairs, it => (it.item, judge(@plant, @jobs, it).now))
+}
+
+pub live waiting_items = Set.of(@answers.keys().filter(item => @answers.get(item) == :wait))
 
 // The drawing shows the plant with its jobs out, and during this repair if there is one.
 pub live repair = @review.repairs.first_where(it => it.item == @selected)
