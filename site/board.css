@@ -9,6 +9,8 @@
   --pumped: #48cdb4;
   --isolated: #ffc933;
   --trouble: #ff6470;
+  --job: #ff7be9;
+  --waiting: #ffa14f;
   overflow: hidden;
   border-radius: 12px;
   background: var(--paper);
@@ -68,8 +70,13 @@
 .blocked:not(.lost, :hover) .halo { stroke-opacity: 0.6 }
 .blocked .body { stroke: var(--trouble); stroke-width: 2.5 }
 .repairing .blocked { --glow: color-mix(in srgb, var(--trouble) 22%, transparent) }
+.waiting :is(.spot, .body) { stroke: var(--waiting); stroke-width: 2; stroke-dasharray: 4 3 }
+.waiting:not(.lost, .in-job, :hover, :focus-visible) .halo { stroke: color-mix(in srgb, var(--waiting) 40%, transparent); stroke-dasharray: 5 2 }
+.repairing .waiting { --waiting: #a8733f }
 .board .lost { --glow: color-mix(in srgb, var(--isolated) 16%, transparent) }
 .board .selected { --glow: color-mix(in srgb, var(--isolated) 50%, transparent) }
+.board .in-job { --glow: color-mix(in srgb, var(--job) 16%, transparent) }
+.board .in-job.selected { --glow: color-mix(in srgb, var(--job) 50%, transparent) }
 .board :is(.piece, .socket):is(:hover, :focus-visible) { --glow: color-mix(in srgb, var(--ink) 35%, transparent) }
 .piece:is(:hover, :focus-visible) .body { stroke-width: 3.5 }
 
@@ -77,9 +84,15 @@
 .lost :is(.weld, .duty) { fill: var(--isolated) }
 .lost .body { fill: color-mix(in srgb, var(--isolated) 20%, var(--paper)) }
 .closed .valve { fill: var(--isolated); stroke: var(--ink) }
+.in-job :is(.line, .body, .valve) { stroke: var(--job) }
+.in-job .line { stroke-dasharray: 1 9 }
+.in-job :is(.weld, .duty) { fill: var(--job) }
+.in-job .body { fill: color-mix(in srgb, var(--job) 30%, var(--paper)) }
+.held .valve { fill: var(--job); stroke: var(--ink) }
 .vacancy { fill: var(--panel); stroke: var(--ink); stroke-width: 1.4 }
 .lock { pointer-events: none }
 .lock circle { fill: var(--isolated); stroke: var(--paper); stroke-width: 2 }
+.lock.held circle { fill: var(--job) }
 .lock text { fill: #0b1c30; font-size: 13px; font-weight: 700 }
 
 .current { fill: none; stroke: white; stroke-width: 2.5; stroke-linecap: round; stroke-dasharray: 2 14; pointer-events: none }
@@ -95,6 +108,6 @@
 @keyframes turn { to { transform: rotate(1turn) } }
 
 @media print {
-  .board { --paper: white; --panel: #eef3f8; --ink: black; --faint: #456; --isolated: #e09400 }
+  .board { --paper: white; --panel: #eef3f8; --ink: black; --faint: #456; --isolated: #e09400; --job: #d94fc2; --waiting: #c45f00 }
   .board > header, .board .zoomable-buttons, .current, .socket { display: none }
 }

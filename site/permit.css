@@ -32,6 +32,7 @@
   line-height: 1.2rem;
   text-align: center;
 }
+.to-close .held::before { background: #ff7be9 }
 .to-close .badge { flex: none; margin-inline-start: auto; color: var(--job) }
 
 .handover { display: grid; gap: 0.4rem; font-size: 0.8rem }

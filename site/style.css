@@ -58,7 +58,7 @@
 .work { display: grid; gap: 0.5rem; padding-inline: 0.25rem }
 .work ol { display: grid; gap: 0.3rem; margin: 0; padding: 0; list-style: none }
 .work li { margin: 0; break-inside: avoid }
-.work button { display: grid; width: 100%; padding: 0.3rem 0.6rem; border-inline-start: 3px solid var(--job); border-radius: 0 var(--radius) var(--radius) 0; background: color-mix(in srgb, var(--job) 7%, transparent); outline-offset: -2px }
+.work button { display: grid; justify-content: start; gap: 0; width: 100%; padding: 0.3rem 0.6rem; border-inline-start: 3px solid var(--job); border-radius: 0 var(--radius) var(--radius) 0; background: color-mix(in srgb, var(--job) 7%, transparent); outline-offset: -2px }
 .work button:is(:hover, [aria-current="true"]) { background: color-mix(in srgb, var(--job) 18%, transparent) }
 .work small { color: var(--muted-foreground) }
 

@@ -53,8 +53,10 @@ view Total() {
     <text class="heading" y="-44">
       if workspace.repair is some(repair) {
         "Repairing {repair.item.tag()}"
-      } else {
+      } else if workspace.jobs.is_empty() {
         "All valves open"
+      } else {
+        "{workspace.jobs.size.with_noun("job", "jobs")} under way"
       }
     </text>
     <text class="figure">"{@delivered.with_commas()} kW"</text>

@@ -3,6 +3,7 @@ import icons { Icon }
 import extra/zoomable { Zoomable }
 import ./drawing { Drawing }
 import ./symbols { Line, ValveSymbol }
+import ./workspace
 
 pub view Board() {
   var is_fitting = false
@@ -33,6 +34,11 @@ pub view Board() {
       <KeyEntry label="Can't be repaired while running">
         <g class="blocked"><ValveSymbol/></g>
       </KeyEntry>
+      if not workspace.jobs.is_empty() {
+        <KeyEntry label="Held shut"><g class="held"><ValveSymbol/></g></KeyEntry>
+        <KeyEntry label="Out for a job"><g class="in-job"><Line path="M-11 0H11"/></g></KeyEntry>
+        <KeyEntry label="Has to wait"><g class="waiting"><ValveSymbol/></g></KeyEntry>
+      }
     </ul>
   </section>
 }

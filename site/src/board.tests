@@ -1,5 +1,5 @@
 import test_tabs { css, open_tab }
-import ./steps { drawn, pick, piece, toggle_valve, verdict }
+import ./steps { drawn, pick, piece, roomy_with, toggle_valve, verdict }
 
 with test_tabs
 
@@ -62,4 +62,26 @@ test "a key that's held on the drawing counts as one press" {
   tab.key_repeat(key)
   tab.key_up(key)
   expect tab.attribute(target, state) == "true"
+}
+
+test "jobs are drawn apart from the repair that's being tried, and waiting repairs from blocked ones" {
+  set_time_limit(120s)
+  tab = open_tab("/#ring_3_1200_3_50_700.600.500.400_single__CH1_end")
+  (waiting, blocked) = (drawn(tab, ".waiting"), drawn(tab, ".blocked"))
+  expect waiting.size == 18 and waiting.has("CH2") and blocked.size == 16
+  expect not waiting.any(tag => blocked.has(tag))
+  pick(tab, "P1")
+  expect drawn(tab, ".lost") == ["P1"] and drawn(tab, ".closed") == ["V-P1-1", "V-P1-2"]
+  tab.press("escape")
+  tab.press("escape")
+  expect drawn(tab, ".lost") == [] and tab.texts(css(".total .heading")) == ["1 job under way"]
+  expect drawn(tab, ".in-job") == ["CH1"] and drawn(tab, ".held") == ["V-CH1-1", "V-CH1-2"]
+  expect tab.texts(css(".duty")) == ["isolated", "100%", "84%", "100%", "76%", "standby"]
+}
+
+test "no water is drawn in a job's pipe" {
+  // This is the supply pipe that runs north from CH2 to CH1.
+  pipe = css(".supply .current[d='M444 334L444 250']")
+  expect open_tab(roomy_with([])).count(pipe) == 1
+  expect open_tab(roomy_with(["SP-CH2"]), browser: "other").count(pipe) == 0
 }

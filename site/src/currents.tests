@@ -1,5 +1,7 @@
 import ./cooling { share_cooling }
 import ./isolation { isolate, items_inside }
+import ./jobs { job_on }
+import ./outlook { outage_for }
 import ./pipework { build }
 import ./samples { Sketch, sound, tagged }
 
@@ -28,6 +30,17 @@ test "no water moves in or out of anything that's lost" (sketch: Sketch, main: M
   isolation = isolate(plant, items[sketch.seed % items.size])
   lost = Set.of(items_inside(plant, isolation))
   for current in currents(design, main, lost, share_cooling(plant, isolation.lost)) {
+    expect not lost.has(:part(:pipe(current.from)))
+    expect not lost.has(:part(:tee(current.from))) and not lost.has(:part(:tee(current.to)))
+  }
+}
+
+test "nor in or out of any of several jobs" (sketch: Sketch, main: Main) {
+  design = sketch.at_work()
+  plant = build(design)
+  jobs = design.jobs.map(item => job_on(plant, item))
+  lost = Set.of(jobs.flat_map(job => items_inside(plant, job.isolation)))
+  for current in currents(design, main, lost, outage_for(plant, jobs).flows) {
     expect not lost.has(:part(:pipe(current.from)))
     expect not lost.has(:part(:tee(current.from))) and not lost.has(:part(:tee(current.to)))
   }

@@ -46,8 +46,9 @@ view Pipes(main: Main) {
 }
 
 view Currents(main: Main) {
-  for current in currents(workspace.design, main, workspace.lost_items, workspace.flows)
-      key current.from.unit.tag() {
+  lost = workspace.lost_items.union(workspace.job_items)
+
+  for current in currents(workspace.design, main, lost, workspace.flows) key current.from.unit.tag() {
     <path
       class="current"
       class.backward={not current.is_clockwise}
@@ -97,6 +98,7 @@ view Valve(site: Site) {
   <Piece
     item={:valve(site)}
     class.closed={workspace.isolation.closed.any(joint => joint.site == site)}
+    class.held={workspace.held_sites.has(site)}
     transform="translate({middle.x} {middle.y})"
   >
     <ValveSymbol is_upright={is_upright(site)}/>
@@ -135,7 +137,7 @@ view Socket(site: Site, has_valve: Bool) {
 view Lock(site: Site, number: Int) {
   middle = workspace.sheet.label_at(site)
 
-  <g class="lock" transform="translate({middle.x} {middle.y})">
+  <g class="lock" class.held={workspace.held_sites.has(site)} transform="translate({middle.x} {middle.y})">
     <circle r="10"/><text>{number}</text>
   </g>
 }
@@ -153,7 +155,9 @@ view Piece(item: Item, children: view(), ...g) {
     class="piece"
     class.selected={@is_selected}
     class.lost={workspace.lost_items.has(item)}
+    class.in-job={workspace.job_items.has(item)}
     class.blocked={workspace.blocked_items.has(item)}
+    class.waiting={workspace.waiting_items.has(item)}
     role="button"
     tabindex={if item is :part(:machine(_)) { 0 } else { -1 }}
     aria-label={@label}

@@ -81,10 +81,11 @@ view ValvesToClose(repair: Repair, is_started: Bool) {
       </h3>
       <ol class="to-close">
         for joint in closed key joint.site.tag() {
-          <li>
+          is_held = workspace.held_sites.has(joint.site)
+          <li class.held={is_held}>
             <code>{joint.site.tag()}</code>
             <span>{describe(:valve(joint.site))}</span>
-            if not is_started and workspace.jobs.any(job => job.holds(joint.site)) {
+            if is_held and not is_started {
               <small class="badge">"Already shut"</small>
             }
           </li>

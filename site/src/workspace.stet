@@ -38,6 +38,8 @@ pub live entries = @survey.entries
 pub live blocked_items = Set.of(@review.blocked.map(blocked => blocked.item))
 
 pub live jobs = @design.jobs.map(item => job_on(@plant, item))
+pub live job_items = Set.of(@jobs.flat_map(job => items_inside(@plant, job.isolation)))
+pub live held_sites = Set.of(@jobs.flat_map(job => job.isolation.closed.map(joint => joint.site)))
 pub live jobs_outage = outage_for(@plant, @jobs)
 
 // Each repair's answer with the jobs out, in the review's order. It's empty if there are no jobs.
