@@ -3,6 +3,7 @@ import browser
 import icons { Icon }
 import extra/data_table { Column, DataTable, Query, column }
 import widgets/tabs
+import ./outlook { Now }
 import ./schedule { Entry, to_csv }
 import ./workspace
 
@@ -29,6 +30,9 @@ const schedule_columns = [
   column("is_safe", "Repair while running", searchable: false),
 ]
 
+const columns_with_now = schedule_columns[..] + [column("now", "Now", searchable: false)]
+
+live schedule_entries = schedule.with_answers(workspace.entries, workspace.answers)
 live blocked_entries = schedule.blocked_among(workspace.entries)
 
 var is_printing = false
@@ -59,7 +63,11 @@ pub view Reports() {
     </tabs.Tabs>
     <tabs.Panel id="reports">
       if @open == :schedule {
-        <Listing report={:schedule} rows={workspace.entries} columns={schedule_columns}/>
+        <Listing
+          report={:schedule}
+          rows={@schedule_entries}
+          columns={if workspace.jobs.is_empty() { schedule_columns } else { columns_with_now }}
+        />
       } else if @blocked_entries.is_empty() {
         <p class="empty">
           "Nothing needs a shutdown. Every repair leaves each hall its full cooling."
@@ -103,10 +111,20 @@ view Listing(report: Report, rows: List<Entry>, columns: [Column], order: Str = 
         "shortfall" => "{entry.shortfall.with_commas()} kW"
         "is_safe" if entry.is_safe => <span class="status success">"Yes"</span>
         "is_safe" => <span class="status danger">"No"</span>
+        "now" => if entry.now is some(now) {
+          <span class="status {tone_of(now)}">{now.label}</span>
+        }
         else => "{@table.cell_text(entry, field)}"
       }
     }
   </DataTable>
+}
+
+table tone_of(now: Now) -> Literal {
+  :yes       => "success"
+  :wait      => "warning"
+  :no        => "danger"
+  :under_way => "started"
 }
 
 view ShowButton(entry: Entry) {

@@ -2,7 +2,7 @@ import test_tabs { BrowserTab, css, open_tab }
 import ./link { write_link }
 import ./readback { blocked_rows, expect_page_shows, schedule_rows }
 import ./samples { Sketch }
-import ./steps { drawn, piece, toggle_valve }
+import ./steps { drawn, pick_by_key, piece, roomy_with, toggle_valve }
 import ./survey { Survey }
 
 with test_tabs
@@ -117,4 +117,52 @@ test "paper has every line of the open table, and the screen then goes back to h
   expect tab.texts(rows) == if is_schedule { schedule_rows(survey) } else { blocked_rows(survey) }
   tab.set_printing(false)
   expect tab.texts(rows) == on_screen
+}
+
+test "while there are jobs, the schedule and its download have a last column for now" {
+  set_time_limit(120s)
+  (pattern, tally) = each(("double", [133, 20, 0, 1]), ("single", [91, 18, 16, 1]))
+  plant = "/#ring_3_1200_3_50_700.600.500.400_{pattern}_"
+  (tab, idle) = (open_tab("{plant}_CH1_end"), open_tab("{plant}_end", browser: "other"))
+  for shown in [tab, idle] {
+    open_schedule(shown)
+    shown.click("Download all as CSV")
+  }
+
+  expect tab.texts(css(".reports th")) == idle.texts(css(".reports th")) + ["Now"]
+  answers = on_every_page(tab, "td:last-child")
+  expect answers[..4] == ["Under way", "Wait", "Wait", "Yes"]
+  for index, word in ["Yes", "Wait", "No", "Under way"] {
+    expect answers.count(answer => answer == word) == tally[index]
+  }
+
+  (text, idle_text) = (tab.downloads()[0].text(), idle.downloads()[0].text())
+  (lines, idle_lines) = (text.lines(), idle_text.lines())
+  expect lines.size == idle_lines.size
+  for index, last in [Text("Now")] + answers {
+    expect lines[index].replace("\"", "") == "{idle_lines[index].replace("\"", "")},{last}"
+  }
+}
+
+test "the blocked repairs and their download take no notice of jobs" {
+  tab = open_tab("/")
+  rows = tab.texts(css(".reports tr"))
+  tab.click("Download all as CSV")
+  tab.visit("/#ring_3_1200_3_50_700.600.500.400_single__CH1.V-A1-4_end")
+  tab.click("Download all as CSV")
+  expect tab.texts(css(".reports tr")) == rows and tab.is_visible("Work under way")
+  expect tab.downloads()[1].text() == tab.downloads()[0].text()
+}
+
+test "the column goes with the last job, even if the schedule is sorted by it" {
+  tab = open_tab(roomy_with(["P2"]))
+  open_schedule(tab)
+  for _ in 0..2 { tab.click("Now") }
+  expect tab.texts(css(".reports tbody button"))[0] == "P2"
+  pick_by_key(tab, "P2")
+  tab.click("Hand back")
+  expect not tab.texts(css(".reports th")).has("Now")
+  expect tab.texts(css(".reports tbody button"))[0] == "CH1"
+  tab.click("Undo")
+  expect tab.texts(css(".reports th")).last() == "Now"
 }

@@ -4,6 +4,7 @@ import fields
 import ./cooling { received, total_to }
 import ./design { kw_per_liter }
 import ./names { Item, Site, hall_letter, tags_differ }
+import ./outlook { Now }
 import ./plant { Plant }
 import ./review { Repair, is_true_to }
 import ./wording { describe }
@@ -18,6 +19,8 @@ pub data Entry {
   is_safe: Bool,
   short_halls: Text,
   shortfall: Int,
+  // Only the schedule of a plant that has jobs gives this. All the rest is about it without them.
+  now: Now? = none,
 }
 
 pub Entry is fields.Fields
@@ -124,6 +127,16 @@ pub fn blocked_among(entries: [Entry]) -> List<Entry> {
   entries.filter(entry => not entry.is_safe)
 }
 
+// `answers` has each repair's answer with the jobs out, or is empty if there are none.
+pub fn with_answers(entries: [Entry], answers: Map<Item, Now>) -> List<Entry> {
+  claim result.size == entries.size
+  claim every index, entry in entries {
+    result[index] == Entry { ..entry, now: answers.get(entry.item) }
+  }
+
+  entries.map(entry => Entry { ..entry, now: answers.get(entry.item) })
+}
+
 fn entry_for(plant: Plant, repair: Repair) -> Entry {
   claim reports(plant, repair, result)
   claim if is_true_to(plant, repair) { agrees_with_itself(result) }
@@ -188,12 +201,24 @@ const headings: List<Text> = [
 
 fn Entry.cells(self) -> List<Text> {
   answer = if @is_safe { "Yes" } else { "No" }
-  [@tag, @kind, @description, @rating, @to_close, answer, @short_halls, "{@shortfall}"]
+  var cells: List<Text> = [
+    @tag,
+    @kind,
+    @description,
+    @rating,
+    @to_close,
+    answer,
+    @short_halls,
+    "{@shortfall}",
+  ]
+  if @now is some(now) { cells.push(now.label) }
+  cells
 }
 
 pub fn to_csv(entries: [Entry]) -> Text {
   var writer = csv.Writer.for_people(',')
-  writer.write_row(headings)
+  has_jobs = entries.any(entry => entry.now is not none)
+  writer.write_row(if has_jobs { headings + ["Now"] } else { headings })
   for entry in entries { writer.write_row(entry.cells()) }
   writer.take_text()
 }
