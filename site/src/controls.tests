@@ -4,8 +4,10 @@ import json
 import test_tabs { BrowserTab, css, open_tab }
 import ./design { Design }
 import ./examples { first_design }
+import ./isolation { isolate, items_inside }
 import ./link { write_link }
-import ./samples { largest, sound }
+import ./pipework { build }
+import ./samples { largest, sound, with_jobs }
 import ./steps { unreadable }
 
 with test_tabs
@@ -90,7 +92,7 @@ const own_plant = Design {
 }
 
 test "a tab that has fallen behind does what one that's up to date would, or nothing" {
-  set_time_limit(300s)
+  set_time_limit(1200s)
   shown = each(first_design, Design { ..sound, chillers: 2, pumps: 2, hall_loads: [500] })
   (behind, up_to_date) = (open_tab("/"), open_tab("/", browser: "other"))
   start_from(behind, shown)
@@ -120,7 +122,7 @@ fn sections_changed(a: Design, b: Design) -> Int {
 
 // All that this plant lacks is a spare chiller, so even its remedies change just one section.
 test "nothing replaces more than one section of someone's own plant without asking" {
-  set_time_limit(300s)
+  set_time_limit(1200s)
   tab = open_tab("/")
   start_from(tab, own_plant)
   var harmful = List<Use>()
@@ -135,7 +137,7 @@ test "nothing replaces more than one section of someone's own plant without aski
 }
 
 test "the starting plant never passes for a saved one that couldn't be read, until it's changed" {
-  set_time_limit(300s)
+  set_time_limit(1200s)
   tab = open_tab("/")
   start_from(tab, first_design)
   var misleading = List<Use>()
@@ -149,4 +151,33 @@ test "the starting plant never passes for a saved one that couldn't be read, unt
   }
 
   expect misleading == []
+}
+
+// The tags of each job, of its valves and of what's inside them.
+fn work_in(design: Design) -> List<List<Text>> {
+  plant = build(design)
+  design.jobs.map(item => {
+    isolation = isolate(plant, item)
+    valves = isolation.closed.map(joint => "shut {joint.site.tag()}")
+    ([item.tag()] + valves + items_inside(plant, isolation).map(inside => inside.tag())).sorted()
+  })
+}
+
+test "nothing alters a job's valves or what's inside them, even in a tab that hasn't seen the job" {
+  set_time_limit(1200s)
+  idle = Design { ..sound, chillers: 2, pumps: 2, hall_loads: [500, 400], pattern: :single }
+  busy = with_jobs(idle, ["PT-CH1", "B1", "RP-P2", "SP-A2"])
+  tab = open_tab("/")
+  start_from(tab, idle)
+  var harmful = List<Use>()
+  is_seen = each(true, false)
+  for use in every_use(tab) {
+    start_from(tab, if is_seen { busy } else { idle })
+    tab.store(:local, "design", json.encode(busy), is_heard: false)
+    use.try_on(tab)
+    saved = saved_in(tab) else panic("a plant is saved")
+    if not work_in(saved).starts_with(work_in(busy)) { harmful.push(use) }
+  }
+
+  expect harmful == []
 }

@@ -48,7 +48,8 @@ view Pipes(main: Main) {
 view Currents(main: Main) {
   lost = workspace.lost_items.union(workspace.job_items)
 
-  for current in currents(workspace.design, main, lost, workspace.flows) key current.from.unit.tag() {
+  for current in currents(workspace.design, main, lost, workspace.flows)
+      key current.from.unit.tag() {
     <path
       class="current"
       class.backward={not current.is_clockwise}
@@ -137,7 +138,11 @@ view Socket(site: Site, has_valve: Bool) {
 view Lock(site: Site, number: Int) {
   middle = workspace.sheet.label_at(site)
 
-  <g class="lock" class.held={workspace.held_sites.has(site)} transform="translate({middle.x} {middle.y})">
+  <g
+    class="lock"
+    class.held={workspace.held_sites.has(site)}
+    transform="translate({middle.x} {middle.y})"
+  >
     <circle r="10"/><text>{number}</text>
   </g>
 }

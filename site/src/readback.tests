@@ -1,26 +1,66 @@
 // Reads the whole page back, and compares it with a design. The answers come from a Survey, which
 // is proved to match its design, so what's tested here is that the page shows them.
 import test_tabs { BrowserTab, css }
-import ./cooling { received, share_cooling }
+import ./cooling { received }
 import ./design { Design }
 import ./isolation { Isolation, items_inside }
+import ./jobs { Job, job_on }
 import ./names { Item, hall_letter }
+import ./outlook { Now, judge, outage_for, waits_for }
 import ./review { Repair }
 import ./schedule { Entry }
 import ./sheet { Sheet }
-import ./steps { labeled, verdict }
+import ./steps { labeled, listed_jobs, verdict }
 import ./survey { Survey }
+import ./wording { describe_shortage, describe_wait }
 
 // `picked` may be something that this plant hasn't got, and then no repair should show.
 pub fn expect_page_shows(tab: BrowserTab, survey: Survey, picked: Item?) {
   repair = survey.review.repairs.first_where(it => it.item == picked)
   expect_settings(tab, survey.design)
   expect_verdict(tab, survey)
+  answers = answers_in(survey)
+  expect_work(tab, survey, answers)
   expect_drawing(tab, survey)
   expect_marks(tab, survey, repair)
   expect_rooms(tab, survey, repair)
   expect_plan(tab, survey, repair)
-  expect_open_table(tab, survey)
+  expect_open_table(tab, survey, answers)
+}
+
+pub fn jobs_in(survey: Survey) -> List<Job> {
+  survey.design.jobs.map(item => job_on(survey.plant, item))
+}
+
+// What the schedule's Now column should have, which is nothing if there are no jobs.
+pub fn answers_in(survey: Survey) -> Map<Item, Now> {
+  jobs = jobs_in(survey)
+  if jobs.is_empty() { return Map() }
+  Map.of(survey.review.repairs, repair => (repair.item, judge(survey.plant, jobs, repair).now))
+}
+
+fn expect_work(tab: BrowserTab, survey: Survey, answers: Map<Item, Now>) {
+  (plant, jobs) = (survey.plant, jobs_in(survey))
+  waiting = survey.entries.filter(entry => answers.get(entry.item) == :wait)
+  inside = Set.of(jobs.flat_map(job => items_inside(plant, job.isolation)))
+  held = Set.of(jobs.flat_map(job => job.isolation.closed))
+  expect listed_jobs(tab) == jobs.map(job => job.item.tag())
+  expect_drawn(tab, ".waiting", waiting.map(entry => labeled(entry.tag)))
+  expect_drawn(tab, ".in-job", inside.map(item => labeled(item.tag())))
+  expect_drawn(tab, ".piece.held", held.map(joint => labeled(joint.site.tag())))
+
+  var lines = List<Text>()
+  if not jobs.is_empty() {
+    counted = "{waiting.size} of the other {survey.entries.size - jobs.size}"
+    lines.push(
+      "With {jobs.size.with_noun("job", "jobs")} under way, {counted} repairs have to wait."
+    )
+    if describe_shortage(plant, outage_for(plant, jobs)) is some(shortage) {
+      lines.push("The work under way leaves {shortage}.")
+    }
+  }
+
+  expect tab.texts(css(".work > p")) == lines
 }
 
 fn expect_settings(tab: BrowserTab, design: Design) {
@@ -86,7 +126,8 @@ fn expect_marks(tab: BrowserTab, survey: Survey, repair: Repair?) {
 }
 
 fn expect_rooms(tab: BrowserTab, survey: Survey, repair: Repair?) {
-  flows = repair?.flows else share_cooling(survey.plant, Isolation.nothing(survey.plant).lost)
+  items = survey.design.jobs + if repair is some(it) { [it.item] } else { [] }
+  flows = outage_for(survey.plant, items.map(item => job_on(survey.plant, item))).flows
   var readings = List<Text>(), short = List<Text>(), delivered = 0, needed = 0
   for hall, load in survey.design.hall_loads {
     kw = received(flows, hall)
@@ -96,7 +137,12 @@ fn expect_rooms(tab: BrowserTab, survey: Survey, repair: Repair?) {
     needed += load
   }
 
-  heading = if repair is some(it) { "Repairing {it.item.tag()}" } else { "All valves open" }
+  heading = match (repair, survey.design.jobs.size) {
+    (some(it), _) => "Repairing {it.item.tag()}"
+    (none, 0) => "All valves open"
+    (none, jobs) => "{jobs.with_noun("job", "jobs")} under way"
+  }
+
   expect tab.texts(css(".room .reading")) == readings
   expect tab.texts(css(".room.short .heading")) == short
   expect tab.texts(css(".total text"))
@@ -106,17 +152,24 @@ fn expect_rooms(tab: BrowserTab, survey: Survey, repair: Repair?) {
 fn expect_plan(tab: BrowserTab, survey: Survey, shown: Repair?) {
   expect tab.count(css(".permit")) == Int(shown is not none)
   repair = shown else return
-  outcome = if repair.is_safe { "Can" } else { "Can't" }
+  jobs = jobs_in(survey)
+  outlook = judge(survey.plant, jobs, repair)
+  outcome = match outlook.now {
+    :yes => Text("Can be done while running")
+    :wait => describe_wait(waits_for(survey.plant, jobs, repair))
+    :no => "Can't be done while running"
+    :under_way => "Under way"
+  }
+
   also_lost = items_inside(survey.plant, repair.isolation).filter(item => item != repair.item)
   var meters = List<Text>()
   for hall, load in survey.design.hall_loads {
-    meters.push("{received(repair.flows, hall).with_commas()} of {load.with_commas()} kW")
+    meters.push("{received(outlook.outage.flows, hall).with_commas()} of {load.with_commas()} kW")
   }
 
-  expect tab.texts(css(".permit :is(h2, .outcome)"))
-    == ["Repairing {repair.item.tag()}", "{outcome} be done while running"]
-  expect tab.count(css(".outcome.passes")) == Int(repair.is_safe)
-  expect tab.count(css(".advice")) == Int(not repair.is_safe)
+  expect tab.texts(css(".permit :is(h2, .outcome)")) == ["Repairing {repair.item.tag()}", outcome]
+  expect tab.count(css(".outcome.passes")) == Int(outlook.now == :yes)
+  expect tab.count(css(".advice")) == Int(outlook.now == :no)
   expect tab.texts(css(".meters .number")) == meters
   expect tab.texts(css(".to-close code")) == repair.isolation.closed.map(it => it.site.tag())
   expect tab.texts(css(".also-lost li")) == also_lost.map(item => item.tag())
@@ -125,9 +178,9 @@ fn expect_plan(tab: BrowserTab, survey: Survey, shown: Repair?) {
 const rows_on_a_page = 25
 
 // Whichever page of whichever table is open, it's a whole page of this plant's.
-fn expect_open_table(tab: BrowserTab, survey: Survey) {
+fn expect_open_table(tab: BrowserTab, survey: Survey, answers: Map<Item, Now>) {
   is_schedule = tab.has_text(css("[role=tab][aria-selected=true]"), "Equipment schedule")
-  wanted = if is_schedule { schedule_rows(survey) } else { blocked_rows(survey) }
+  wanted = if is_schedule { schedule_rows(survey, answers) } else { blocked_rows(survey) }
   shown = tab.texts(css(".reports tbody tr"))
   if wanted.is_empty() {
     expect shown.is_empty()
@@ -136,8 +189,11 @@ fn expect_open_table(tab: BrowserTab, survey: Survey) {
   }
 }
 
-pub fn schedule_rows(survey: Survey) -> List<Text> {
-  survey.entries.map(it => row(it, [it.rating, it.to_close, if it.is_safe { "Yes" } else { "No" }]))
+pub fn schedule_rows(survey: Survey, answers: Map<Item, Now> = Map()) -> List<Text> {
+  survey.entries.map(it => {
+    now = answers.get(it.item)?.label else ""
+    row(it, [it.rating, it.to_close, if it.is_safe { "Yes" } else { "No" }, now])
+  })
 }
 
 pub fn blocked_rows(survey: Survey) -> List<Text> {

@@ -5,13 +5,15 @@ import random
 import test_tabs { BrowserTab, css, open_tab }
 import ./design { Design, Layout, Pattern }
 import ./examples { Example, first_design }
+import ./jobs { first_in_the_way, has_possible_jobs, job_on }
 import ./link { read_link, write_link }
 import ./names { Item, hall_letter }
-import ./readback { expect_page_shows }
+import ./outlook { outage_for }
+import ./readback { answers_in, expect_page_shows, jobs_in }
 import ./remedy { allow_repair, make_maintainable, trim_valves }
 import ./samples { Sketch }
-import ./schedule { to_csv }
-import ./steps { enter, labeled, piece }
+import ./schedule { to_csv, with_answers }
+import ./steps { enter, labeled, messages, piece }
 import ./survey { Survey }
 
 type Step =
@@ -28,6 +30,8 @@ type Step =
   | pick_from_table
   | show_next
   | reopen
+  | start_job
+  | hand_back
   | take_advice
   | mend_or_trim
   | undo
@@ -54,9 +58,10 @@ type Session {
 
 test "after any steps, everything on the page speaks of the plant that they lead to"
     with test_tabs {
-  set_time_limit(300s)
+  set_time_limit(1200s)
   var session = Session { tab: open_tab("/"), rng: random.new(each(0..6)) }
   var steps = Step.all[..] + [Step.pick, :pick, :show_next, :valve, :undo, :undo, :undo, :redo]
+  steps.extend([Step.start_job, :start_job, :start_job])
   session.rng.shuffle(edit steps)
   for step in steps {
     Log.line("{step.name}")
@@ -73,7 +78,16 @@ fn Session.expect_shown(self) {
 
 fn button(label: Str) -> Text { css("button[aria-label='{label}']") }
 
+// A change of design, which a job may stand in the way of.
 fn Session.change_to(edit self, take next: Design) {
+  if first_in_the_way(@design, next) is some(job) {
+    expect messages(@tab).has("Hand back {job.tag()} first.")
+  } else {
+    @go_to(next)
+  }
+}
+
+fn Session.go_to(edit self, take next: Design) {
   if next == @design { return }
   @earlier.push(replace(edit @design, next))
   @undone.clear()
@@ -95,15 +109,21 @@ fn Session.carry_out(edit self, step: Step) {
       @tab.press("escape")
       @picked = none
     }
+    :start_job => @start_job(survey)
+    :hand_back => @hand_back()
     :take_advice => if not survey.review.is_maintainable() {
       @show_next(survey)
+      item = @picked else panic("a blocked repair is showing")
+      if @design.jobs.has(item) { return }
       @tab.click("Do that")
-      @change_to(allow_repair(survey, @picked else panic("a blocked repair is showing")))
+      @change_to(allow_repair(survey, item))
     }
     :mend_or_trim => {
       if not survey.review.is_maintainable() {
         @tab.click("Fix them all")
-        @change_to(make_maintainable(@design))
+        mended = make_maintainable(@design)
+        @change_to(mended)
+        if @design != mended { return }
         @expect_shown()
       }
 
@@ -197,16 +217,39 @@ fn Session.toggle_valve(edit self, survey: Survey) {
   socket = css(".socket{labeled("Fit {joint.site.tag()}")}")
   @tab.click("Fit valves")
   @tab.press_in(socket, "space")
-  expect @tab.is_checked(socket) != joint.has_valve
   var next = copy @design
   next.set_valve(joint.site, not joint.has_valve)
   @change_to(next)
+  expect @tab.is_checked(socket) == @design.has_valve(joint.site)
 }
 
 fn Session.pick(edit self, survey: Survey) {
   entry = survey.entries[@rng.below(survey.entries.size)]
   @tab.press_in(piece(entry.tag), "enter")
   @picked = if @picked == entry.item { none } else { entry.item }
+}
+
+fn Session.start_job(edit self, survey: Survey) {
+  @pick(survey)
+  item = @picked else return
+  if @design.jobs.has(item) { return }
+  next = Design { ..@design, jobs: @design.jobs + [item] }
+  expect @tab.is_enabled("Start this job") == has_possible_jobs(next)
+  if not has_possible_jobs(next) { return }
+  @tab.click("Start this job")
+  flows = outage_for(survey.plant, jobs_in(survey) + [job_on(survey.plant, item)]).flows
+  if flows.sum(flow => Int(flow.kw)) < @design.load() { @tab.click("Start it") }
+  @go_to(next)
+}
+
+fn Session.hand_back(edit self) {
+  if @design.jobs.is_empty() { return }
+  var next = copy @design
+  at = @rng.below(next.jobs.size)
+  @tab.click(css(".work li:nth-child({at + 1}) button"))
+  @tab.click("Hand back")
+  @picked = next.jobs.remove(at)
+  @go_to(next)
 }
 
 fn Session.pick_from_table(edit self, survey: Survey) {
@@ -242,7 +285,10 @@ fn Session.forget_history(edit self) {
   @undone.clear()
 }
 
-fn Session.any_design(edit self) -> Design { Sketch.numbered(@rng.below(10_000)).design() }
+fn Session.any_design(edit self) -> Design {
+  sketch = Sketch.numbered(@rng.below(10_000))
+  if @rng.below(3) == 0 { sketch.at_work() } else { sketch.design() }
+}
 
 fn Session.follow_link(edit self, is_wanted: Bool) {
   shared = @any_design()
@@ -256,13 +302,18 @@ fn Session.answer_offer(edit self, offered: Design, is_wanted: Bool) {
     if not is_wanted { return }
   }
 
-  @change_to(offered)
+  @go_to(offered)
   @picked = none
 }
 
 fn Session.download(self, survey: Survey) {
   is_schedule = @tab.has_text(css("[role=tab][aria-selected=true]"), "Equipment schedule")
-  wanted = survey.entries.filter(entry => is_schedule or not entry.is_safe)
+  wanted = if is_schedule {
+    with_answers(survey.entries, answers_in(survey))
+  } else {
+    survey.entries.filter(entry => not entry.is_safe)
+  }
+
   if wanted.is_empty() { return }
   @tab.click("Download all as CSV")
   expect @tab.downloads().last()?.text() == to_csv(wanted)

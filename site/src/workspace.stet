@@ -128,7 +128,9 @@ pub fn start_job(item: Item, seen: Design) {
 
 // In a newer plant, another job may hold a valve that the person has been told to open.
 pub fn hand_back(item: Item) {
-  if is_newest(@design) { record(Design { ..@design, jobs: @design.jobs.filter(it => it != item) }) }
+  if is_newest(@design) {
+    record(Design { ..@design, jobs: @design.jobs.filter(it => it != item) })
+  }
 }
 
 pub fn undo_change() {
