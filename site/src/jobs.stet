@@ -58,25 +58,19 @@ pub fn Job.clashes_with(self, other: Job) -> Bool {
 
 // A link or a saved plant may have jobs that could never have been started.
 pub fn has_possible_jobs(design: Design) -> Bool {
-  claim if build(design) returns plant {
-    result == every later, item in design.jobs {
-      plant.items().has(item) and every earlier in design.jobs[..later] {
-        earlier != item and not clash(job_on(plant, earlier), job_on(plant, item))
-      }
-    }
-  }
-
   plant = build(design)
   items = plant.items()
-  var started = List<Job>()
-  for item in design.jobs {
-    if not items.has(item) { return false }
-    job = job_on(plant, item)
-    if started.any(earlier => earlier.item == item or earlier.clashes_with(job)) { return false }
-    started.push(job)
+  design.jobs.all(item => items.has(item))
+    and Set.of(design.jobs).size == design.jobs.size
+    and not has_clash(design.jobs.map(item => job_on(plant, item)))
+}
+
+fn has_clash(jobs: [Job]) -> Bool {
+  claim result == any a in jobs {
+    any b in jobs { clash(a, b) }
   }
 
-  true
+  jobs.any(job => jobs.any(other => job.clashes_with(other)))
 }
 
 // The job's part is still there, with the same valves round it and the same things inside them.
@@ -92,12 +86,24 @@ spec fn is_undisturbed(before: Plant, after: Plant, item: Item) -> Bool {
 
 // The earliest job that has to be handed back before the design can be changed in this way.
 pub fn first_in_the_way(before: Design, after: Design) -> Item? {
-  claim result
-    == before.jobs.first_where(item => not is_undisturbed(build(before), build(after), item))
+  claim if build(before) returns old_plant and build(after) returns new_plant {
+    match result {
+      none => every item in before.jobs { is_undisturbed(old_plant, new_plant, item) }
+      some(named) => any at, item in before.jobs {
+        item == named
+          and not is_undisturbed(old_plant, new_plant, item)
+          and every earlier in before.jobs[..at] { is_undisturbed(old_plant, new_plant, earlier) }
+      }
+    }
+  }
 
   if before.jobs.is_empty() { return none }
   (was, next) = (build(before), build(after))
-  before.jobs.first_where(item => not leaves_alone(was, next, item))
+  for item in before.jobs {
+    if not leaves_alone(was, next, item) { return item }
+  }
+
+  none
 }
 
 fn leaves_alone(before: Plant, after: Plant, item: Item) -> Bool {

@@ -14,6 +14,10 @@ data Route { hall: Size, pumps: Set<Machine>, chillers: Set<Machine>, circuits: 
 
 // `pieces` gives each part the number of the piece of main that it's in.
 fn routes_among(circuits: [Circuit], pieces: [Int]) -> List<Route> {
+  claim every route in result {
+    every circuit in route.circuits { circuits.has(circuit) }
+  }
+
   var found = Map<List<Int>, Route>()
   for circuit in circuits {
     Circuit { pump, chiller, cooler, hall } = circuit
@@ -49,6 +53,8 @@ fn best_sharing(plant: Plant, routes: [Route]) -> List<Int> {
 
 // The turns that give each route its share. There are none if no hall has a choice of routes.
 pub fn best_turns(plant: Plant, circuits: [Circuit], pieces: [Int]) -> List<Turn> {
+  claim every turn in result { circuits.has(turn.circuit) }
+
   routes = routes_among(circuits, pieces)
   if Set.of(routes.map(it => it.hall)).size == routes.size { return [] }
 

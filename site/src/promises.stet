@@ -1,10 +1,12 @@
 // What someone can count on, all the way from their design to its verdict and its schedule. These
 // are worded by the harm to avoid, and not by how the code avoids it.
 import ./blueprint { calls_for_part, is_installed, leads_to }
-import ./cooling { Flow, is_intact, total_through, total_to }
+import ./cooling { Flow, is_intact, live_mains, total_through, total_to }
 import ./design { Design, HallLoad }
-import ./isolation { items_inside }
+import ./isolation { Isolation, isolates, items_inside }
+import ./jobs { Job }
 import ./names { Item, Part, Site, Tee }
+import ./outlook { Outage, judge }
 import ./plant { Machine, Plant }
 import ./review { Repair, is_true_to }
 import ./survey { Survey }
@@ -51,6 +53,33 @@ pub proof fn nothing_lost_is_relied_on(survey: Survey, repair: Repair, flow: Flo
   prove is_intact(plant, repair.isolation.lost, flow.circuit)
   prove every machine in [flow.circuit.pump, flow.circuit.chiller, flow.circuit.cooler] {
     is_installed(plant.parts, machine, machine.unit, machine.rating)
+  }
+}
+
+// A Yes gives each hall its load, without anything that's inside the repair's valves or a job's.
+pub proof fn a_yes_warms_no_hall(plant: Plant, jobs: [Job], repair: Repair, out: Isolation) {
+  require out == repair.isolation or any job in jobs { job.isolation == out }
+  claim if judge(plant, jobs, repair) returns outlook and outlook.now == :yes {
+    Outage { lost, flows } = outlook.outage
+    (every index, hall in plant.halls { total_to(flows, index) >= hall.load })
+      and (every machine: Machine { total_through(flows, machine) <= machine.rating })
+      and (every flow in flows { is_intact(plant, lost, flow.circuit) })
+      and (every flow in flows {
+        every machine in [flow.circuit.pump, flow.circuit.chiller, flow.circuit.cooler] {
+          every part in [machine.part, machine.inlet, machine.outlet] { out.lost.get(part) != true }
+        }
+      })
+  }
+}
+
+// No answer counts on water passing a valve that a job holds shut, and no Yes takes one out.
+pub proof fn a_held_valve_stays_shut(plant: Plant, jobs: [Job], repair: Repair, job: Job) {
+  require jobs.has(job) and isolates(plant, job.item, job.isolation)
+  claim if judge(plant, jobs, repair) returns outlook {
+    every joint in job.isolation.closed {
+      not live_mains(plant, outlook.outage.lost).has(joint)
+        and (outlook.now != :yes or repair.item != :valve(joint.site))
+    }
   }
 }
 
