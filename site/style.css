@@ -74,7 +74,6 @@
 .reports { grid-area: reports }
 .reports [role="tabpanel"] { padding-top: 0.9rem }
 .reports .link { font-weight: 600 }
-.status.started::before { background: var(--job) }
 .valve-list { display: block; max-width: 34rem; white-space: normal }
 
 @media screen and (max-width: 75rem) {

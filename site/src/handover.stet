@@ -29,14 +29,7 @@ pub view StartJob(job: Job, outage: Outage) {
     for other in @clashing key other.item.tag() {
       <p class="clash">{describe_clash(job, other)}</p>
     }
-
-    // Each of the two buttons takes the other's place, so it may get half of a double click.
-    <button
-      disabled={not @clashing.is_empty()}
-      on.click={if event.click_count < 2 { await start() }}
-    >
-      "Start this job"
-    </button>
+    <button disabled={not @clashing.is_empty()} on.click={await start()}>"Start this job"</button>
   </section>
 }
 
@@ -52,6 +45,8 @@ pub view HandBack(job: Job) {
       if others.is_empty() { continue }
       <p>"{joint.site.tag()} stays shut for {in_words(others, "and")}."</p>
     }
+
+    // It takes the place of the button that starts the job, so it may get half of a double click.
     <button on.click={if event.click_count < 2 { workspace.hand_back(job.item) }}>
       "Hand back"
     </button>

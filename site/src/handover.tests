@@ -2,7 +2,7 @@ import json
 import test_tabs { BrowserTab, css, open_tab }
 import ./design { Design }
 import ./samples { roomy, with_jobs }
-import ./steps { messages, pick_by_key, roomy_with, start }
+import ./steps { drawn, messages, pick_by_key, roomy_with, start }
 
 with test_tabs
 
@@ -37,10 +37,11 @@ test "handing back a job leaves shut the valves that others hold" {
   expect tab.texts(css(".handover p"))
     == ["Handing it back opens V-CH2-2.", "V-CH2-1 stays shut for PT-CH2."]
   tab.click("Hand back")
+  expect drawn(tab, ":is(.closed, .held)") == ["V-CH2-1", "V-CH2-3", "V-CH2-4"]
   pick_by_key(tab, "PT-CH2")
   expect tab.texts(css(".handover p")) == ["Handing it back opens V-CH2-1, V-CH2-3 and V-CH2-4."]
   tab.click("Hand back")
-  expect saved_jobs(tab) == []
+  expect saved_jobs(tab) == [] and tab.is_visible("All valves open")
 }
 
 test "a job inside the same valves as others opens none" {

@@ -124,7 +124,7 @@ table tone_of(now: Now) -> Literal {
   :yes       => "success"
   :wait      => "warning"
   :no        => "danger"
-  :under_way => "started"
+  :under_way => "primary"
 }
 
 view ShowButton(entry: Entry) {

@@ -248,7 +248,8 @@ fn Session.hand_back(edit self) {
   at = @rng.below(next.jobs.size)
   @tab.click(css(".work li:nth-child({at + 1}) button"))
   @tab.click("Hand back")
-  @picked = next.jobs.remove(at)
+  _ = next.jobs.remove(at)
+  @picked = none
   @go_to(next)
 }
 

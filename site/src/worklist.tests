@@ -25,7 +25,7 @@ test "picking a job in the list shows its plan, and Escape leaves the jobs alone
     expect tab.texts(css(".permit :is(h2, .outcome)")) == ["Repairing CH1", "Under way"]
   }
 
-  tab.press("escape")
+  if each(true, false) { tab.press("escape") } else { tab.click("Close the plan") }
   expect tab.count(css(".permit")) == 0 and listed_jobs(tab) == ["P1", "CH1"]
 }
 

@@ -128,9 +128,11 @@ pub fn start_job(item: Item, seen: Design) {
 
 // In a newer plant, another job may hold a valve that the person has been told to open.
 pub fn hand_back(item: Item) {
-  if is_newest(@design) {
-    record(Design { ..@design, jobs: @design.jobs.filter(it => it != item) })
-  }
+  if not is_newest(@design) { return }
+  record(Design { ..@design, jobs: @design.jobs.filter(it => it != item) })
+
+  // Otherwise it would be drawn as a repair that's being tried, with its valves still shut.
+  @selected = none
 }
 
 pub fn undo_change() {
