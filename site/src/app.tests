@@ -1,5 +1,10 @@
 import test_tabs { css, open_tab, wait }
-import ./steps { toggle_valve }
+import ./design { Design }
+import ./link { write_link }
+import ./names { Item }
+import ./pipework { build }
+import ./samples { largest }
+import ./steps { pick_by_key, roomy_with, toggle_valve }
 
 with test_tabs
 
@@ -49,5 +54,15 @@ test "when zoomed in, a click fits a valve but a drag from the same spot only pa
 
 test "random clicks and typing never make it panic" {
   set_time_limit(120s)
-  open_tab(each("/", "/#branching_1_900_1_40_500_bare__end")).run_random_steps(60)
+  busy = roomy_with(["CH2", "SP-A2"])
+  open_tab(each("/", "/#branching_1_900_1_40_500_bare__end", busy[..])).run_random_steps(60)
+}
+
+test "every part of the largest plant can be under way at once" {
+  set_time_limit(120s)
+  jobs = build(largest).parts.map(part => Item.part(part))
+  tab = open_tab("/#{write_link(Design { ..largest, jobs, hall_loads: List.filled(6, 500) })}")
+  expect tab.is_visible("With 120 jobs under way, 144 of the other 144 repairs have to wait.")
+  pick_by_key(tab, "V-CH1-1")
+  expect tab.is_visible("Has to wait for more than one job")
 }

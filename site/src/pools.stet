@@ -12,19 +12,35 @@ import ./simplex { Limit, best_amounts }
 // A hall's circuits through one pool of pumps and one of chillers.
 data Route { hall: Size, pumps: Set<Machine>, chillers: Set<Machine>, circuits: List<Circuit> }
 
-// `pieces` gives each part the number of the piece of main that it's in.
+// The return, pumped and supply pieces that a circuit passes. `pieces` numbers each part's.
+fn pieces_on(circuit: Circuit, pieces: [Int]) -> (Int, Int, Int) {
+  (pieces[circuit.pump.inlet], pieces[circuit.chiller.inlet], pieces[circuit.cooler.inlet])
+}
+
+// Whether any hall has more than one route. Each hall's circuits have to be together.
+fn has_choice(circuits: [Circuit], pieces: [Int]) -> Bool {
+  for at in 1..circuits.size {
+    if circuits[at - 1].hall != circuits[at].hall { continue }
+    if pieces_on(circuits[at - 1], pieces) != pieces_on(circuits[at], pieces) { return true }
+  }
+
+  false
+}
+
 fn routes_among(circuits: [Circuit], pieces: [Int]) -> List<Route> {
   claim every route in result {
     every circuit in route.circuits { circuits.has(circuit) }
   }
 
-  var found = Map<List<Int>, Route>()
+  var found = Map<(Size, (Int, Int, Int)), Route>()
   for circuit in circuits {
-    Circuit { pump, chiller, cooler, hall } = circuit
-    edit route = found.get_or_insert(
-      [hall, pieces[pump.inlet], pieces[chiller.inlet], pieces[cooler.inlet]],
-      Route { hall, pumps: Set(), chillers: Set(), circuits: [] },
-    )
+    Circuit { pump, chiller, hall, .. } = circuit
+    edit route = found.get_or_insert((hall, pieces_on(circuit, pieces)), Route {
+      hall,
+      pumps: Set(),
+      chillers: Set(),
+      circuits: [],
+    })
 
     route.pumps.add(pump)
     route.chillers.add(chiller)
@@ -55,9 +71,8 @@ fn best_sharing(plant: Plant, routes: [Route]) -> List<Int> {
 pub fn best_turns(plant: Plant, circuits: [Circuit], pieces: [Int]) -> List<Turn> {
   claim every turn in result { circuits.has(turn.circuit) }
 
+  if not has_choice(circuits, pieces) { return [] }
   routes = routes_among(circuits, pieces)
-  if Set.of(routes.map(it => it.hall)).size == routes.size { return [] }
-
   var turns = List<Turn>(), given = List.filled(plant.halls.size, 0)
   for index, kw in best_sharing(plant, routes) {
     route = routes[index]
