@@ -9,6 +9,12 @@ It's written in Stet, whose pages are experimental, and it has only been tried i
     stet prove
     stet release        # writes the site to site/dist
 
+## An open question
+
+Does a new size or load alter "what's inside" a job's valves? The page says no. It looks at which
+parts and valves are inside, so the chillers can be resized while one is out, and that one's size
+changes with the rest.
+
 ## Using it
 
 - **Design** the plant: ring or branching mains, a pattern of valves, and up to six each of chillers,
@@ -21,21 +27,26 @@ It's written in Stet, whose pages are experimental, and it has only been tried i
   back with the part.
 - **Mend it.** Each blocked repair comes with a change that would allow it, and **Fix them all** makes
   the whole plant maintainable. You can then take out the valves that its mains don't need.
+- **Start this job,** in a repair's plan, keeps it isolated until you press **Hand back** there. Jobs
+  are drawn in pink and listed under the verdict, and every other repair is judged with them out too.
+  One that has to wait is marked with orange dashes, and its plan names the jobs in its way. While
+  there are jobs, the schedule has a last column, Now, and a printout has each job with its valves.
 - **The results** are below the drawing: the repairs that can't be done while running, and the
   equipment schedule. Both download as CSV, and a printout has every line of the one that's open.
 
 The plant is kept in your browser, and **Copy link** shares it. A link or an example asks before it
 replaces a plant of your own. Ctrl+Z undoes a change, or in a field, just your typing. Escape reopens
-the valves, though a tooltip that's showing takes the first press. A zoomed drawing doesn't follow
-the keyboard, so pan or zoom out if Tab reaches something that's out of view.
+the valves of the repair that you're trying, though a tooltip that's showing takes the first press.
+A zoomed drawing doesn't follow the keyboard, so pan or zoom out if Tab reaches something that's out
+of view.
 
 If your saved plant can't be read, the page shows the starting plant, and says so until you dismiss
 that or change the plant. Only a change replaces what was saved, so until then a reload says it again.
 
 All your tabs work on one plant, and a change in one ends the others' Undo. A tab that has fallen
-behind makes an edit to the newest plant, and shows you that plant in place of applying a remedy. One
-that couldn't save says so, and won't save over what another has saved since. Copy its link before
-you reload it, if you want its plant.
+behind makes an edit to the newest plant, and shows you that plant in place of applying a remedy, or
+starting or handing back a job. One that couldn't save says so, and won't save over what another has
+saved since. Copy its link before you reload it, if you want its plant.
 
 A size or a load is a whole number, and counts once you press Enter or leave its field. It can be
 typed as 1,500, unless your browser's language has a decimal comma. Anything else leaves the plant as
@@ -80,6 +91,10 @@ The brief leaves the following open, so these are the page's own choices:
 - **Water has to go all the way round,** through a pump, a chiller and a hall's cooler, and back to
   the same pump. It goes either way along a main, and only forward through a machine.
 - **Each hall has two coolers,** either of which can carry its whole load.
+- **Starting a job asks whenever a hall would be short,** even if the other jobs already leave it so.
+- **Handing back a job puts its plan away,** so that the drawing shows its valves open.
+- **An example with jobs on it is a plant of your own,** so it isn't replaced unasked.
+- **A saved plant counts as unreadable** if its jobs repeat, clash or aren't in it.
 - **Chillers are all one size, and so are pumps.** A pump moves 25 kW for each L/s, as at a 6 °C rise.
 - **It checks capacity and connection, and isn't a hydraulic model.** Pipes carry any flow, valves
   never leak, and nothing else fails during a repair. Pressure, condenser water and power are left
@@ -114,36 +129,49 @@ parts disagree with its design (survey.stet).
   valves to close, answer, halls left short and shortfall. It passes a repair just when it names no
   hall and has no shortfall, and the plant is maintainable just when every line passes.
 - **Changes** (design.stet, remedy.stet). Fitting or removing one valve changes nothing else. A remedy
-  keeps the halls' loads, never removes or shrinks a machine, never opens a ring, and takes out no
-  valve. Taking out unneeded valves takes only valves on the mains, changes nothing else, and fits
-  none.
+  keeps the halls' loads and the jobs, never removes or shrinks a machine, never opens a ring, and
+  takes out no valve. Taking out unneeded valves takes only valves on the mains, changes nothing else,
+  and fits none.
 - **The advice has nothing to spare** (remedy.stet). Without any one machine or extra valve that it
   adds, or its rings, or 1 kW or 1 L/s of added size, the picked repair or one that was possible
   would be blocked. That doesn't make it the cheapest advice, or the one with the fewest valves.
+- **Answers with jobs out** (outlook.stet, promises.stet). What's lost is exactly what's inside the
+  repair's valves or any job's, and the cooling found for that keeps all the rules above. Yes, Wait
+  and No follow rule 9 for that cooling. So a Yes gives every hall its load, counts on no machine
+  that's inside any of those valves, passes no water through a held valve, and takes none out.
+- **Handing back** (jobs.stet). The valves that it opens are exactly those that the job holds and no
+  other does, and the jobs named for a valve that stays shut are exactly the others that hold it.
+- **The check on a change of design** (jobs.stet). It passes a change just when every job's part is
+  still there, with the same valves and the same things inside them. Otherwise it names the earliest
+  job for which that's not so. That every control goes through this check is only tested.
 
 ## What's checked as it runs
 
-A failure of either is a panic, and not a wrong answer.
+A failure of any of these is a panic, and not a wrong answer.
 
 - That the advice allows its repair and every one that was possible, and that a fixed or trimmed
   plant is maintainable, is checked on every call, by the same review.
 - That no two joints have the same site is checked whenever a network is built. The proof that a
   valve is listed once rests on it.
+- That a job that's started is in the plant, isn't under way already, and clashes with no other.
+- That the best sharing of the machines needs no fractions of a kilowatt. pools.stet says why.
 
 ## What's only tested
 
-- That no other way of sharing out the machines would cool more. It's compared with a separate flow
-  model on generated plants, whose sizes are round, uneven, tiny, huge or barely enough. The reason is
-  tested too: two halls share all their pumps or none, and likewise their chillers. A miss would
-  block a repair needlessly, and couldn't pass an unsafe one.
+- That no other way of sharing out the machines would cool more (rule 10). For one repair, it's
+  compared with a separate flow model on generated plants, whose sizes are round, uneven, tiny, huge
+  or barely enough. With the mains in pieces, it's compared with trying every sharing, on 18,000
+  plants with small sizes. A miss would hold up a repair needlessly, and couldn't pass an unsafe one.
+- Which jobs a waiting plan names, the count of waiting repairs, the warning's and the question's
+  words, and that a link or a saved plant with impossible jobs is refused.
 - That the page shows what was worked out. readback.tests reads the controls, the verdict, the
   drawing, the plan and the open table. On twelve plants, which have each number of chillers, pumps
   and halls in both layouts, every drawn tag is also matched with every page of the schedule.
-- That edits, Undo, examples, links, remedies, reloads and other tabs lead to the right design. Six
-  sessions take every kind of step in shuffled orders, and read the page back after each.
-- That no control replaces your plant unasked, or saves over a change that its tab has missed.
-  controls.tests finds them by walking the page. It leaves out the tables and the zoom, and one
-  chiller stands for the drawing.
+- That edits, jobs, Undo, examples, links, remedies, reloads and other tabs lead to the right design.
+  Six sessions take every kind of step in shuffled orders, and read the page back after each.
+- That no control replaces your plant unasked, saves over a change that its tab has missed, or alters
+  a job's valves. controls.tests finds them by walking the page. It leaves out the tables and the
+  zoom, and one chiller stands for the drawing.
 - A line's kind, description and size, and the CSV, which is read back for generated plants. So is
   that "Drain the whole plant" means that all of it is lost.
 - That no pipes cross, for every number of machines and halls. The moving dots, each machine's duty,
@@ -157,11 +185,13 @@ A failure of either is a panic, and not a wrong answer.
 ## The code
 
 It's all in site/src. The rules have no vars or views, and read best in this order: names, design,
-plant, pipework, groups, isolation, cooling, review, schedule, survey and remedy. blueprint and
-promises are only for the proofs. sheet, currents and duty work out what to draw. workspace.stet has
-the state, offer.stet opens links' and examples' plants, and app.stet puts the views together.
+plant, pipework, groups, isolation, cooling, pools, simplex, review, jobs, outlook, schedule, survey
+and remedy. blueprint and promises are only for the proofs. sheet, currents and duty work out what to
+draw. workspace.stet has the state, offer.stet opens links' and examples' plants, and app.stet puts
+the views together.
 
 The page uses Stet's look, data_table, zoomable, undo, tabs, menus, dialog, toasts, tooltips,
 shortcuts and icons. It leaves out extra/panes, since those fill a parent of fixed size, whereas these
 columns scroll with the page and stack on a phone. The notice of an unreadable plant is the look's
-alert and not a toast, since it has to go when the plant is changed.
+alert and not a toast, since it has to go when the plant is changed. The work under way is a plain
+list and not a data_table, since it's short and has to stay in the order started.
