@@ -139,6 +139,7 @@ parts disagree with its design (survey.stet).
   repair's valves or any job's, and the cooling found for that keeps all the rules above. Yes, Wait
   and No follow rule 9 for that cooling. So a Yes gives every hall its load, counts on no machine
   that's inside any of those valves, passes no water through a held valve, and takes none out.
+  That the page hands in all of the plant's jobs is only tested.
 - **Handing back** (jobs.stet). The valves that it opens are exactly those that the job holds and no
   other does, and the jobs named for a valve that stays shut are exactly the others that hold it.
 - **The check on a change of design** (jobs.stet). It passes a change just when every job's part is

@@ -20,7 +20,11 @@ pub view Permit(repair: Repair, outlook: Outlook) {
   <article class="permit">
     <header>
       <hgroup><h2>"Repairing {repair.item.tag()}"</h2><p>{describe(repair.item)}</p></hgroup>
-      <button class="ghost icon" aria-label={if outlook.now == :under_way { "Close the plan" } else { "Reopen the valves" }} on.click={workspace.select(none)}>
+      <button
+        class="ghost icon"
+        aria-label={if outlook.now == :under_way { "Close the plan" } else { "Reopen the valves" }}
+        on.click={workspace.select(none)}
+      >
         <Icon name={icons.x}/>
       </button>
     </header>
