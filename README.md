@@ -11,16 +11,18 @@ It's written in Stet, whose pages are experimental, and it has only been tried i
 
 ## An open question
 
-Does a new size or load alter "what's inside" a job's valves? The page says no. It looks at which
-parts and valves are inside, so the chillers can be resized while one is out, and that one's size
-changes with the rest.
+Should a job follow its cooler when an earlier hall is removed? The page says no. With C2 out,
+removing hall B is refused with "Hand back C2 first." Otherwise the valves that are locked shut would
+change their tags, and V-C2-1 on a printed plan would come to mean another valve (rule 11).
 
 ## Using it
 
 - **Design** the plant: ring or branching mains, a pattern of valves, and up to six each of chillers,
   pumps and halls. **Fit valves** adds or removes single valves on the drawing. Choosing a pattern
-  forgets the valves that were set by hand, and removing a hall forgets its load. Neither asks, and
-  Undo brings them back until a reload.
+  forgets the valves that were set by hand, and the minus button forgets the last hall's load. Neither
+  asks, and Undo brings them back until a reload.
+- **Remove any hall** with the button in its row, unless it's the only one. That doesn't ask either,
+  is one step of Undo, and puts away any open plan. A double click removes just one hall.
 - **Try a repair** by picking any machine, pipe, tee or valve. You see the valves to close, what's
   lost inside them, where the water goes instead, and what each hall gets. Whatever is marked in red
   can't be repaired while running. If you remove the part that's picked, its plan goes, and comes
@@ -30,7 +32,8 @@ changes with the rest.
 - **Start this job,** in a repair's plan, keeps it isolated until you press **Hand back** there. Jobs
   are drawn in pink and listed under the verdict, and every other repair is judged with them out too.
   One that has to wait is marked with orange dashes, and its plan names the jobs in its way. While
-  there are jobs, the schedule has a last column, Now, and a printout has each job with its valves.
+  there are jobs, the schedule has a last column, Now, a printout has each job with its valves, and
+  the badges beside Chillers and Pumps begin with "Design:", since they count machines that are out.
 - **The results** are below the drawing: the repairs that can't be done while running, and the
   equipment schedule. Both download as CSV, and a printout has every line of the one that's open.
 
@@ -44,9 +47,10 @@ If your saved plant can't be read, the page shows the starting plant, and says s
 that or change the plant. Only a change replaces what was saved, so until then a reload says it again.
 
 All your tabs work on one plant, and a change in one ends the others' Undo. A tab that has fallen
-behind makes an edit to the newest plant, and shows you that plant in place of applying a remedy, or
-starting or handing back a job. One that couldn't save says so, and won't save over what another has
-saved since. Copy its link before you reload it, if you want its plant.
+behind makes an edit to the newest plant, going by its letters and tags. It shows you that plant in
+place of applying a remedy, removing a hall from its row, or starting or handing back a job. One that
+couldn't save says so, and won't save over what another has saved since. Copy its link before you
+reload it, if you want its plant.
 
 A size or a load is a whole number, and counts once you press Enter or leave its field. It can be
 typed as 1,500, unless your browser's language has a decimal comma. Anything else leaves the plant as
@@ -78,11 +82,23 @@ While there's work under way:
 10. Halls are served from A onward. Each gets the most that any sharing of the machines could give it
     without shorting those before it, even when jobs cut the rings into pieces.
 11. No change of design removes a job's part, or alters its valves or what's inside them. One that
-    would is refused whole, and names the earliest such job.
-12. The verdict, the blocked repairs, the advice and all of the schedule but its Now column describe
-    the plant with no jobs.
+    would is refused whole, and names the earliest such job. So a hall can't be removed while a job has
+    one of its coolers or a later hall's inside its valves, or holds such a cooler's inlet or outlet
+    valve shut. A new size or load goes through, and a machine that's out is resized with the rest.
+12. The verdict, the blocked repairs, the advice and the badges and all of the schedule but its Now
+    column describe the plant with no jobs.
 13. Jobs belong to the plant, so they're saved, shared, undone and replaced with it. A link is damaged
     if its jobs repeat, clash or aren't in its plant.
+
+When a hall is removed from its row:
+
+14. It goes with its load, its coolers and their inlet and outlet valves. The later halls each move up
+    a letter. The halls that are left keep their loads and their order, and their coolers keep their
+    own inlet and outlet valves, fitted or not.
+15. The mains lose the last hall's tees and pipes, and their other valves stay where they're drawn.
+    Halls that are added next have just the pattern's valves, whereas a hall that the minus button took
+    comes back with the valves that it had.
+16. One Undo brings back exactly the plant that you had.
 
 The brief leaves the following open, so these are the page's own choices:
 
