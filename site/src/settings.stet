@@ -169,11 +169,14 @@ view Stepper(noun: Str, count: Int, most: Int, on.step: Int) {
 }
 
 view Spares(count: Int) {
+  // The count is the design's, though its spare may be out for a job.
+  prefix = if workspace.jobs.is_empty() { "" } else { "Design: " }
+
   if count > 0 {
-    <span class="badge success">{count.with_noun("spare", "spares")}</span>
+    <span class="badge success">"{prefix}{count.with_noun("spare", "spares")}"</span>
   } else if count == 0 {
-    <span class="badge warning">"No spare"</span>
+    <span class="badge warning">"{prefix}No spare"</span>
   } else {
-    <span class="badge danger">"{(-count).with_commas()} too few"</span>
+    <span class="badge danger">"{prefix}{(-count).with_commas()} too few"</span>
   }
 }

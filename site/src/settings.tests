@@ -1,5 +1,5 @@
 import test_tabs { css, open_tab }
-import ./steps { enter, messages, roomy_with, toggle_valve, verdict }
+import ./steps { enter, messages, roomy_with, start, toggle_valve, verdict }
 
 with test_tabs
 
@@ -27,6 +27,20 @@ test "the spares follow the sizes and the loads" {
   enter(tab, "Chiller size in kW", "2500")
   expect tab.texts(css(".settings .badge")) == ["2 spares", "2 too few"]
   expect tab.is_visible("Each moves 500 kW, at a 6 °C rise.")
+}
+
+test "while there are jobs, the spares are said to be the design's, and a new size goes through" {
+  set_time_limit(120s)
+  tab = open_tab(roomy_with([]))
+  start(tab, "CH1")
+  expect tab.texts(css(".settings .badge")) == ["Design: 1 spare", "Design: 1 spare"]
+  enter(tab, "Chiller size in kW", "500")
+  expect tab.texts(css(".settings .badge")) == ["Design: 2 too few", "Design: 1 spare"]
+  enter(tab, "Chiller size in kW", "1000")
+  expect tab.texts(css(".settings .badge")) == ["Design: No spare", "Design: 1 spare"]
+  expect tab.texts(css(".caption text")).has("3 × 1,000 kW") and messages(tab) == []
+  tab.click("Hand back")
+  expect tab.texts(css(".settings .badge")) == ["No spare", "1 spare"]
 }
 
 test "machines and halls are redrawn as they're added and removed, within their limits" {
