@@ -1,6 +1,6 @@
 // The choices that a cooling team makes. All the rest is worked out from these.
 import json { Json }
-import ./names { Arm, Item, Site, max_halls, max_machines }
+import ./names { Arm, HallIndex, Item, Site, Tee, max_halls, max_machines }
 
 // A liter of water a second carries about 25 kW when it warms by 6 °C.
 pub const kw_per_liter = 25
@@ -97,4 +97,24 @@ pub fn Design.set_hall_count(edit self, count: Int) {
 // Another tab may have just removed the hall, and then there's nothing to set.
 pub fn Design.set_hall_load(edit self, hall: Size, load: HallLoad) {
   if hall < @hall_loads.size { @hall_loads[hall] = load }
+}
+
+// The later halls each move up a letter.
+pub fn Design.remove_hall(edit self, removed: HallIndex) {
+  require 1 < @hall_loads.size and removed < @hall_loads.size
+
+  _ = @hall_loads.remove(removed)
+  halls_left = @hall_loads.size
+  @exceptions = @exceptions.filter_map(site => site_after_removal(site, removed, halls_left))
+}
+
+// A cooler takes its inlet and outlet valves along, and the valves on the mains stay where they
+// are. Nothing is kept beyond the halls that are left, not even for one that the minus button took.
+fn site_after_removal(site: Site, removed: HallIndex, halls_left: Int) -> Site? {
+  :cooler(hall, index) = site.tee.unit else return site
+  is_branch = site.arm == :branch
+  if is_branch and hall == removed { return none }
+  new_hall = if is_branch and hall > removed { hall - 1 } else { hall }
+  if new_hall >= halls_left { return none }
+  Site { ..site, tee: Tee { ..site.tee, unit: :cooler(new_hall, index) } }
 }
