@@ -1,7 +1,7 @@
 // The repairs that are under way, and the valves that they hold shut.
 import ./design { Design }
 import ./isolation { Isolation, isolate, isolates, items_inside }
-import ./names { Item, Site }
+import ./names { HallIndex, Item, Site, Unit }
 import ./pipework { build }
 import ./plant { Plant }
 
@@ -74,9 +74,10 @@ fn has_clash(jobs: [Job]) -> Bool {
 }
 
 // The job's part is still there, with the same valves round it and the same things inside them.
-spec fn is_undisturbed(before: Plant, after: Plant, item: Item) -> Bool {
+spec fn is_undisturbed(before: Plant, after: Plant, item: Item, removed_hall: HallIndex?) -> Bool {
   (was, now) = (job_on(before, item), job_on(after, item))
   after.items().has(item)
+    and not (removed_hall is some(hall) and loses_a_cooler(before, was, hall))
     and (every site: Site { was.holds(site) == now.holds(site) })
     and (every other: Item {
       items_inside(before, was.isolation).has(other)
@@ -84,15 +85,28 @@ spec fn is_undisturbed(before: Plant, after: Plant, item: Item) -> Bool {
     })
 }
 
-// The earliest job that has to be handed back before the design can be changed in this way.
-pub fn first_in_the_way(before: Design, after: Design) -> Item? {
+// A cooler that goes or moves up is inside the job's valves, or the job holds its inlet or outlet.
+spec fn loses_a_cooler(plant: Plant, job: Job, removed_hall: HallIndex) -> Bool {
+  (any item in items_inside(plant, job.isolation) {
+    item is :part(:machine(:cooler(hall, _))) and hall >= removed_hall
+  })
+    or (any joint in job.isolation.closed {
+      joint.site.arm == :branch and joint.site.tee.unit is :cooler(hall, _) and hall >= removed_hall
+    })
+}
+
+// The earliest job that has to be handed back before the design can be changed in this way. The two
+// designs don't show which hall was removed, since the next one's coolers take over its tags.
+pub fn first_in_the_way(before: Design, after: Design, removed_hall: HallIndex? = none) -> Item? {
   claim if build(before) returns old_plant and build(after) returns new_plant {
     match result {
-      none => every item in before.jobs { is_undisturbed(old_plant, new_plant, item) }
+      none => every item in before.jobs { is_undisturbed(old_plant, new_plant, item, removed_hall) }
       some(named) => any at, item in before.jobs {
         item == named
-          and not is_undisturbed(old_plant, new_plant, item)
-          and every earlier in before.jobs[..at] { is_undisturbed(old_plant, new_plant, earlier) }
+          and not is_undisturbed(old_plant, new_plant, item, removed_hall)
+          and every earlier in before.jobs[..at] {
+            is_undisturbed(old_plant, new_plant, earlier, removed_hall)
+          }
       }
     }
   }
@@ -100,18 +114,20 @@ pub fn first_in_the_way(before: Design, after: Design) -> Item? {
   if before.jobs.is_empty() { return none }
   (was, next) = (build(before), build(after))
   for item in before.jobs {
-    if not leaves_alone(was, next, item) { return item }
+    if not leaves_alone(was, next, item, removed_hall) { return item }
   }
 
   none
 }
 
-fn leaves_alone(before: Plant, after: Plant, item: Item) -> Bool {
-  claim result == is_undisturbed(before, after, item)
+fn leaves_alone(before: Plant, after: Plant, item: Item, removed_hall: HallIndex?) -> Bool {
+  claim result == is_undisturbed(before, after, item, removed_hall)
 
   (was, now) = (job_on(before, item), job_on(after, item))
   (was_inside, now_inside) =
     (items_inside(before, was.isolation), items_inside(after, now.isolation))
+
+  if removed_hall is some(hall) and has_cooler_from(before, was, hall) { return false }
 
   // A change elsewhere can put the same things in another order.
   after.items().has(item)
@@ -119,4 +135,17 @@ fn leaves_alone(before: Plant, after: Plant, item: Item) -> Bool {
     and now.isolation.closed.all(joint => was.holds(joint.site))
     and was_inside.all(other => now_inside.has(other))
     and now_inside.all(other => was_inside.has(other))
+}
+
+fn has_cooler_from(plant: Plant, job: Job, first_hall: HallIndex) -> Bool {
+  claim result == loses_a_cooler(plant, job, first_hall)
+
+  branches = job.isolation.closed.filter(joint => joint.site.arm == :branch)
+  branches.any(joint => is_cooler_from(joint.site.tee.unit, first_hall))
+    or items_inside(plant, job.isolation)
+      .any(item => item is :part(:machine(unit)) and is_cooler_from(unit, first_hall))
+}
+
+fn is_cooler_from(unit: Unit, first_hall: HallIndex) -> Bool {
+  unit is :cooler(hall, _) and hall >= first_hall
 }
