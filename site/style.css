@@ -35,7 +35,7 @@
 .bench h2 { margin: 0; font-size: 1rem }
 
 .settings { grid-area: settings; display: grid; gap: 0.9rem 2rem }
-.settings section { display: grid; align-content: start; gap: 0.45rem; padding-top: 0.7rem; border-top: 1px solid var(--border) }
+.settings section { display: grid; align-content: start; gap: 0.45rem; padding-top: 0.7rem; border-top: 1px solid var(--border); outline: none }
 .settings header, .setting { display: flex; align-items: center; justify-content: space-between; gap: 0.5rem; font-weight: normal }
 .settings small { color: var(--muted-foreground) }
 .settings .segmented { display: flex; width: 100% }
@@ -43,6 +43,8 @@
 .setting .input { width: 7rem; padding-inline-end: 0.6rem; color: var(--muted-foreground) }
 .setting input { color: var(--foreground); min-width: 0; text-align: end }
 .setting select { width: 12rem }
+.setting.hall { gap: 0.25rem }
+.setting.hall label { flex: 1 }
 .stepper { display: flex; align-items: center }
 .stepper output { width: 2rem; font-weight: 650; text-align: center }
 

@@ -2,7 +2,7 @@
 import icons { Icon }
 import widgets/toasts
 import ./design { Layout, Pattern, max_chiller_kw, max_hall_load, max_pump_flow }
-import ./names { hall_letter, max_halls, max_machines }
+import ./names { HallIndex, hall_letter, max_halls, max_machines }
 import ./workspace { change }
 
 pub view Settings() {
@@ -93,7 +93,8 @@ view PumpSettings() {
 view HallSettings() {
   design = workspace.design
 
-  <section>
+  // It takes the focus when the last row goes.
+  <section tabindex="-1">
     <header><h2>"Server halls"</h2></header>
     <div class="setting">
       <Stepper
@@ -105,21 +106,39 @@ view HallSettings() {
       <span class="muted">"{design.load().with_commas()} kW in all"</span>
     </div>
     for hall, load in design.hall_loads key hall {
-      <label class="setting">
-        "Hall {hall_letter(hall)}"
-        <Amount
-          label="Hall {hall_letter(hall)} load"
-          unit="kW"
-          amount={load}
-          most={max_hall_load}
-          on.enter={change(it => it.set_hall_load(hall, value))}
-        />
-      </label>
+      <HallRow hall={hall} load={load} count={design.hall_loads.size}/>
     }
     <small>
       "Either of a hall's two coolers can carry it. When cooling is short, halls are served from A onward."
     </small>
   </section>
+}
+
+view HallRow(hall: HallIndex, load: Int, count: Int) {
+  <div class="setting hall">
+    <label class="setting">
+      "Hall {hall_letter(hall)}"
+      // The key drops a load that's half typed, since another hall may have moved into this row.
+      <Amount
+        key={count}
+        label="Hall {hall_letter(hall)} load"
+        unit="kW"
+        amount={load}
+        most={max_hall_load}
+        on.enter={change(it => it.set_hall_load(hall, value))}
+      />
+    </label>
+
+    // The next hall takes this one's place, so it may get the second half of a double click.
+    <button
+      class="ghost icon small"
+      aria-label="Remove hall {hall_letter(hall)}"
+      disabled={count == 1}
+      on.click={if event.click_count < 2 { workspace.remove_hall(hall) }}
+    >
+      <Icon name={icons.x}/>
+    </button>
+  </div>
 }
 
 view Amount(label: Str, unit: Str, amount: Int, most: Int, on.enter: Int) {

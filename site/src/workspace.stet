@@ -9,7 +9,7 @@ import ./duty { duty_of }
 import ./examples { first_design }
 import ./isolation { Isolation, items_inside }
 import ./jobs { first_in_the_way, has_possible_jobs, job_on }
-import ./names { Item }
+import ./names { HallIndex, Item }
 import ./outlook { Now, judge, outage_for }
 import ./sheet { Sheet }
 import ./survey { Survey }
@@ -86,10 +86,10 @@ fn record(next: Design) {
 }
 
 // Every change of design comes through here. It's refused whole if it would disturb a job.
-pub fn change(make_change: fn(edit Design)) -> ignorable Bool {
+pub fn change(make_change: fn(edit Design), removed_hall: HallIndex? = none) -> ignorable Bool {
   var next = newest_design()
   make_change(edit next)
-  if first_in_the_way(@design, next) is some(job) {
+  if first_in_the_way(@design, next, removed_hall) is some(job) {
     toasts.show("Hand back {job.tag()} first.", kind: :warning)
     return false
   }
@@ -108,6 +108,12 @@ fn is_newest(take seen: Design) -> Bool {
 // Makes a change that was worked out for the plant that's showing. Returns false if it's refused.
 pub fn replace_design(next: Design) -> ignorable Bool {
   is_newest(@design) and change(it => it = next)
+}
+
+// In a newer plant, another hall may have this one's letter.
+pub fn remove_hall(hall: HallIndex) {
+  if not is_newest(@design) { return }
+  if change(it => it.remove_hall(hall), removed_hall: hall) { @selected = none }
 }
 
 // Replaces the plant that's showing, and its jobs along with it. Returns false if there's a newer

@@ -1,0 +1,169 @@
+// Removes halls by the buttons in their rows.
+import json
+import test_tabs { BrowserTab, css, open_tab }
+import ./design { Design }
+import ./link { write_link }
+import ./samples { largest, roomy }
+import ./steps { enter, labeled, messages, pick_by_key, roomy_with, toggle_valve, verdict }
+
+with test_tabs
+
+fn loads(tab: BrowserTab) -> List<Text> {
+  letters = ["A", "B", "C", "D", "E", "F"][..tab.count(css(".settings .hall"))]
+  letters.map(letter => tab.value("Hall {letter} load in kW"))
+}
+
+fn link(tab: BrowserTab) -> Text {
+  tab.click("Copy link")
+  copied = tab.copied() else panic("the link was copied")
+  copied.cut('#').1 else panic("it has a plant")
+}
+
+fn fitted(tab: BrowserTab, tags: [Str]) -> List<Bool> {
+  tags.map(tag => tab.is_checked(css(".socket{labeled("Fit {tag}")}")))
+}
+
+fn repair_count(tab: BrowserTab) -> Int { tab.count(css(".drawing .piece")) }
+
+test "a hall goes with its load, as one step that's saved" {
+  set_time_limit(120s)
+  tab = open_tab(roomy_with([]))
+  tab.click("Remove hall B")
+  expect loads(tab) == ["700", "500", "400"] and tab.is_visible("1,600 kW in all")
+  expect verdict(tab) == "Maintainable: All 132 repairs can be done while running."
+  expect link(tab) == "ring_3_1200_3_50_700.500.400_double__end"
+  tab.click("Undo")
+  expect loads(tab) == ["700", "600", "500", "400"] and repair_count(tab) == 154
+  tab.click("Redo")
+  expect loads(tab) == ["700", "500", "400"]
+  tab.reload()
+  expect loads(tab) == ["700", "500", "400"] and repair_count(tab) == 132
+}
+
+test "the valves still follow their pattern" {
+  tab = open_tab("/")
+  tab.click("Remove hall B")
+  expect verdict(tab) == "Not maintainable: 14 of 108 repairs can't be done while running."
+  expect tab.value("Valves") == "single"
+}
+
+test "a cooler takes its valves along, and one Undo brings back the very same plant" {
+  set_time_limit(120s)
+  tab = open_tab(roomy_with([]))
+  tab.click("Fit valves")
+  for tag in ["V-B1-1", "V-C2-1", "V-CH1-3"] { toggle_valve(tab, tag) }
+  before = tab.stored(:local, "design")
+  tab.click("Remove hall B")
+  expect fitted(tab, ["V-B1-1", "V-C2-1", "V-B2-1", "V-CH1-3"]) == [true, true, false, false]
+  expect repair_count(tab) == 130
+  tab.click("Try a repair")
+  pick_by_key(tab, "B2")
+  expect tab.texts(css(".to-close code")).sorted() == ["V-B2-2", "V-B2-3", "V-B2-4"]
+  tab.click("Undo")
+  expect repair_count(tab) == 151 and tab.stored(:local, "design") == before
+}
+
+test "the mains' valves stay where they're drawn, and the next hall has just the pattern's" {
+  set_time_limit(120s)
+  tab = open_tab("/")
+  tab.click("Fit valves")
+  for tag in ["V-A2-3", "V-D1-3", "V-D1-1"] { toggle_valve(tab, tag) }
+  tab.click("Remove hall A")
+  expect loads(tab) == ["600", "500", "400"] and repair_count(tab) == 108
+  expect fitted(tab, ["V-A2-3", "V-C1-1", "V-C1-3"]) == [true, false, false]
+  tab.click("Add a hall")
+  expect loads(tab) == ["600", "500", "400", "400"] and repair_count(tab) == 126
+  expect fitted(tab, ["V-D1-1", "V-D1-3"]) == [true, false]
+}
+
+test "the minus button still keeps its hall's valves, and the plan that's open" {
+  set_time_limit(120s)
+  tab = open_tab("/#ring_3_1200_3_50_700.600.500.400_double_V-D1-1_end")
+  pick_by_key(tab, "CH1")
+  for label in ["Remove a hall", "Add a hall"] { tab.click(label) }
+  expect tab.count(css(".permit")) == 1
+  expect link(tab) == "ring_3_1200_3_50_700.600.500.500_double_V-D1-1_end"
+}
+
+test "an open plan is put away" {
+  set_time_limit(120s)
+  tab = open_tab(roomy_with([]))
+  enter(tab, "Hall A load in kW", "1500")
+  expect verdict(tab) == "Not maintainable: 54 of 154 repairs can't be done while running."
+  pick_by_key(tab, "CH1")
+  expect tab.count(css(".permit")) == 1
+  tab.click("Remove hall A")
+  expect tab.count(css(".permit")) == 0
+  expect verdict(tab) == "Maintainable: All 132 repairs can be done while running."
+}
+
+test "the only hall can't be removed" {
+  tab = open_tab(roomy_with([]))
+  for _ in 0..3 { tab.click("Remove hall A") }
+  expect loads(tab) == ["400"] and tab.is_disabled("Remove hall A") and repair_count(tab) == 88
+}
+
+test "a hall isn't removed from under a job, and then the plan stays open" {
+  set_time_limit(120s)
+  job = each("B1", "C2", "ST-C1", "SP-D1")
+  tab = open_tab(roomy_with(["CH1", job]))
+  pick_by_key(tab, "P1")
+  before = tab.stored(:local, "design")
+  tab.click("Remove hall B")
+  expect messages(tab) == ["Hand back {job} first."]
+  expect tab.stored(:local, "design") == before and tab.count(css(".permit")) == 1
+}
+
+test "jobs elsewhere go on as they were" {
+  tab = open_tab(roomy_with(["CH1", "A2", "SP-C1"]))
+  tab.click("Remove hall B")
+  expect link(tab) == "ring_3_1200_3_50_700.500.400_double__CH1.A2.SP-C1_end"
+}
+
+test "a tab that has fallen behind doesn't remove whichever hall now has that letter" {
+  tab = open_tab(roomy_with([]))
+  theirs = Design { ..roomy, hall_loads: [600, 500, 400] }
+  tab.store(:local, "design", json.encode(theirs), is_heard: false)
+  tab.click(each("Remove hall B", "Remove hall D"))
+  expect loads(tab) == ["600", "500", "400"]
+  expect messages(tab) == ["The plant was changed in another tab. Have a look, and try again."]
+}
+
+test "a load that's half typed stays with its hall, or else is dropped" {
+  set_time_limit(120s)
+  tab = open_tab("/#ring_3_1200_3_50_500.500.500.500_double__end")
+  tab.type("Hall B load in kW", "900")
+  if each(true, false) {
+    tab.click("Remove hall A")
+    expect loads(tab) == ["900", "500", "500"]
+  } else {
+    open_tab("/").click("Remove hall B")
+    tab.press("tab")
+    expect loads(tab) == ["500", "500", "500"]
+  }
+}
+
+test "a double click removes one hall" {
+  set_time_limit(120s)
+  tab = open_tab(roomy_with([]))
+  tab.resize(1440, 900)
+  tab.double_click("Remove hall B")
+  expect loads(tab) == ["700", "500", "400"]
+}
+
+test "the keyboard keeps its place when the last row goes" {
+  tab = open_tab("/")
+  tab.press_in("Remove hall D", "enter")
+  expect loads(tab) == ["700", "600", "500"]
+  expect tab.is_focused(css(".settings section:last-child"))
+}
+
+test "each row fits a phone, with its button beside its load" {
+  set_time_limit(120s)
+  tab = open_tab("/#{write_link(Design { ..largest, hall_loads: List.filled(6, 50_000) })}")
+  tab.resize(320, 800)
+  expect not tab.overflows_horizontally(css("html"))
+  (field, button) = (tab.bounding_box("Hall F load in kW"), tab.bounding_box("Remove hall F"))
+  expect field.x + field.width <= button.x and button.x + button.width <= 320.0
+  expect button.y < field.y + field.height and field.y < button.y + button.height
+}
