@@ -72,6 +72,11 @@ fn expect_settings(tab: BrowserTab, design: Design) {
   for hall, load in design.hall_loads {
     expect tab.value(field("Hall {hall_letter(hall)} load")) == "{load}"
   }
+
+  expect tab.count(css(".settings .hall button")) == design.hall_loads.size
+  expect tab.count(css(".settings .hall button:disabled")) == Int(design.hall_loads.size == 1)
+  expect tab.texts(css(".settings .badge")).map(badge => badge.starts_with("Design: "))
+    == List.filled(2, not design.jobs.is_empty())
 }
 
 fn field(label: Str) -> Text { css(".settings input[aria-label^='{label}']") }

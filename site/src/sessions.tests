@@ -7,7 +7,7 @@ import ./design { Design, Layout, Pattern }
 import ./examples { Example, first_design }
 import ./jobs { first_in_the_way, has_possible_jobs, job_on }
 import ./link { read_link, write_link }
-import ./names { Item, hall_letter }
+import ./names { HallIndex, Item, hall_letter }
 import ./outlook { outage_for }
 import ./readback { answers_in, expect_page_shows, jobs_in }
 import ./remedy { allow_repair, make_maintainable, trim_valves }
@@ -22,6 +22,7 @@ type Step =
   | chillers
   | pumps
   | halls
+  | remove_hall
   | chiller_size
   | pump_size
   | hall_load
@@ -61,7 +62,7 @@ test "after any steps, everything on the page speaks of the plant that they lead
   set_time_limit(1200s)
   var session = Session { tab: open_tab("/"), rng: random.new(each(0..6)) }
   var steps = Step.all[..] + [Step.pick, :pick, :show_next, :valve, :undo, :undo, :undo, :redo]
-  steps.extend([Step.start_job, :start_job, :start_job])
+  steps.extend([Step.start_job, :start_job, :start_job, :remove_hall])
   session.rng.shuffle(edit steps)
   for step in steps {
     Log.line("{step.name}")
@@ -79,8 +80,8 @@ fn Session.expect_shown(self) {
 fn button(label: Str) -> Text { css("button[aria-label='{label}']") }
 
 // A change of design, which a job may stand in the way of.
-fn Session.change_to(edit self, take next: Design) {
-  if first_in_the_way(@design, next) is some(job) {
+fn Session.change_to(edit self, take next: Design, removed_hall: HallIndex? = none) {
+  if first_in_the_way(@design, next, removed_hall) is some(job) {
     expect messages(@tab).has("Hand back {job.tag()} first.")
   } else {
     @go_to(next)
@@ -98,6 +99,7 @@ fn Session.carry_out(edit self, step: Step) {
   match step {
     :layout | :pattern | :chillers | :pumps | :halls | :chiller_size | :pump_size | :hall_load =>
       @change_setting(step)
+    :remove_hall => @remove_hall()
     :valve => @toggle_valve(survey)
     :pick => @pick(survey)
     :pick_from_table => @pick_from_table(survey)
@@ -210,6 +212,16 @@ fn Session.enter_up_to(edit self, field: Str, most: Int) -> Int {
   amount = 1 + @rng.below(most)
   enter(@tab, field, "{amount}")
   amount
+}
+
+fn Session.remove_hall(edit self) {
+  if @design.hall_loads.size == 1 { return }
+  hall = @rng.below(@design.hall_loads.size)
+  @tab.click(button("Remove hall {hall_letter(hall)}"))
+  var next = copy @design
+  next.remove_hall(hall)
+  @change_to(next, removed_hall: hall)
+  if @design == next { @picked = none }
 }
 
 fn Session.toggle_valve(edit self, survey: Survey) {
