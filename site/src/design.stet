@@ -102,6 +102,27 @@ pub fn Design.set_hall_load(edit self, hall: Size, load: HallLoad) {
 // The later halls each move up a letter.
 pub fn Design.remove_hall(edit self, removed: HallIndex) {
   require 1 < @hall_loads.size and removed < @hall_loads.size
+  claim @hall_loads == (old @hall_loads)[..removed] + (old @hall_loads)[removed + 1..]
+  claim identical(self, Design { ..old self, hall_loads: @hall_loads, exceptions: @exceptions })
+  claim every site: Site {
+    match site.tee.unit {
+      :cooler(hall, index) => if hall >= @hall_loads.size {
+        // A hall that's added next has just the pattern's valves.
+        not @exceptions.has(site)
+      } else if hall >= removed and site.arm == :branch {
+        // A cooler that has moved up has the inlet and outlet valves that it had.
+        was_at = Site {
+          tee: Tee { unit: :cooler(hall + 1, index), end: site.tee.end },
+          arm: :branch,
+        }
+
+        @has_valve(site) == old @has_valve(was_at)
+      } else {
+        @has_valve(site) == old @has_valve(site)
+      }
+      else => @has_valve(site) == old @has_valve(site)
+    }
+  }
 
   _ = @hall_loads.remove(removed)
   halls_left = @hall_loads.size

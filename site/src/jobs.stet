@@ -111,6 +111,15 @@ pub fn first_in_the_way(before: Design, after: Design, removed_hall: HallIndex? 
     }
   }
 
+  // Nobody who's working on a cooler finds that it has gone, or that its tag now means another.
+  claim if result is none and removed_hall is some(removed) and build(before) returns plant {
+    every item in before.jobs {
+      if item is :part(:machine(:cooler(hall, index))) and hall >= removed {
+        not plant.parts.has(:machine(:cooler(hall, index)))
+      }
+    }
+  }
+
   if before.jobs.is_empty() { return none }
   (was, next) = (build(before), build(after))
   for item in before.jobs {
@@ -138,6 +147,7 @@ fn leaves_alone(before: Plant, after: Plant, item: Item, removed_hall: HallIndex
 }
 
 fn has_cooler_from(plant: Plant, job: Job, first_hall: HallIndex) -> Bool {
+  require job.isolation.lost.size == plant.parts.size
   claim result == loses_a_cooler(plant, job, first_hall)
 
   branches = job.isolation.closed.filter(joint => joint.site.arm == :branch)
