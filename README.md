@@ -148,6 +148,10 @@ parts disagree with its design (survey.stet).
   keeps the halls' loads and the jobs, never removes or shrinks a machine, never opens a ring, and
   takes out no valve. Taking out unneeded valves takes only valves on the mains, changes nothing else,
   and fits none.
+- **Removing a hall** (design.stet). The halls that are left keep their loads and their order, and
+  their coolers keep their own inlet and outlet valves. Every other valve that's left stays as it was,
+  no valve that was set by hand is kept for a hall beyond them, and nothing else changes. That each
+  button removes its own hall, and that one Undo brings it back, are only tested.
 - **The advice has nothing to spare** (remedy.stet). Without any one machine or extra valve that it
   adds, or its rings, or 1 kW or 1 L/s of added size, the picked repair or one that was possible
   would be blocked. That doesn't make it the cheapest advice, or the one with the fewest valves.
@@ -159,8 +163,10 @@ parts disagree with its design (survey.stet).
 - **Handing back** (jobs.stet). The valves that it opens are exactly those that the job holds and no
   other does, and the jobs named for a valve that stays shut are exactly the others that hold it.
 - **The check on a change of design** (jobs.stet). It passes a change just when every job's part is
-  still there, with the same valves and the same things inside them. Otherwise it names the earliest
-  job for which that's not so. That every control goes through this check is only tested.
+  still there, with the same valves and the same things inside them. When a hall is being removed,
+  none of those may be a cooler that goes or moves up, or its inlet or outlet valve. Otherwise it names
+  the earliest job for which that's not so. That every control goes through this check, and that it's
+  told which hall is being removed, are only tested.
 
 ## What's checked as it runs
 
@@ -196,7 +202,7 @@ A failure of any of these is a panic, and not a wrong answer.
 - That a remedy is always found, and still has every pipe and valve that was there to repair.
 - That the advice turns to rings, more machines and larger ones only when nothing cheaper would do.
 - That a trimmed plant needs all the valves on its mains. It may not have the fewest possible.
-- What each field takes and says, and the notice of a saved plant that can't be read.
+- The badges' words, what each field takes and says, and the notice of a saved plant that can't be read.
 - Saving, printing, the text of links, the keyboard and the layout.
 
 ## The code
