@@ -25,8 +25,8 @@ change their tags, and V-C2-1 on a printed plan would come to mean another valve
   is one step of Undo, and puts away any open plan. A double click removes just one hall.
 - **Try a repair** by picking any machine, pipe, tee or valve. You see the valves to close, what's
   lost inside them, where the water goes instead, and what each hall gets. Whatever is marked in red
-  can't be repaired while running. If you remove the part that's picked, its plan goes, and comes
-  back with the part.
+  can't be repaired while running. If you remove the part that's picked, its plan goes. It comes back
+  with the part, unless you removed a hall from its row.
 - **Mend it.** Each blocked repair comes with a change that would allow it, and **Fix them all** makes
   the whole plant maintainable. You can then take out the valves that its mains don't need.
 - **Start this job,** in a repair's plan, keeps it isolated until you press **Hand back** there. Jobs
