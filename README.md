@@ -118,15 +118,18 @@ The brief leaves the following open, so these are the page's own choices:
 
 ## What's proved
 
-These hold for every design, whenever the code returns. That it never panics is only tested. The page
-takes its network, verdict, plans and schedule from one `Survey`, and no code can make one whose
-parts disagree with its design (survey.stet).
+These hold for every design, and the network, the verdict, the isolations and the schedule always
+describe the same one (survey.stet).
+
+The proofs cover what's worked out, and not the page around it. So it's only tested that each control
+makes the change that it names, that Undo takes it back, that all of the plant's jobs are counted, and
+that the drawing and the words show the answers. That the code never panics is also only tested.
 
 - **The network is the design's** (pipework.stet). It has just the chillers, pumps and coolers that
   were chosen, at their sizes, and each machine's part and tees are its own. Each main has a pipe from
-  every tee to the next, and a ring one from the last to the first. It has those parts and joints and
-  no others, and a valve just where the design says. blueprint.stet says all that apart from the code
-  that lays the pipes, and is the place to check that it's the plant you mean.
+  every tee to the next, and in a ring, from the last to the first. It has those parts and joints and
+  no others, and a valve just where the design says. To check that it's the plant you mean, read
+  blueprint.stet, which describes it separately from the code that lays the pipes.
 - **Isolation** (isolation.stet, groups.stet). The part under repair is lost, or for a valve, the
   parts on both its sides. Every joint between a lost part and a surviving one has a valve, and those
   are exactly the valves to close. They're the nearest: nothing is lost that can't be reached from the
@@ -144,29 +147,30 @@ parts disagree with its design (survey.stet).
   no other valve's is on any. No two things share a tag (names.stet). Each line has its repair's tag,
   valves to close, answer, halls left short and shortfall. It passes a repair just when it names no
   hall and has no shortfall, and the plant is maintainable just when every line passes.
-- **Changes** (design.stet, remedy.stet). Fitting or removing one valve changes nothing else. A remedy
-  keeps the halls' loads and the jobs, never removes or shrinks a machine, never opens a ring, and
-  takes out no valve. Taking out unneeded valves takes only valves on the mains, changes nothing else,
-  and fits none.
+- **Changes** (design.stet, remedy.stet). Fitting or removing one valve changes nothing else. The
+  advice and **Fix them all** keep the halls' loads and the list of jobs, never remove or shrink a
+  machine, never open a ring, and take out no valve. Taking out unneeded valves takes only valves on
+  the mains, changes nothing else, and fits none.
 - **Removing a hall** (design.stet). The halls that are left keep their loads and their order, and
-  their coolers keep their own inlet and outlet valves. Every other valve that's left stays as it was,
-  no valve that was set by hand is kept for a hall beyond them, and nothing else changes. That each
-  button removes its own hall, and that one Undo brings it back, are only tested.
-- **The advice has nothing to spare** (remedy.stet). Without any one machine or extra valve that it
-  adds, or its rings, or 1 kW or 1 L/s of added size, the picked repair or one that was possible
-  would be blocked. That doesn't make it the cheapest advice, or the one with the fewest valves.
+  their coolers keep their own inlet and outlet valves. Every other valve that's left stays as it was.
+  Valves that were set by hand for halls that are no longer there are forgotten. Nothing else changes.
+- **The advice for one repair has nothing to spare** (remedy.stet). Take back any one machine or extra
+  valve that it names, or its rings, or 1 kW or 1 L/s of added size, and the picked repair or one that
+  was possible is blocked. That doesn't make it the cheapest advice, and it doesn't cover **Fix them
+  all**. Nor does it cover the valves that come with a new machine or ring. Rule 5 says that those are
+  the pattern's, but a machine that you once removed comes back with its old ones (REVIEWS.md).
 - **Answers with jobs out** (outlook.stet, promises.stet). What's lost is exactly what's inside the
   repair's valves or any job's, and the cooling found for that keeps all the rules above. Yes, Wait
   and No follow rule 9 for that cooling. So a Yes gives every hall its load, counts on no machine
-  that's inside any of those valves, passes no water through a held valve, and takes none out.
-  That the page hands in all of the plant's jobs is only tested.
-- **Handing back** (jobs.stet). The valves that it opens are exactly those that the job holds and no
-  other does, and the jobs named for a valve that stays shut are exactly the others that hold it.
-- **The check on a change of design** (jobs.stet). It passes a change just when every job's part is
-  still there, with the same valves and the same things inside them. When a hall is being removed,
-  none of those may be a cooler that goes or moves up, or its inlet or outlet valve. Otherwise it names
-  the earliest job for which that's not so. That every control goes through this check, and that it's
-  told which hall is being removed, are only tested.
+  that's inside any of those valves, and never needs a held valve to be opened or taken out.
+- **Handing back** (jobs.stet). The valves that a job's plan says to open are exactly those that it
+  holds and no other job does. For each one that stays shut, it names exactly the others that hold it.
+- **The check on a change of design** (jobs.stet). It refuses a change just when that would disturb a
+  job, and names the earliest such job. A job is disturbed if its part goes, or if its valves or what's
+  inside them change. Removing a hall also disturbs a job that has one of that hall's coolers or a
+  later hall's inside its valves, or holds such a cooler's inlet or outlet valve shut. That every
+  change of design is put to this check is only tested. Undo, Redo, links and examples skip the check,
+  since they replace the jobs along with the plant (rule 13).
 
 ## What's checked as it runs
 
