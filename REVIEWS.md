@@ -53,3 +53,62 @@ These look deliberate, or README.md names them, but each could hurt someone.
    full, but only a patch of the pipework, which may leave out the valves to close.
 5. **A job on a later hall's cooler stops a removal.** With C2 out, removing hall B says "Hand back C2
    first." README.md's open question about this is still unanswered.
+
+## 2027-01-08, second review, at bd2bfb9
+
+One more small bug, in Ctrl+Z. I found no wrong verdict or plan, and no panic. The code hasn't changed
+since the review above, so its bug and its questions still stand.
+
+### What I tried
+
+I looked where that review didn't. All but the first of these were on the built page, in Chromium.
+
+- The advice for 2,604 blocked repairs, in a test that I didn't commit. Two thirds of the plants had
+  been fixed and trimmed, and then had machines, rings or halls changed at random. It never panicked,
+  lost a part, or asked for rings or a machine that the repair could do without.
+- The advice for every blocked repair of four six-hall plants whose valves were all set by hand. The
+  slowest took 140 ms.
+- Ten ways of typing a load, in nine browser languages. None was taken for another number.
+- The browser's own undo and redo in fields, the Valves list by keyboard, and keys in dialogs and menus.
+- Whether every drawn piece of four plants can be hit with the mouse, and dragging from a valve.
+- Where the second half of a double click or tap lands when the page shifts or a dialog opens or
+  closes, at many window sizes. It never changed the plant or answered a question.
+- Searching and sorting the tables, and printing in dark mode with a search typed.
+- Storage that's blocked or cleared, plants saved before there were jobs, links under another path or
+  with a query, and a link that arrives while a question is open.
+
+### Bugs
+
+1. **Ctrl+Z in the table's Search box changes a hall's load.**
+   - Input: on `ring_3_1200_3_50_700.600.500.400_double__end`, type 1500 over hall A's load and press
+     Enter. Press "Add a pump". The page says that 27 of 165 repairs are blocked. Click in the empty
+     Search box, press Ctrl+Z, and then click on the page's background.
+   - Right: hall A keeps 1,500 kW. README.md says that in a field Ctrl+Z undoes just your typing, and
+     nothing was typed in this one. Elsewhere it would undo the last change, which was the pump.
+   - Seen: the focus jumps to hall A's field, which goes back to 700. The click saves that as a new
+     change, with no message, and the plant is called "Maintainable". The fourth pump stays. The Undo
+     button brings the 1,500 back.
+   - One Ctrl+Z too many does the same after a real search, even with a job started in between. In
+     hall B's field, it takes back hall A's load too.
+
+The earlier review's bug also happens with rings. On
+`ring_3_1200_3_50_700.600.500.400_double_V-C2-4.V-C2-6.V-D2-3.V-D2-5_end`, choose Branching, and the
+valves read "Two between tees". ST-A1's advice is then to "close the mains into rings". They come
+without those four valves, so there are 150 repairs, where rule 5 would give 154.
+
+### For the owner to decide
+
+1. **"Fix them all" can leave every machine without valves of its own.** On
+   `ring_3_1200_3_50_700.600.500.400_bare__end` it fits 32 valves, and none is an inlet or outlet
+   valve. The plant is maintainable, but repairing CH1 cuts all three rings and loses P1 and A1 too.
+   Taking out unneeded valves keeps a machine's own valves (rule 6), so the fix may be meant to fit them.
+2. **Removing a machine during a job doesn't ask, though it leaves halls short.** On
+   `ring_3_1200_3_50_700.600.500.400_double__CH1_end`, "Remove a chiller" goes through at once, and
+   halls B, C and D are 1,000 kW short. The warning shows afterward. Starting CH2 does the same harm,
+   and asks first.
+3. **A link hides the loss of an unreadable plant.** If the saved plant is cut short and the next visit
+   is by a link, the link's plant replaces it unasked, and the notice that it couldn't be read isn't
+   shown. The old text stays in storage as `design.unread`, but the page doesn't say so.
+4. **Advice for more than one valve doesn't name them.** On
+   `ring_3_1200_3_50_700.600.500.400_machines__end`, SP-A1's advice is "fit 2 extra valves", on paper
+   too. You have to take the advice to learn which.
