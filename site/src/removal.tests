@@ -4,14 +4,9 @@ import test_tabs { BrowserTab, css, open_tab }
 import ./design { Design }
 import ./link { write_link }
 import ./samples { largest, roomy }
-import ./steps { enter, labeled, messages, pick_by_key, roomy_with, toggle_valve, verdict }
+import ./steps { enter, labeled, loads, messages, pick_by_key, roomy_with, toggle_valve, verdict }
 
 with test_tabs
-
-fn loads(tab: BrowserTab) -> List<Text> {
-  letters = ["A", "B", "C", "D", "E", "F"][..tab.count(css(".settings .hall"))]
-  letters.map(letter => tab.value("Hall {letter} load in kW"))
-}
 
 fn link(tab: BrowserTab) -> Text {
   tab.click("Copy link")

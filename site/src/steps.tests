@@ -21,6 +21,11 @@ pub fn messages(tab: BrowserTab) -> List<Text> {
 
 pub fn verdict(tab: BrowserTab) -> Text { tab.texts(css(".verdict h2, .verdict p")).join(": ") }
 
+pub fn loads(tab: BrowserTab) -> List<Text> {
+  letters = ["A", "B", "C", "D", "E", "F"][..tab.count(css(".settings .hall"))]
+  letters.map(letter => tab.value("Hall {letter} load in kW"))
+}
+
 pub fn listed_jobs(tab: BrowserTab) -> List<Text> { tab.texts(css(".work li b")) }
 
 pub fn piece(tag: Str) -> Text { css(".drawing {labeled(tag)}") }
