@@ -38,8 +38,10 @@ change their tags, and V-C2-1 on a printed plan would come to mean another valve
   equipment schedule. Both download as CSV, and a printout has every line of the one that's open.
 
 The plant is kept in your browser, and **Copy link** shares it. A link or an example asks before it
-replaces a plant of your own. Ctrl+Z undoes a change, or in a field, just your typing. Escape reopens
-the valves of the repair that you're trying, though a tooltip that's showing takes the first press.
+replaces a plant of your own. Ctrl+Z undoes a change, or in a field, just your typing in that field.
+There it stops at the last thing that you typed in another, since the browser keeps one history for
+them all. Escape reopens the valves of the repair that you're trying, though a tooltip that's showing
+takes the first press.
 A zoomed drawing doesn't follow the keyboard, so pan or zoom out if Tab reaches something that's out
 of view.
 
@@ -206,6 +208,7 @@ A failure of any of these is a panic, and not a wrong answer.
 - That a remedy is always found, and still has every pipe and valve that was there to repair.
 - That the advice turns to rings, more machines and larger ones only when nothing cheaper would do.
 - That a trimmed plant needs all the valves on its mains. It may not have the fewest possible.
+- That undoing or redoing your typing touches no other field, which is tried from each of them.
 - The badges' words, what each field takes and says, and the notice of a saved plant that can't be read.
 - Saving, printing, the text of links, the keyboard and the layout.
 

@@ -1,3 +1,4 @@
+import browser
 import widgets/dialog
 import widgets/shortcuts
 import widgets/toasts
@@ -15,7 +16,11 @@ import ./workspace
 view Page() {
   var keys = shortcuts.Listener()
 
-  <div class="app" on.keydown={if @keys.press(event, commands) is some(command) { run(command) }}>
+  <div
+    class="app"
+    on.keydown={if @keys.press(event, commands) is some(command) { run(command) }}
+    on.beforeinput={keep_undo_in_its_field(event)}
+  >
     <header class="masthead">
       <hgroup>
         <h1>"Cooling Plant With Spares"</h1>
@@ -43,6 +48,13 @@ view Page() {
     <toasts.ToastList/>
     <tooltips.Tooltips/>
   </div>
+}
+
+// The browser has one history for all the fields, so its next step may belong to any of them.
+fn keep_undo_in_its_field(event: TextEvent) {
+  if event.input_type is not "historyUndo" | "historyRedo" { return }
+  field = browser.event_of(event.handle)?.target?.as<Element>() else return
+  if not field.matches(":focus") { event.prevent_default() }
 }
 
 // This isn't a toast, since it has to go by itself once the plant is changed.
