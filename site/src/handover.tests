@@ -2,7 +2,7 @@ import json
 import test_tabs { BrowserTab, css, open_tab }
 import ./design { Design }
 import ./samples { roomy, with_jobs }
-import ./steps { drawn, messages, pick_by_key, roomy_with, start }
+import ./steps { changed_elsewhere, drawn, messages, pick_by_key, roomy_with, start }
 
 with test_tabs
 
@@ -72,8 +72,6 @@ test "a job that would leave halls short asks first, and Undo takes back just th
   tab.click("Undo")
   expect saved_jobs(tab) == ["CH2", "CH1"]
 }
-
-const changed_elsewhere = "The plant was changed in another tab. Have a look, and try again."
 
 test "a job isn't started or handed back on a plan that another tab has made out of date" {
   (tag, button) = each(("CH1", "Start this job"), ("P1", "Hand back"))

@@ -4,15 +4,9 @@ import test_tabs { BrowserTab, css, open_tab }
 import ./design { Design }
 import ./link { write_link }
 import ./samples { largest, roomy }
-import ./steps { enter, labeled, loads, messages, pick_by_key, roomy_with, toggle_valve, verdict }
+import ./steps { changed_elsewhere, copied_link, enter, labeled, loads, messages, pick_by_key, roomy_with, toggle_valve, verdict }
 
 with test_tabs
-
-fn link(tab: BrowserTab) -> Text {
-  tab.click("Copy link")
-  copied = tab.copied() else panic("the link was copied")
-  copied.cut('#').1 else panic("it has a plant")
-}
 
 fn fitted(tab: BrowserTab, tags: [Str]) -> List<Bool> {
   tags.map(tag => tab.is_checked(css(".socket{labeled("Fit {tag}")}")))
@@ -26,7 +20,7 @@ test "a hall goes with its load, as one step that's saved" {
   tab.click("Remove hall B")
   expect loads(tab) == ["700", "500", "400"] and tab.is_visible("1,600 kW in all")
   expect verdict(tab) == "Maintainable: All 132 repairs can be done while running."
-  expect link(tab) == "ring_3_1200_3_50_700.500.400_double__end"
+  expect copied_link(tab) == "ring_3_1200_3_50_700.500.400_double__end"
   tab.click("Undo")
   expect loads(tab) == ["700", "600", "500", "400"] and repair_count(tab) == 154
   tab.click("Redo")
@@ -77,7 +71,7 @@ test "the minus button still keeps its hall's valves, and the plan that's open" 
   pick_by_key(tab, "CH1")
   for label in ["Remove a hall", "Add a hall"] { tab.click(label) }
   expect tab.count(css(".permit")) == 1
-  expect link(tab) == "ring_3_1200_3_50_700.600.500.500_double_V-D1-1_end"
+  expect copied_link(tab) == "ring_3_1200_3_50_700.600.500.500_double_V-D1-1_end"
 }
 
 test "an open plan is put away" {
@@ -112,7 +106,7 @@ test "a hall isn't removed from under a job, and then the plan stays open" {
 test "jobs elsewhere go on as they were" {
   tab = open_tab(roomy_with(["CH1", "A2", "SP-C1"]))
   tab.click("Remove hall B")
-  expect link(tab) == "ring_3_1200_3_50_700.500.400_double__CH1.A2.SP-C1_end"
+  expect copied_link(tab) == "ring_3_1200_3_50_700.500.400_double__CH1.A2.SP-C1_end"
 }
 
 test "a tab that has fallen behind doesn't remove whichever hall now has that letter" {
@@ -121,7 +115,7 @@ test "a tab that has fallen behind doesn't remove whichever hall now has that le
   tab.store(:local, "design", json.encode(theirs), is_heard: false)
   tab.click(each("Remove hall B", "Remove hall D"))
   expect loads(tab) == ["600", "500", "400"]
-  expect messages(tab) == ["The plant was changed in another tab. Have a look, and try again."]
+  expect messages(tab) == [changed_elsewhere]
 }
 
 test "a load that's half typed stays with its hall, or else is dropped" {

@@ -5,6 +5,7 @@ import ./pipework { build }
 import ./samples { largest, roomy, with_jobs }
 
 pub const unreadable = "Your saved plant couldn't be read, so this is the starting plant."
+pub const changed_elsewhere = "The plant was changed in another tab. Have a look, and try again."
 
 pub fn enter(tab: BrowserTab, field: Str, text: Str) {
   tab.type(field, text)
@@ -24,6 +25,12 @@ pub fn verdict(tab: BrowserTab) -> Text { tab.texts(css(".verdict h2, .verdict p
 pub fn loads(tab: BrowserTab) -> List<Text> {
   letters = ["A", "B", "C", "D", "E", "F"][..tab.count(css(".settings .hall"))]
   letters.map(letter => tab.value("Hall {letter} load in kW"))
+}
+
+pub fn copied_link(tab: BrowserTab) -> Text {
+  tab.click("Copy link")
+  copied = tab.copied() else panic("the link was copied")
+  copied.cut('#').1 else panic("it has a plant")
 }
 
 pub fn listed_jobs(tab: BrowserTab) -> List<Text> { tab.texts(css(".work li b")) }

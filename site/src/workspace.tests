@@ -2,7 +2,10 @@ import json
 import test_tabs { BrowserTab, css, open_tab, wait }
 import ./examples { Example }
 import ./samples { roomy, with_jobs }
-import ./steps { enter, unreadable, verdict }
+import ./steps {
+  changed_elsewhere, copied_link, enter, loads, messages, roomy_with, toggle_valve, unreadable,
+  verdict,
+}
 
 with test_tabs
 
@@ -134,7 +137,7 @@ test "a remedy for the plant that was showing doesn't replace a newer one" {
   miss_a_change(tab)
   tab.click(each("Fix them all", "Do that"))
   expect tab.texts(css("output")) == ["2", "2", "3"]
-  expect tab.is_visible("The plant was changed in another tab. Have a look, and try again.")
+  expect tab.is_visible(changed_elsewhere)
   expect not tab.screen().contains("The fix was")
 }
 
@@ -145,6 +148,40 @@ test "a link asks before it replaces a plant that this tab never heard of" {
   expect tab.texts(css("dialog button")) == ["Keep mine", "Open it"]
   tab.click("Keep mine")
   expect tab.texts(css("output")) == ["2", "2", "3"]
+}
+
+const without_hall_b = "ring_3_1200_3_50_700.500.400_double__end"
+
+fn tab_that_missed_a_removal() -> BrowserTab {
+  tab = open_tab(roomy_with([]))
+  tab.click("Fit valves")
+  theirs = Design { ..roomy, hall_loads: [700, 500, 400] }
+  tab.store(:local, "design", json.encode(theirs), is_heard: false)
+  tab
+}
+
+test "a load isn't given to whichever hall now has that letter, until it's entered again" {
+  set_time_limit(120s)
+  tab = tab_that_missed_a_removal()
+  enter(tab, "Hall B load in kW", "650")
+  expect loads(tab) == ["700", "500", "400"] and messages(tab) == [changed_elsewhere]
+  expect copied_link(tab) == without_hall_b
+  enter(tab, "Hall B load in kW", "650")
+  tab.reload()
+  expect loads(tab) == ["700", "650", "400"]
+}
+
+test "nor is a valve taken out, a pump added or the layout changed on a plant that wasn't shown" {
+  set_time_limit(120s)
+  tab = tab_that_missed_a_removal()
+  match each("V-B1-1", "Add a pump", "Branching") {
+    "V-B1-1" => toggle_valve(tab, "V-B1-1")
+    label => tab.click(label)
+  }
+
+  expect loads(tab) == ["700", "500", "400"] and messages(tab) == [changed_elsewhere]
+  tab.reload()
+  expect copied_link(tab) == without_hall_b
 }
 
 // Returns a tab that has a fourth pump, and a fifth hall to redo, but couldn't save them.
