@@ -3,12 +3,12 @@
 import json
 import test_tabs { BrowserTab, css, open_tab }
 import ./design { Design }
-import ./examples { first_design }
+import ./examples { Example, first_design }
 import ./isolation { isolate, items_inside }
 import ./link { write_link }
 import ./pipework { build }
 import ./samples { largest, sound, with_jobs }
-import ./steps { unreadable }
+import ./steps { changed_elsewhere, loads, messages, unreadable }
 
 with test_tabs
 
@@ -91,20 +91,35 @@ const own_plant = Design {
   pattern: :double,
 }
 
-test "a tab that has fallen behind does what one that's up to date would, or nothing" {
+// What the settings and their fields show.
+fn settings_in(tab: BrowserTab) -> List<Text> {
+  fields = ["Valves", "Chiller size in kW", "Pump size in L/s"].map(field => tab.value(field))
+  tab.texts(css(".settings :is(output, [aria-pressed=true])")) + fields + loads(tab)
+}
+
+// The first newer plant is an example, with the same sizes and loads as the one that's shown.
+test "a tab that has fallen behind saves nothing, and meets any edit with the newer plant" {
   set_time_limit(1200s)
-  shown = each(first_design, Design { ..sound, chillers: 2, pumps: 2, hall_loads: [500] })
+  (shown, newer) = each(
+    (first_design, Example.dead_ends.design()),
+    (Design { ..sound, chillers: 2, pumps: 2, hall_loads: [500] }, own_plant),
+  )
+
   (behind, up_to_date) = (open_tab("/"), open_tab("/", browser: "other"))
+  start_from(behind, newer)
+  newer_settings = settings_in(behind)
   start_from(behind, shown)
   var harmful = List<Use>()
   for use in every_use(behind) {
-    start_from(behind, shown)
-    behind.store(:local, "design", json.encode(own_plant), is_heard: false)
-    use.try_on(behind)
-    if saved_in(behind) == own_plant { continue }
-    start_from(up_to_date, own_plant)
-    use.try_on(up_to_date)
-    if saved_in(behind) != saved_in(up_to_date) { harmful.push(use) }
+    for tab in [behind, up_to_date] { start_from(tab, shown) }
+    behind.store(:local, "design", json.encode(newer), is_heard: false)
+    for tab in [behind, up_to_date] { use.try_on(tab) }
+    is_edit = saved_in(up_to_date) != shown
+    is_told = messages(behind) == [changed_elsewhere]
+    Use.press("Keep mine").try_on(behind)
+    is_refused = is_told and settings_in(behind) == newer_settings
+    if saved_in(behind) != newer or (is_edit and not is_refused) { harmful.push(use) }
+    if not messages(behind).is_empty() { behind.reload() }
   }
 
   expect harmful == []

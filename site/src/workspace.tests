@@ -121,6 +121,7 @@ test "Undo and Redo can't erase a change that this tab never heard of" {
   tab.click(each("Undo", "Redo"))
   expect tab.texts(css("output")) == ["2", "2", "3"]
   expect tab.is_disabled("Undo") and tab.is_disabled("Redo")
+  expect messages(tab) == [changed_elsewhere]
 }
 
 test "an edit is made to the newest plant, unless its hall has gone" {
@@ -182,6 +183,24 @@ test "nor is a valve taken out, a pump added or the layout changed on a plant th
   expect loads(tab) == ["700", "500", "400"] and messages(tab) == [changed_elsewhere]
   tab.reload()
   expect copied_link(tab) == without_hall_b
+}
+
+test "the press that shows the newer plant doesn't go on to change it, but the next one does" {
+  set_time_limit(120s)
+  tab = tab_that_missed_a_removal()
+  tab.resize(1440, 900)
+  theirs = tab.stored(:local, "design")
+  if each(true, false) {
+    // The field is left as the button goes down, and the click comes as it goes up.
+    tab.type("Hall B load in kW", "650")
+    tab.click(each("Remove hall B", "Add a pump"))
+  } else {
+    tab.double_click("Add a pump")
+  }
+
+  expect tab.stored(:local, "design") == theirs and messages(tab) == [changed_elsewhere]
+  if each(true, false) { tab.click("Add a pump") } else { tab.press_in("Add a pump", "enter") }
+  expect tab.texts(css("output")) == ["3", "4", "3"]
 }
 
 // Returns a tab that has a fourth pump, and a fifth hall to redo, but couldn't save them.
