@@ -48,9 +48,10 @@ of view.
 If your saved plant can't be read, the page shows the starting plant, and says so until you dismiss
 that or change the plant. Only a change replaces what was saved, so until then a reload says it again.
 
-All your tabs work on one plant, and a change in one ends the others' Undo. A tab that has fallen
-behind makes an edit to the newest plant, going by its letters and tags. It shows you that plant in
-place of applying a remedy, removing a hall from its row, or starting or handing back a job. One that
+All your tabs work on one plant, and a change in one ends the others' Undo. A tab that has missed a
+change meets any edit, remedy, job, Undo or Redo in one way: it saves nothing, shows the newer plant,
+and asks you to have a look and try again. The rest of that click or double click does nothing. A link
+or an example there shows the newer plant too, and always asks before replacing it. A tab that
 couldn't save says so, and won't save over what another has saved since. Copy its link before you
 reload it, if you want its plant.
 
@@ -198,8 +199,8 @@ A failure of any of these is a panic, and not a wrong answer.
   and halls in both layouts, every drawn tag is also matched with every page of the schedule.
 - That edits, jobs, Undo, examples, links, remedies, reloads and other tabs lead to the right design.
   Six sessions take every kind of step in shuffled orders, and read the page back after each.
-- That no control replaces your plant unasked, saves over a change that its tab has missed, or alters
-  a job's valves. controls.tests finds them by walking the page. It leaves out the tables and the
+- That no control replaces your plant unasked, saves anything in a tab that has missed a change, or
+  alters a job's valves. controls.tests finds them by walking the page. It leaves out the tables and the
   zoom, and one chiller stands for the drawing.
 - A line's kind, description and size, and the CSV, which is read back for generated plants. So is
   that "Drain the whole plant" means that all of it is lost.

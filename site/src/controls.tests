@@ -115,7 +115,11 @@ test "a tab that has fallen behind saves nothing, and meets any edit with the ne
     behind.store(:local, "design", json.encode(newer), is_heard: false)
     for tab in [behind, up_to_date] { use.try_on(tab) }
     is_edit = saved_in(up_to_date) != shown
-    is_told = messages(behind) == [changed_elsewhere]
+    is_told = match use {
+      :follow_link | :choose("Examples", _) => behind.is_visible("Keep mine")
+      else => messages(behind) == [changed_elsewhere]
+    }
+
     Use.press("Keep mine").try_on(behind)
     is_refused = is_told and settings_in(behind) == newer_settings
     if saved_in(behind) != newer or (is_edit and not is_refused) { harmful.push(use) }

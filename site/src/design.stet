@@ -94,11 +94,6 @@ pub fn Design.set_hall_count(edit self, count: Int) {
   @hall_loads = List.filled_by(count, hall => loads[min(hall, loads.size - 1)])
 }
 
-// Another tab may have just removed the hall, and then there's nothing to set.
-pub fn Design.set_hall_load(edit self, hall: Size, load: HallLoad) {
-  if hall < @hall_loads.size { @hall_loads[hall] = load }
-}
-
 // The later halls each move up a letter.
 pub fn Design.remove_hall(edit self, removed: HallIndex) {
   require 1 < @hall_loads.size and removed < @hall_loads.size

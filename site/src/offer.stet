@@ -1,4 +1,5 @@
-// Opens a plant from a link or an example, and asks first if it would replace someone's own.
+// Opens a plant from a link or an example. It asks first if that would replace someone's own, or one
+// that this tab hadn't shown.
 import widgets/dialog
 import ./design { Design }
 import ./examples { Example }
@@ -10,9 +11,10 @@ data Offer { design: Design, question: Text }
 var waiting: Offer? = none
 
 pub fn offer_plant(design: Design, question: Str) {
+  seen = copy workspace.design
   mine = workspace.newest_design()
   has_own_work = mine != design and not Example.all.any(example => example.design() == mine)
-  if has_own_work { @waiting = Offer { design, question } } else { accept(design) }
+  if has_own_work or mine != seen { @waiting = Offer { design, question } } else { accept(design) }
 }
 
 fn accept(design: Design) {

@@ -4,7 +4,10 @@ import test_tabs { BrowserTab, css, open_tab }
 import ./design { Design }
 import ./link { write_link }
 import ./samples { largest, roomy }
-import ./steps { changed_elsewhere, copied_link, enter, labeled, loads, messages, pick_by_key, roomy_with, toggle_valve, verdict }
+import ./steps {
+  changed_elsewhere, copied_link, enter, labeled, loads, messages, pick_by_key, roomy_with,
+  toggle_valve, verdict,
+}
 
 with test_tabs
 

@@ -51,7 +51,7 @@ view ChillerSettings() {
         noun="chiller"
         count={design.chillers}
         most={max_machines}
-        on.step={change(it => it.chillers = stepped(it.chillers, value, max_machines))}
+        on.step={change(it => it.chillers += value)}
       />
       "×"
       <Amount
@@ -75,7 +75,7 @@ view PumpSettings() {
         noun="pump"
         count={design.pumps}
         most={max_machines}
-        on.step={change(it => it.pumps = stepped(it.pumps, value, max_machines))}
+        on.step={change(it => it.pumps += value)}
       />
       "×"
       <Amount
@@ -101,7 +101,7 @@ view HallSettings() {
         noun="hall"
         count={design.hall_loads.size}
         most={max_halls}
-        on.step={change(it => it.set_hall_count(stepped(it.hall_loads.size, value, max_halls)))}
+        on.step={change(it => it.set_hall_count(it.hall_loads.size + value))}
       />
       <span class="muted">"{design.load().with_commas()} kW in all"</span>
     </div>
@@ -125,7 +125,7 @@ view HallRow(hall: HallIndex, load: Int, count: Int) {
         unit="kW"
         amount={load}
         most={max_hall_load}
-        on.enter={change(it => it.set_hall_load(hall, value))}
+        on.enter={change(it => it.hall_loads[hall] = value)}
       />
     </label>
 
@@ -144,9 +144,11 @@ view HallRow(hall: HallIndex, load: Int, count: Int) {
 view Amount(label: Str, unit: Str, amount: Int, most: Int, on.enter: Int) {
   // A handler that names `value` isn't run for text that isn't a number. A tied var is none then.
   var typed: Int? = amount
+  var entries = 0
 
+  // An entry may be refused, here or by the plant, and then the field goes back to the amount.
   task follow_amount {
-    restart on amount
+    restart on amount, @entries
 
     @typed = amount
   }
@@ -157,8 +159,9 @@ view Amount(label: Str, unit: Str, amount: Int, most: Int, on.enter: Int) {
     } else {
       rule = "{label} has to be a whole number from 1 to {most.with_commas()} {unit}."
       toasts.show(rule, kind: :warning)
-      @typed = amount
     }
+
+    @entries += 1
   }
 
   <span class="input">
@@ -171,9 +174,6 @@ view Amount(label: Str, unit: Str, amount: Int, most: Int, on.enter: Int) {
     {unit}
   </span>
 }
-
-// Another tab may have just taken the count to its limit, and then it stays there.
-fn stepped(count: Int, step: Int, most: Int) -> Int { (count + step).clamp(1, most) }
 
 view Stepper(noun: Str, count: Int, most: Int, on.step: Int) {
   <span class="stepper">

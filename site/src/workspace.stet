@@ -1,4 +1,5 @@
 // The page's state: the design, the item that's being repaired, and all that follows from them.
+import browser
 import json
 import storage
 import extra/undo
@@ -71,6 +72,27 @@ pub fn newest_design() -> Design {
   @design
 }
 
+var is_press_refused = false
+
+// Whatever saves a plant asks this first. If there turns out to be a newer plant than the one that
+// the person saw, this shows it instead.
+fn is_newest(take seen: Design) -> Bool {
+  if newest_design() == seen { return true }
+  toasts.show("The plant was changed in another tab. Have a look, and try again.", kind: :warning)
+  @is_press_refused = true
+  false
+}
+
+// One press can make two edits, by leaving a field and then clicking, or as a double click. If the
+// first is refused, the second would land on a plant that the person hasn't had time to see.
+task drop_rest_of_refused_press {
+  document.on_mousedown(event => if event.detail < 2 { @is_press_refused = false }, capture: true)
+  document.on_click(
+    event => if @is_press_refused and event.detail > 0 { event.stop_propagation() },
+    capture: true,
+  )
+}
+
 // After a failed save, the slot doesn't take in another tab's plant. Its `set` would erase that,
 // whereas `change` goes on failing, and says so.
 fn save(next: Design) {
@@ -79,15 +101,17 @@ fn save(next: Design) {
   @saved.change(it => it = next)
 }
 
-// Saves a plant as one step that can be undone. The caller has just read the newest.
+// Saves a plant as one step that can be undone. The caller has just asked `is_newest`.
 fn record(next: Design) {
   if next != @design { @history.record(@design) }
   save(next)
 }
 
-// Every change of design comes through here. It's refused whole if it would disturb a job.
+// Every change of design comes through here. It's refused whole if this tab has missed a change, or
+// if it would disturb a job.
 pub fn change(make_change: fn(edit Design), removed_hall: HallIndex? = none) -> ignorable Bool {
-  var next = newest_design()
+  if not is_newest(@design) { return false }
+  var next = copy @design
   make_change(edit next)
   if first_in_the_way(@design, next, removed_hall) is some(job) {
     toasts.show("Hand back {job.tag()} first.", kind: :warning)
@@ -98,21 +122,10 @@ pub fn change(make_change: fn(edit Design), removed_hall: HallIndex? = none) -> 
   true
 }
 
-// If there turns out to be a newer plant than the one that the person saw, this shows it instead.
-fn is_newest(take seen: Design) -> Bool {
-  if newest_design() == seen { return true }
-  toasts.show("The plant was changed in another tab. Have a look, and try again.", kind: :warning)
-  false
-}
-
 // Makes a change that was worked out for the plant that's showing. Returns false if it's refused.
-pub fn replace_design(next: Design) -> ignorable Bool {
-  is_newest(@design) and change(it => it = next)
-}
+pub fn replace_design(next: Design) -> ignorable Bool { change(it => it = next) }
 
-// In a newer plant, another hall may have this one's letter.
 pub fn remove_hall(hall: HallIndex) {
-  if not is_newest(@design) { return }
   if change(it => it.remove_hall(hall), removed_hall: hall) { @selected = none }
 }
 
@@ -142,12 +155,14 @@ pub fn hand_back(item: Item) {
 }
 
 pub fn undo_change() {
-  var next = newest_design()
+  if not is_newest(@design) { return }
+  var next = copy @design
   if @history.undo(edit next) { save(next) }
 }
 
 pub fn redo_change() {
-  var next = newest_design()
+  if not is_newest(@design) { return }
+  var next = copy @design
   if @history.redo(edit next) { save(next) }
 }
 

@@ -124,12 +124,12 @@ test "Undo and Redo can't erase a change that this tab never heard of" {
   expect messages(tab) == [changed_elsewhere]
 }
 
-test "an edit is made to the newest plant, unless its hall has gone" {
-  (hall, total) = each(("A", "1,200"), ("D", "1,800"))
+test "a load isn't saved in a tab that has fallen behind, whether or not its hall is still there" {
   tab = open_tab("/")
   miss_a_change(tab)
-  enter(tab, "Hall {hall} load in kW", "100")
-  expect tab.texts(css("output")) == ["2", "2", "3"] and tab.is_visible("{total} kW in all")
+  enter(tab, "Hall {each("A", "D")} load in kW", "100")
+  expect tab.texts(css("output")) == ["2", "2", "3"] and tab.is_visible("1,800 kW in all")
+  expect messages(tab) == [changed_elsewhere]
 }
 
 test "a remedy for the plant that was showing doesn't replace a newer one" {
@@ -168,6 +168,7 @@ test "a load isn't given to whichever hall now has that letter, until it's enter
   expect loads(tab) == ["700", "500", "400"] and messages(tab) == [changed_elsewhere]
   expect copied_link(tab) == without_hall_b
   enter(tab, "Hall B load in kW", "650")
+  expect loads(tab) == ["700", "650", "400"]
   tab.reload()
   expect loads(tab) == ["700", "650", "400"]
 }
