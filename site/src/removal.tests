@@ -89,6 +89,38 @@ test "an open plan is put away" {
   expect verdict(tab) == "Maintainable: All 132 repairs can be done while running."
 }
 
+fn has_plan(tab: BrowserTab) -> Bool { tab.count(css(".permit")) == 1 }
+
+test "a plan doesn't pass to another cooler when another tab removes its hall" {
+  set_time_limit(120s)
+  tab = open_tab(roomy_with([]))
+  pick_by_key(tab, "B1")
+  expect has_plan(tab)
+  open_tab("/").click("Remove hall B")
+  expect not has_plan(tab) and repair_count(tab) == 132
+}
+
+test "a plan doesn't pass to another cooler when a removal is undone or redone" {
+  set_time_limit(120s)
+  tab = open_tab(roomy_with([]))
+  tab.click("Remove hall B")
+  for (button, repairs) in [("Undo", 154), ("Redo", 132)] {
+    pick_by_key(tab, "B1")
+    expect has_plan(tab)
+    tab.click(button)
+    expect not has_plan(tab) and repair_count(tab) == repairs
+  }
+}
+
+test "a plan stays open when a load is undone" {
+  tab = open_tab(roomy_with([]))
+  pick_by_key(tab, "CH1")
+  enter(tab, "Hall A load in kW", "1500")
+  tab.click("Undo")
+  expect loads(tab) == ["700", "600", "500", "400"]
+  expect tab.texts(css(".permit h2")) == ["Repairing CH1"]
+}
+
 test "the only hall can't be removed" {
   tab = open_tab(roomy_with([]))
   for _ in 0..3 { tab.click("Remove hall A") }
