@@ -121,6 +121,38 @@ test "a plan stays open when a load is undone" {
   expect tab.texts(css(".permit h2")) == ["Repairing CH1"]
 }
 
+type Source = other_tab | missed_tab | undo | redo
+
+test "another tab, Undo or Redo puts any plan away just when it changes the number of halls" {
+  set_time_limit(300s)
+  source = each(Source.all)
+  tab = open_tab("/#ring_1_900_1_40_500.400.300_machines__end")
+  for label in ["Add a hall", "Add a pump", "Remove hall A", "Remove a hall", "Branching"] {
+    for tag in ["B1", "CH1"] {
+      before = tab.stored(:local, "design")
+      tab.click(label)
+      after = tab.stored(:local, "design")
+      if source == :redo { tab.click("Undo") }
+      pick_by_key(tab, tag)
+      halls = loads(tab).size
+      match source {
+        :other_tab => tab.store(:local, "design", before)
+        :missed_tab => {
+          tab.store(:local, "design", before, is_heard: false)
+          tab.click("Add a chiller")
+        }
+        :undo => tab.click("Undo")
+        :redo => tab.click("Redo")
+      }
+
+      expect tab.stored(:local, "design") == if source == :redo { after } else { before }
+      expect (label, tag, has_plan(tab)) == (label, tag, loads(tab).size == halls)
+      if has_plan(tab) { tab.click("Reopen the valves") }
+      if source == :redo { tab.click("Undo") }
+    }
+  }
+}
+
 test "the only hall can't be removed" {
   tab = open_tab(roomy_with([]))
   for _ in 0..3 { tab.click("Remove hall A") }

@@ -157,7 +157,7 @@ fn Session.carry_out(edit self, step: Step) {
       @picked = none
     }
     :other_tab => {
-      @design = @any_design()
+      _ = @be_given(@any_design())
       @tab.store(:local, "design", json.encode(@design))
       @forget_history()
     }
@@ -284,13 +284,19 @@ fn Session.show_next(edit self, survey: Survey) {
 fn Session.undo(edit self) {
   before = @earlier.pop() else return
   @tab.click(button("Undo"))
-  @undone.push(replace(edit @design, before))
+  @undone.push(@be_given(before))
 }
 
 fn Session.redo(edit self) {
   after = @undone.pop() else return
   @tab.click(button("Redo"))
-  @earlier.push(replace(edit @design, after))
+  @earlier.push(@be_given(after))
+}
+
+// A plant from another tab, Undo or Redo. Returns the one that it replaces.
+fn Session.be_given(edit self, take next: Design) -> Design {
+  if next.hall_loads.size != @design.hall_loads.size { @picked = none }
+  replace(edit @design, next)
 }
 
 fn Session.forget_history(edit self) {
