@@ -26,7 +26,7 @@ change their tags, and V-C2-1 on a printed plan would come to mean another valve
 - **Try a repair** by picking any machine, pipe, tee or valve. You see the valves to close, what's
   lost inside them, where the water goes instead, and what each hall gets. Whatever is marked in red
   can't be repaired while running. If you remove the part that's picked, its plan goes. It comes back
-  with the part, unless you removed a hall from its row.
+  with the part, unless it has been put away (rule 17).
 - **Mend it.** Each blocked repair comes with a change that would allow it, and **Fix them all** makes
   the whole plant maintainable. You can then take out the valves that its mains don't need.
 - **Start this job,** in a repair's plan, keeps it isolated until you press **Hand back** there. Jobs
@@ -102,6 +102,9 @@ When a hall is removed from its row:
     Halls that are added next have just the pattern's valves, whereas a hall that the minus button took
     comes back with the valves that it had.
 16. One Undo brings back exactly the plant that you had.
+17. Any open plan is put away. So it is whenever another tab, Undo or Redo changes the number of halls.
+    That goes by the number alone. So if a tab misses both a removal and an addition, or Undo brings
+    back another plant with as many halls, its plan stays open, for whatever now has that tag.
 
 The brief leaves the following open, so these are the page's own choices:
 

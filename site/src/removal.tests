@@ -94,6 +94,7 @@ fn has_plan(tab: BrowserTab) -> Bool { tab.count(css(".permit")) == 1 }
 test "a plan doesn't pass to another cooler when another tab removes its hall" {
   set_time_limit(120s)
   tab = open_tab(roomy_with([]))
+  if each(false, true) { tab.reload() }
   pick_by_key(tab, "B1")
   expect has_plan(tab)
   open_tab("/").click("Remove hall B")

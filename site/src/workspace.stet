@@ -23,9 +23,8 @@ fn read_saved(text: Str) -> Design? {
   if has_possible_jobs(found) { found } else { none }
 }
 
-// Undo would erase what another tab has done, so a change there ends this tab's history.
 live saved =
-  storage.slot("design", first_design, from_text: read_saved, on.outside_change: @history.clear())
+  storage.slot("design", first_design, from_text: read_saved, on.outside_change: follow_other_tab())
 
 // The first plant is standing in for a saved one. A tab that already has a plant keeps it instead.
 pub live has_lost_plant = @saved.is_unreadable and @saved.found is none
@@ -66,6 +65,22 @@ pub live duties = Map.of(
   machine => (machine.unit, duty_of(machine, @outage.lost, @circuits, @flows)),
 )
 
+// As of the last change that this tab made or followed.
+var hall_count = @design.hall_loads.size
+
+// Another tab, Undo and Redo don't say which hall has come or gone, so any cooler's tag may have
+// passed to another.
+fn follow_halls() {
+  if @design.hall_loads.size != @hall_count { @selected = none }
+  @hall_count = @design.hall_loads.size
+}
+
+fn follow_other_tab() {
+  // Undo would erase what the other tab has done.
+  @history.clear()
+  follow_halls()
+}
+
 // A tab that was frozen may have missed another's change, and mustn't save over it.
 pub fn newest_design() -> Design {
   @saved.read_again()
@@ -105,6 +120,7 @@ fn save(next: Design) {
 fn record(next: Design) {
   if next != @design { @history.record(@design) }
   save(next)
+  @hall_count = next.hall_loads.size
 }
 
 // Every change of design comes through here. It's refused whole if this tab has missed a change, or
@@ -158,12 +174,14 @@ pub fn undo_change() {
   if not is_newest(@design) { return }
   var next = copy @design
   if @history.undo(edit next) { save(next) }
+  follow_halls()
 }
 
 pub fn redo_change() {
   if not is_newest(@design) { return }
   var next = copy @design
   if @history.redo(edit next) { save(next) }
+  follow_halls()
 }
 
 pub fn select(item: Item?) { @selected = item }
