@@ -1,5 +1,7 @@
-import test_tabs { css, open_tab }
-import ./steps { drawn, messages, pick, roomy_with, verdict }
+import test_tabs { BrowserTab, css, open_tab }
+import ./steps {
+  copied_link, drawn, messages, pick, pick_by_key, roomy_with, toggle_valve, verdict,
+}
 
 with test_tabs
 
@@ -47,6 +49,66 @@ test "a chiller that's added has the pattern's valves, and needn't be repairable
   pick(tab, "P2")
   tab.click("Do that")
   expect verdict(tab) == "Not maintainable: 18 of 143 repairs can't be done while running."
+}
+
+const roomy_link = "ring_3_1200_3_50_700.600.500.400_double__end"
+
+fn toggle_valves(tab: BrowserTab, tags: [Text]) {
+  tab.click("Fit valves")
+  for tag in tags { toggle_valve(tab, tag) }
+  tab.click("Try a repair")
+}
+
+fn valves_to_close(tab: BrowserTab, tag: Str) -> List<Text> {
+  pick_by_key(tab, tag)
+  tab.texts(css(".to-close code")).sorted()
+}
+
+test "a chiller has the pattern's valves if a remedy adds it, and its old ones if the button does" {
+  set_time_limit(120s)
+  tab = open_tab(roomy_with([]))
+  toggle_valves(tab, ["V-CH3-1", "V-CH3-2"])
+  tab.click("Remove a chiller")
+  pick_by_key(tab, "CH1")
+  expect tab.texts(css(".advice p")) == ["To allow it, add 1 chiller."]
+  tab.click("Do that")
+  expect verdict(tab) == "Maintainable: All 154 repairs can be done while running."
+  expect valves_to_close(tab, "CH3") == ["V-CH3-1", "V-CH3-2"] and tab.value("Valves") == "double"
+  expect copied_link(tab) == roomy_link
+  for label in ["Undo", "Fix them all"] { tab.click(label) }
+  expect messages(tab).has("The fix was to add 1 chiller.") and copied_link(tab) == roomy_link
+  for label in ["Reopen the valves", "Undo", "Add a chiller"] { tab.click(label) }
+  expect verdict(tab).contains(" 152 repairs")
+  expect valves_to_close(tab, "CH3") == ["V-CH3-3", "V-CH3-4", "V-CH3-5", "V-CH3-6"]
+}
+
+test "the advice doesn't bring back valves that were once fitted by hand" {
+  set_time_limit(120s)
+  by_hand: List<Text> = ["V-CH3-3", "V-CH3-4", "V-CH3-5", "V-CH3-6"]
+  tab = open_tab(roomy_with([]))
+  tab.type("Valves", "At machines only")
+  toggle_valves(tab, by_hand)
+  tab.click("Remove a chiller")
+  pick_by_key(tab, "CH1")
+  expect tab.texts(css(".advice p")) == ["To allow it, add 1 chiller."]
+  tab.click("Do that")
+  expect drawn(tab, ".piece").filter(tag => by_hand.has(tag)) == []
+  expect verdict(tab) == "Not maintainable: 84 of 98 repairs can't be done while running."
+}
+
+test "rings have the pattern's valves if the advice adds them, and their old ones if Ring does" {
+  set_time_limit(120s)
+  by_hand: List<Text> = ["V-C2-4", "V-C2-6", "V-D2-3", "V-D2-5"]
+  tab = open_tab(roomy_with([]))
+  toggle_valves(tab, by_hand)
+  tab.click("Branching")
+  pick_by_key(tab, "ST-A1")
+  expect tab.texts(css(".advice p")) == ["To allow it, close the mains into rings."]
+  tab.click("Do that")
+  expect verdict(tab) == "Maintainable: All 154 repairs can be done while running."
+  for label in ["Undo", "Ring"] { tab.click(label) }
+  expect drawn(tab, ".piece").filter(tag => by_hand.has(tag)) == []
+  expect verdict(tab).contains(" 150 repairs")
 }
 
 test "fixing them all is one step, which says what it did" {
