@@ -1,7 +1,8 @@
 // Suggests changes to a design. Each search starts from a plant that has everything, and takes back
 // whatever turns out not to be needed. Its answer is then judged as any other design would be.
+import ./blueprint { leads_to }
 import ./design { Design, kw_per_liter }
-import ./names { Item, Site, Tee, max_machines }
+import ./names { Item, Part, Site, Tee, max_machines }
 import ./pipework { build }
 import ./plant { Plant }
 import ./review { plan_repair, review_plant }
@@ -21,6 +22,31 @@ spec fn keeps_equipment(before: Design, after: Design) -> Bool {
 spec fn keeps_valves(before: Design, after: Design) -> Bool {
   every site: Site {
     if before.has_valve(site) { after.has_valve(site) }
+  }
+}
+
+// A design also remembers the valves of parts that have been removed, and their sites aren't drawn.
+spec fn is_drawn(design: Design, site: Site) -> Bool {
+  any part: Part { leads_to(design, site, part) }
+}
+
+// The valve is drawn already, or else it's one that a new machine or ring would come with.
+spec fn is_given(design: Design, site: Site) -> Bool {
+  if is_drawn(design, site) {
+    design.has_valve(site)
+  } else {
+    Design { ..design, exceptions: [] }.has_valve(site)
+  }
+}
+
+// No valve is taken out, and what's new has the pattern's. What's still missing keeps its own.
+spec fn has_given_valves(before: Design, after: Design) -> Bool {
+  every site: Site {
+    if is_drawn(after, site) {
+      if is_given(before, site) { after.has_valve(site) }
+    } else {
+      after.has_valve(site) == before.has_valve(site)
+    }
   }
 }
 
@@ -68,7 +94,7 @@ spec fn is_a_step_back(before: Design, after: Design, lesser: Design) -> Bool {
 pub fn allow_repair(survey: Survey, item: Item) -> Design {
   claim serves(survey, item, result)
   claim has_nothing_to_spare(survey, item, result)
-  claim keeps_equipment(survey.design, result) and keeps_valves(survey.design, result)
+  claim keeps_equipment(survey.design, result) and has_given_valves(survey.design, result)
 
   Survey { design, plant, review, .. } = survey
   possible = review.repairs.filter(repair => repair.is_safe).map(repair => repair.item)
@@ -200,7 +226,7 @@ fn keep_if_it_allows(item: Item, take trial: Design, edit best: Design) {
 // Returns the design with what it needs for every repair. Nothing is taken out of it.
 pub fn make_maintainable(design: Design) -> Design {
   claim is_maintainable(result)
-  claim keeps_equipment(design, result) and keeps_valves(design, result)
+  claim keeps_equipment(design, result) and has_given_valves(design, result)
 
   better = with_rings_and_spares(design)
   added = build(better).joints.filter(joint => not joint.has_valve).map(joint => joint.site)

@@ -61,6 +61,47 @@ fn with_pattern(sketch: Sketch, pattern: Pattern) -> Design {
   same_plant
 }
 
+// The same drawn plant, from which nothing was ever removed.
+fn with_no_past(design: Design) -> Design {
+  var same_plant = Design { ..design, exceptions: [] }
+  for joint in build(design).joints { same_plant.set_valve(joint.site, joint.has_valve) }
+  same_plant
+}
+
+// What the fix makes of a design, and the advice for one of its repairs.
+fn remedies(design: Design, seed: Int) -> List<Design> {
+  items = build(design).items()
+  [make_maintainable(design), allow_repair(Survey(design), items[seed % items.size])]
+}
+
+test "a remedy adds the same things to the same drawn plant, and names or counts its extra valves" (
+  sketch: Sketch,
+  pattern: Pattern,
+) {
+  set_time_limit(240s)
+  before = with_pattern(Sketch { ..sketch, seed: sketch.seed / 2 * 2 }, pattern)
+  fresh = with_no_past(before)
+  wanted = remedies(fresh, sketch.seed)
+  for index, after in remedies(before, sketch.seed) {
+    expect build(after) == build(wanted[index])
+    words = describe_remedy(before, after)
+    expect words == describe_remedy(fresh, wanted[index])
+    joints = build(after).joints
+    expect joints.all(joint => joint.has_valve or not fresh.has_valve(joint.site))
+    match joints.filter(joint => joint.has_valve and not fresh.has_valve(joint.site)) {
+      [] => expect not words.contains("fit ")
+      [only] => expect words.contains("fit {only.site.tag()} ")
+      several => expect words.ends_with("fit {several.size} extra valves")
+    }
+
+    // What's still missing would come back as it was.
+    for site in build(largest).joints.map(joint => joint.site) {
+      if joints.any(joint => joint.site == site) { continue }
+      expect after.has_valve(site) == before.has_valve(site)
+    }
+  }
+}
+
 // A design, the tags of the repairs that its advice has to allow, and the design that's advised.
 data Advised { before: Design, wanted: List<Text>, after: Design }
 
@@ -99,8 +140,9 @@ test "nothing that the advice adds can be taken back" (sketch: Sketch, pattern: 
     Design { ..after, pumps: max(before.pumps, after.pumps - 1) },
     Design { ..after, pump_flow: max(before.pump_flow, after.pump_flow - 1) },
   ].filter(trial => trial != after)
+  fresh = with_no_past(before)
   for joint in build(after).valves() {
-    if not before.has_valve(joint.site) { trials.push(without_valve(after, joint.site)) }
+    if not fresh.has_valve(joint.site) { trials.push(without_valve(after, joint.site)) }
   }
 
   expect trials.filter(trial => advised.blocked_in(trial).is_empty()) == []
