@@ -68,8 +68,10 @@ it was, and you're told what the field takes.
    and valves that it adds may not be repairable themselves.
 5. The advice asks for nothing that could be spared: not a machine, a valve, the rings, or 1 kW or
    1 L/s of size. It prefers valves to rings, and rings to a machine, and makes machines larger only
-   when six are too few. A new machine or ring comes with the pattern's valves, as it would if you
-   added it yourself, and those count as part of it.
+   when six are too few. Whatever the advice or **Fix them all** adds has the pattern's valves, which
+   count as part of it, and no others but those that it names or counts. So they add the same things
+   to the same drawn plant, whatever you removed from it earlier. When you press a plus button or Ring
+   yourself, the parts come back with the valves that they had.
 6. Taking out unneeded valves leaves the plant maintainable, and every machine with the inlet and
    outlet valves that it had. Each valve that's left on the mains is needed.
 
@@ -155,16 +157,17 @@ that the drawing and the words show the answers. That the code never panics is a
   hall and has no shortfall, and the plant is maintainable just when every line passes.
 - **Changes** (design.stet, remedy.stet). Fitting or removing one valve changes nothing else. The
   advice and **Fix them all** keep the halls' loads and the list of jobs, never remove or shrink a
-  machine, never open a ring, and take out no valve. Taking out unneeded valves takes only valves on
-  the mains, changes nothing else, and fits none.
+  machine, never open a ring, and take out no valve that's drawn. What they add has all of the
+  pattern's valves, and parts that are still missing keep the ones that they had. Taking out unneeded
+  valves takes only valves on the mains, changes nothing else, and fits none.
 - **Removing a hall** (design.stet). The halls that are left keep their loads and their order, and
   their coolers keep their own inlet and outlet valves. Every other valve that's left stays as it was.
   Valves that were set by hand for halls that are no longer there are forgotten. Nothing else changes.
 - **The advice for one repair has nothing to spare** (remedy.stet). Take back any one machine or extra
-  valve that it names, or its rings, or 1 kW or 1 L/s of added size, and the picked repair or one that
+  valve that it adds, or its rings, or 1 kW or 1 L/s of added size, and the picked repair or one that
   was possible is blocked. That doesn't make it the cheapest advice, and it doesn't cover **Fix them
-  all**. Nor does it cover the valves that come with a new machine or ring. Rule 5 says that those are
-  the pattern's, but a machine that you once removed comes back with its old ones (REVIEWS.md).
+  all**, or the pattern's valves on a new machine or ring. It's proved of a design with the same
+  drawing as the one that you get, which may differ in the valves that it keeps for missing parts.
 - **Answers with jobs out** (outlook.stet, promises.stet). What's lost is exactly what's inside the
   repair's valves or any job's, and the cooling found for that keeps all the rules above. Yes, Wait
   and No follow rule 9 for that cooling. So a Yes gives every hall its load, counts on no machine
@@ -210,6 +213,8 @@ A failure of any of these is a panic, and not a wrong answer.
 - That no pipes cross, for every number of machines and halls. The moving dots, each machine's duty,
   the list of those cut off and the count of spares are only tested too.
 - That a remedy is always found, and still has every pipe and valve that was there to repair.
+- That the advice and the fix add the same things whatever was removed earlier, and that their words
+  name or count every valve beyond the pattern's.
 - That the advice turns to rings, more machines and larger ones only when nothing cheaper would do.
 - That a trimmed plant needs all the valves on its mains. It may not have the fewest possible.
 - That undoing or redoing your typing touches no other field, which is tried from each of them.

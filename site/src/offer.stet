@@ -1,5 +1,5 @@
-// Opens a plant from a link or an example. It asks first if that would replace someone's own, or one
-// that this tab hadn't shown.
+// Opens a plant from a link or an example. It asks first if that would replace someone's own, or
+// one that this tab hadn't shown.
 import widgets/dialog
 import ./design { Design }
 import ./examples { Example }

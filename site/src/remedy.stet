@@ -54,6 +54,12 @@ spec fn differs_only_in_valves(before: Design, after: Design) -> Bool {
   after == Design { ..before, exceptions: after.exceptions }
 }
 
+spec fn is_drawn_alike(a: Design, b: Design) -> Bool {
+  differs_only_in_valves(a, b) and every site: Site {
+    if is_drawn(a, site) { a.has_valve(site) == b.has_valve(site) }
+  }
+}
+
 // The picked repair is possible, and so is every one that was before. What's new needn't be.
 spec fn serves(before: Survey, picked: Item, after: Design) -> Bool {
   allows(after, picked) and every repair in before.review.repairs {
@@ -61,14 +67,14 @@ spec fn serves(before: Survey, picked: Item, after: Design) -> Bool {
   }
 }
 
-// Nothing that was added can be taken back. The valves that a new machine or ring comes with are
-// part of it.
+// Nothing that was added can be taken back. The pattern's valves at a new machine or ring are part
+// of it.
 spec fn has_nothing_to_spare(before: Survey, picked: Item, after: Design) -> Bool {
   (every lesser: Design {
     if is_a_step_back(before.design, after, lesser) { not serves(before, picked, lesser) }
   })
     and (every site: Site {
-      if after.has_valve(site) and not before.design.has_valve(site) {
+      if after.has_valve(site) and not is_given(before.design, site) {
         not serves(before, picked, without_valve(after, site))
       }
     })
@@ -89,14 +95,40 @@ spec fn is_a_step_back(before: Design, after: Design, lesser: Design) -> Bool {
     and lesser.exceptions == after.exceptions
 }
 
+// The same plant, to which a machine or a ring would be added with just the pattern's valves.
+pub fn as_drawn(design: Design) -> Design {
+  claim differs_only_in_valves(design, result)
+  claim every site: Site { result.has_valve(site) == is_given(design, site) }
+
+  remembering(design, [])
+}
+
+// The same plant, whose missing parts would come back with these exceptions in place of its own.
+fn remembering(design: Design, exceptions: [Site]) -> Design {
+  claim is_drawn_alike(design, result)
+  claim every site: Site { is_drawn(result, site) == is_drawn(design, site) }
+  claim every site: Site {
+    result.exceptions.has(site)
+      == if is_drawn(design, site) { design.exceptions.has(site) } else { exceptions.has(site) }
+  }
+
+  sites = build(design).joints.map(joint => joint.site)
+  shown = design.exceptions.filter(site => sites.has(site))
+  Design { ..design, exceptions: shown + exceptions.filter(site => not sites.has(site)) }
+}
+
 // Returns the design with what it needs for this repair to be done while running, and for the
 // repairs that were possible to stay so.
 pub fn allow_repair(survey: Survey, item: Item) -> Design {
   claim serves(survey, item, result)
-  claim has_nothing_to_spare(survey, item, result)
+  claim any alike: Design {
+    is_drawn_alike(alike, result) and has_nothing_to_spare(survey, item, alike)
+  }
+
   claim keeps_equipment(survey.design, result) and has_given_valves(survey.design, result)
 
-  Survey { design, plant, review, .. } = survey
+  Survey { plant, review, .. } = survey
+  design = as_drawn(survey.design)
   possible = review.repairs.filter(repair => repair.is_safe).map(repair => repair.item)
   equipped = with_equipment_for(design, item)
 
@@ -104,11 +136,13 @@ pub fn allow_repair(survey: Survey, item: Item) -> Design {
   var watched: List<Item> = [item]
   if equipped != design { watched.append(blocked_among(equipped, possible)) }
   added = valves_worth_trying(plant, equipped, item)
-  better = pare_down(design, with_valves(equipped, added, true), added, watched)
+  lean = pare_down(design, with_valves(equipped, added, true), added, watched)
+  better = remembering(lean, survey.design.exceptions)
   prove every other in watched {
     other == item or any repair in review.repairs { repair.is_safe and repair.item == other }
   }
 
+  prove is_drawn_alike(lean, better) and has_nothing_to_spare(survey, item, lean)
   if not allows_all(better, [item] + possible) {
     panic("valves round a repair and round all that's new allow it, and block nothing")
   }
@@ -125,6 +159,7 @@ fn pare_down(before: Design, take after: Design, added: [Site], items: [Item]) -
   }
 
   claim keeps_equipment(before, result) and keeps_valves(before, result)
+  claim result.pattern == (old after).pattern
   claim every lesser: Design {
     if is_a_step_back(before, result, lesser) {
       any item in items { not allows(lesser, item) }
@@ -228,9 +263,12 @@ pub fn make_maintainable(design: Design) -> Design {
   claim is_maintainable(result)
   claim keeps_equipment(design, result) and has_given_valves(design, result)
 
-  better = with_rings_and_spares(design)
+  better = with_rings_and_spares(as_drawn(design))
   added = build(better).joints.filter(joint => not joint.has_valve).map(joint => joint.site)
-  without_unneeded(with_valves(better, added, true), added)
+  lean = without_unneeded(with_valves(better, added, true), added)
+  mended = remembering(lean, design.exceptions)
+  if not is_maintainable(mended) { panic("the valves of missing parts affect no repair") }
+  mended
 }
 
 // Takes valves off a maintainable design's mains until it needs every one that's left there.

@@ -6,6 +6,7 @@ import ./names { Item, Unit, hall_letter }
 import ./outlook { Outage }
 import ./pipework { build }
 import ./plant { Plant }
+import ./remedy { as_drawn }
 import ./sheet { side_of_tee }
 
 pub fn describe(item: Item) -> Text {
@@ -50,7 +51,8 @@ pub fn describe_remedy(before: Design, after: Design) -> Text {
   }
 
   // A new machine or pipe comes with the valves of the pattern, and these are beyond those.
-  match build(after).valves().filter(joint => not before.has_valve(joint.site)) {
+  given = as_drawn(before)
+  match build(after).valves().filter(joint => not given.has_valve(joint.site)) {
     [] => {}
     [only] => steps.push("fit {only.site.tag()} ({describe(:valve(only.site))})")
     several => steps.push("fit {several.size} extra valves")
