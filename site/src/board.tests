@@ -1,4 +1,4 @@
-import test_tabs { css, open_tab }
+import test_tabs { BoundingBox, BrowserTab, css, open_tab, wait }
 import ./steps { drawn, pick, piece, roomy_with, toggle_valve, verdict }
 
 with test_tabs
@@ -84,4 +84,30 @@ test "no water is drawn in a job's pipe" {
   pipe = css(".supply .current[d='M444 334L444 250']")
   expect open_tab(roomy_with([])).count(pipe) == 1
   expect open_tab(roomy_with(["SP-CH2"]), browser: "other").count(pipe) == 0
+}
+
+fn is_inside(inner: BoundingBox, outer: BoundingBox) -> Bool {
+  outer.x <= inner.x
+    and inner.x + inner.width <= outer.x + outer.width
+    and outer.y <= inner.y
+    and inner.y + inner.height <= outer.y + outer.height
+}
+
+// Counts the matching things in the drawing that its frame doesn't cut.
+fn count_in_view(tab: BrowserTab, selector: Str) -> Int {
+  frame = tab.bounding_box(css(".zoomable-frame"))
+  tab.bounding_boxes(css(".drawing {selector}")).count(box => is_inside(box, frame))
+}
+
+test "a zoomed drawing prints with all its machines and halls, and the valves to close" {
+  set_time_limit(120s)
+  tab = open_tab(roomy_with([]))
+  tab.resize(1440, 900)
+  pick(tab, "B1")
+  for _ in 0..2 { tab.click("Zoom in") }
+  wait(1s)
+  expect count_in_view(tab, ".closed") == 0
+  tab.set_printing(true)
+  expect count_in_view(tab, ".body") == 3 + 3 + 8 and count_in_view(tab, ".room") == 4
+  expect count_in_view(tab, ".closed") == 2 and drawn(tab, ".closed") == ["V-B1-1", "V-B1-2"]
 }
