@@ -111,3 +111,50 @@ test "a zoomed drawing prints with all its machines and halls, and the valves to
   expect count_in_view(tab, ".body") == 3 + 3 + 8 and count_in_view(tab, ".room") == 4
   expect count_in_view(tab, ".closed") == 2 and drawn(tab, ".closed") == ["V-B1-1", "V-B1-2"]
 }
+
+type Move = buttons | drag | keys | double_click
+
+fn Move.make(self, tab: BrowserTab) {
+  frame = css(".zoomable-frame")
+  match self {
+    :buttons => for _ in 0..2 { tab.click("Zoom in") }
+    :drag => {
+      tab.click("Zoom in")
+      wait(1s)
+      tab.point_at(frame, 100.0, 100.0)
+      tab.pointer_down()
+      tab.point_at(frame, 300.0, 250.0)
+      tab.pointer_up()
+    }
+    :keys => for key in ["+", "left", "down"] { tab.press_in(frame, key) }
+    :double_click => {
+      tab.point_at(frame, 5.0, 5.0)
+      tab.double_click(frame)
+    }
+  }
+
+  wait(1s)
+}
+
+// Where the drawing is in its frame, and how large.
+fn placing(tab: BrowserTab) -> List<F64> {
+  (frame, drawing) = (tab.bounding_box(css(".zoomable-frame")), tab.bounding_box(css(".drawing")))
+  [drawing.x - frame.x, drawing.y - frame.y, drawing.width, drawing.height].map(it => it.round())
+}
+
+test "however the drawing has been moved, paper has all of it, and the screen then keeps its place" {
+  set_time_limit(120s)
+  (plant, width) = each(("ring_1_900_1_40_500", 1440), ("ring_6_900_6_40_1.2.3.4.5.6", 700))
+  tab = open_tab("/#{plant}_machines__end")
+  tab.resize(width, 900)
+  unmoved = placing(tab)
+  each(Move.all).make(tab)
+  on_screen = placing(tab)
+  expect on_screen != unmoved
+  tab.set_printing(true)
+  everything = ":is(.piece, .room, text)"
+  expect count_in_view(tab, everything) == tab.bounding_boxes(css(".drawing {everything}")).size
+  tab.set_printing(false)
+  wait(1s)
+  expect placing(tab) == on_screen
+}
