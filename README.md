@@ -43,7 +43,7 @@ There it stops at the last thing that you typed in another, since the browser ke
 them all. Escape reopens the valves of the repair that you're trying, though a tooltip that's showing
 takes the first press.
 A zoomed drawing doesn't follow the keyboard, so pan or zoom out if Tab reaches something that's out
-of view.
+of view. A printout has the whole drawing, however it's zoomed or dragged, and the screen keeps its zoom.
 
 If your saved plant can't be read, the page shows the starting plant, and says so until you dismiss
 that or change the plant. Only a change replaces what was saved, so until then a reload says it again.

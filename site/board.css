@@ -110,4 +110,7 @@
 @media print {
   .board { --paper: white; --panel: #eef3f8; --ink: black; --faint: #456; --isolated: #e09400; --job: #d94fc2; --waiting: #c45f00 }
   .board > header, .board .zoomable-buttons, .current, .socket { display: none }
+
+  /* Paper gets the whole plant. The zoom is an inline style, which stays for the screen. */
+  .board .zoomable-picture { scale: none !important; translate: none !important; transition: none !important }
 }
