@@ -224,10 +224,10 @@ A failure of any of these is a panic, and not a wrong answer.
 ## The code
 
 It's all in site/src. The rules have no vars or views, and read best in this order: names, design,
-plant, pipework, groups, isolation, cooling, pools, simplex, review, jobs, outlook, schedule, survey
-and remedy. blueprint and promises are only for the proofs. sheet, currents and duty work out what to
-draw. workspace.stet has the state, offer.stet opens links' and examples' plants, and app.stet puts
-the views together.
+plant, pipework, groups, isolation, cooling, pools, simplex, review, jobs, outlook, schedule, survey,
+remembered and remedy. blueprint and promises are only for the proofs. sheet, currents and duty work
+out what to draw. workspace.stet has the state, offer.stet opens links' and examples' plants, and
+app.stet puts the views together.
 
 The page uses Stet's look, data_table, zoomable, undo, tabs, menus, dialog, toasts, tooltips,
 shortcuts and icons. It leaves out extra/panes, since those fill a parent of fixed size, whereas these

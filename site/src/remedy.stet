@@ -1,10 +1,12 @@
 // Suggests changes to a design. Each search starts from a plant that has everything, and takes back
 // whatever turns out not to be needed. Its answer is then judged as any other design would be.
-import ./blueprint { leads_to }
 import ./design { Design, kw_per_liter }
-import ./names { Item, Part, Site, Tee, max_machines }
+import ./names { Item, Site, Tee, max_machines }
 import ./pipework { build }
 import ./plant { Plant }
+import ./remembered {
+  as_drawn, differs_only_in_valves, is_drawn, is_drawn_alike, is_given, remembering,
+}
 import ./review { plan_repair, review_plant }
 import ./survey { Survey }
 
@@ -25,20 +27,6 @@ spec fn keeps_valves(before: Design, after: Design) -> Bool {
   }
 }
 
-// A design also remembers the valves of parts that have been removed, and their sites aren't drawn.
-spec fn is_drawn(design: Design, site: Site) -> Bool {
-  any part: Part { leads_to(design, site, part) }
-}
-
-// The valve is drawn already, or else it's one that a new machine or ring would come with.
-spec fn is_given(design: Design, site: Site) -> Bool {
-  if is_drawn(design, site) {
-    design.has_valve(site)
-  } else {
-    Design { ..design, exceptions: [] }.has_valve(site)
-  }
-}
-
 // No valve is taken out, and what's new has the pattern's. What's still missing keeps its own.
 spec fn has_given_valves(before: Design, after: Design) -> Bool {
   every site: Site {
@@ -47,16 +35,6 @@ spec fn has_given_valves(before: Design, after: Design) -> Bool {
     } else {
       after.has_valve(site) == before.has_valve(site)
     }
-  }
-}
-
-spec fn differs_only_in_valves(before: Design, after: Design) -> Bool {
-  after == Design { ..before, exceptions: after.exceptions }
-}
-
-spec fn is_drawn_alike(a: Design, b: Design) -> Bool {
-  differs_only_in_valves(a, b) and every site: Site {
-    if is_drawn(a, site) { a.has_valve(site) == b.has_valve(site) }
   }
 }
 
@@ -93,28 +71,6 @@ spec fn is_a_step_back(before: Design, after: Design, lesser: Design) -> Bool {
     and steps == 1
     and lesser.pattern == after.pattern
     and lesser.exceptions == after.exceptions
-}
-
-// The same plant, to which a machine or a ring would be added with just the pattern's valves.
-pub fn as_drawn(design: Design) -> Design {
-  claim differs_only_in_valves(design, result)
-  claim every site: Site { result.has_valve(site) == is_given(design, site) }
-
-  remembering(design, [])
-}
-
-// The same plant, whose missing parts would come back with these exceptions in place of its own.
-fn remembering(design: Design, exceptions: [Site]) -> Design {
-  claim is_drawn_alike(design, result)
-  claim every site: Site { is_drawn(result, site) == is_drawn(design, site) }
-  claim every site: Site {
-    result.exceptions.has(site)
-      == if is_drawn(design, site) { design.exceptions.has(site) } else { exceptions.has(site) }
-  }
-
-  sites = build(design).joints.map(joint => joint.site)
-  shown = design.exceptions.filter(site => sites.has(site))
-  Design { ..design, exceptions: shown + exceptions.filter(site => not sites.has(site)) }
 }
 
 // Returns the design with what it needs for this repair to be done while running, and for the

@@ -6,7 +6,7 @@ import ./names { Item, Unit, hall_letter }
 import ./outlook { Outage }
 import ./pipework { build }
 import ./plant { Plant }
-import ./remedy { as_drawn }
+import ./remembered { as_drawn }
 import ./sheet { side_of_tee }
 
 pub fn describe(item: Item) -> Text {
