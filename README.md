@@ -9,12 +9,6 @@ It's written in Stet, whose pages are experimental, and it has only been tried i
     stet prove
     stet release        # writes the site to site/dist
 
-## An open question
-
-Should a job follow its cooler when an earlier hall is removed? The page says no. With C2 out,
-removing hall B is refused with "Hand back C2 first." Otherwise the valves that are locked shut would
-change their tags, and V-C2-1 on a printed plan would come to mean another valve (rule 11).
-
 ## Using it
 
 - **Design** the plant: ring or branching mains, a pattern of valves, and up to six each of chillers,
@@ -89,7 +83,9 @@ While there's work under way:
 11. No change of design removes a job's part, or alters its valves or what's inside them. One that
     would is refused whole, and names the earliest such job. So a hall can't be removed while a job has
     one of its coolers or a later hall's inside its valves, or holds such a cooler's inlet or outlet
-    valve shut. A new size or load goes through, and a machine that's out is resized with the rest.
+    valve shut. A job doesn't follow its cooler to another letter, so its valves keep the tags on its
+    printed plan: with C2 out, removing hall B is refused with "Hand back C2 first." A new size or load
+    goes through, and a machine that's out is resized with the rest.
 12. The verdict, the blocked repairs, the advice and the badges and all of the schedule but its Now
     column describe the plant with no jobs.
 13. Jobs belong to the plant, so they're saved, shared, undone and replaced with it. A link is damaged
@@ -104,9 +100,10 @@ When a hall is removed from its row:
     Halls that are added next have just the pattern's valves, whereas a hall that the minus button took
     comes back with the valves that it had.
 16. One Undo brings back exactly the plant that you had.
-17. Any open plan is put away. So it is whenever another tab, Undo or Redo changes the number of halls.
-    That goes by the number alone. So if a tab misses both a removal and an addition, or Undo brings
-    back another plant with as many halls, its plan stays open, for whatever now has that tag.
+17. Any open plan is put away, as it is whenever another tab, Undo or Redo changes the number of halls.
+    That goes by the number alone. So a plan stays open, for whatever now has its tag, if its tab misses
+    both a removal and an addition, or if another tab, Undo or Redo swaps in a different plant with as
+    many halls.
 
 The brief leaves the following open, so these are the page's own choices:
 
@@ -217,6 +214,7 @@ A failure of any of these is a panic, and not a wrong answer.
   name or count every valve beyond the pattern's.
 - That the advice turns to rings, more machines and larger ones only when nothing cheaper would do.
 - That a trimmed plant needs all the valves on its mains. It may not have the fewest possible.
+- When a plan is put away (rule 17).
 - That undoing or redoing your typing touches no other field, which is tried from each of them.
 - The badges' words, what each field takes and says, and the notice of a saved plant that can't be read.
 - Saving, printing, the text of links, the keyboard and the layout.
