@@ -1,6 +1,6 @@
 import test_tabs { BrowserTab, css, open_tab }
 import ./steps {
-  copied_link, drawn, messages, pick, pick_by_key, roomy_with, toggle_valve, verdict,
+  copied_link, drawn, equipment, messages, pick, pick_by_key, roomy_with, toggle_valve, verdict,
 }
 
 with test_tabs
@@ -24,7 +24,7 @@ test "following the advice leaves possible every repair that was" {
   still_possible = drawn(tab, ".piece:not(.blocked)")
   expect possible.filter(tag => not still_possible.has(tag)) == []
   expect still_possible.has("ST-C1")
-  expect tab.texts(css(".settings output")) == ["3", "3", "3"]
+  expect equipment(tab) == "3 chillers, 3 pumps, 3 halls"
 }
 
 test "the advice buys a spare only of the kind of machine that the repair takes out" {

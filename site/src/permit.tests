@@ -1,5 +1,5 @@
 import test_tabs { css, open_tab }
-import ./steps { drawn, enter, pick, piece, roomy_with }
+import ./steps { drawn, enter, has_plan, pick, piece, roomy_with }
 
 with test_tabs
 
@@ -61,7 +61,7 @@ test "a plan follows the design, and goes when its part does" {
   enter(tab, "Chiller size in kW", "1099")
   expect tab.texts(css(".meters .short .number")) == ["398 of 400 kW"]
   tab.click("Remove a chiller")
-  expect tab.count(css(".permit")) == 0 and drawn(tab, ".lost").is_empty()
+  expect not has_plan(tab) and drawn(tab, ".lost").is_empty()
 }
 
 test "picking a part again reopens its valves, as the plan's button does" {

@@ -10,7 +10,7 @@ import ./outlook { Now, judge, outage_for, waits_for }
 import ./review { Repair }
 import ./schedule { Entry }
 import ./sheet { Sheet }
-import ./steps { labeled, listed_jobs, verdict }
+import ./steps { has_plan, labeled, listed_jobs, verdict }
 import ./survey { Survey }
 import ./wording { describe_shortage, describe_wait }
 
@@ -155,7 +155,7 @@ fn expect_rooms(tab: BrowserTab, survey: Survey, repair: Repair?) {
 }
 
 fn expect_plan(tab: BrowserTab, survey: Survey, shown: Repair?) {
-  expect tab.count(css(".permit")) == Int(shown is not none)
+  expect has_plan(tab) == (shown is not none)
   repair = shown else return
   jobs = jobs_in(survey)
   outlook = judge(survey.plant, jobs, repair)

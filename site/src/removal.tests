@@ -5,8 +5,8 @@ import ./design { Design }
 import ./link { write_link }
 import ./samples { largest, roomy }
 import ./steps {
-  changed_elsewhere, copied_link, enter, labeled, loads, messages, pick_by_key, roomy_with,
-  toggle_valve, verdict,
+  changed_elsewhere, copied_link, enter, has_plan, labeled, loads, messages, pick_by_key,
+  roomy_with, toggle_valve, verdict,
 }
 
 with test_tabs
@@ -73,7 +73,7 @@ test "the minus button still keeps its hall's valves, and the plan that's open" 
   tab = open_tab("/#ring_3_1200_3_50_700.600.500.400_double_V-D1-1_end")
   pick_by_key(tab, "CH1")
   for label in ["Remove a hall", "Add a hall"] { tab.click(label) }
-  expect tab.count(css(".permit")) == 1
+  expect has_plan(tab)
   expect copied_link(tab) == "ring_3_1200_3_50_700.600.500.500_double_V-D1-1_end"
 }
 
@@ -83,13 +83,11 @@ test "an open plan is put away" {
   enter(tab, "Hall A load in kW", "1500")
   expect verdict(tab) == "Not maintainable: 54 of 154 repairs can't be done while running."
   pick_by_key(tab, "CH1")
-  expect tab.count(css(".permit")) == 1
+  expect has_plan(tab)
   tab.click("Remove hall A")
-  expect tab.count(css(".permit")) == 0
+  expect not has_plan(tab)
   expect verdict(tab) == "Maintainable: All 132 repairs can be done while running."
 }
-
-fn has_plan(tab: BrowserTab) -> Bool { tab.count(css(".permit")) == 1 }
 
 test "a plan doesn't pass to another cooler when another tab removes its hall" {
   set_time_limit(120s)
@@ -168,7 +166,7 @@ test "a hall isn't removed from under a job, and then the plan stays open" {
   before = tab.stored(:local, "design")
   tab.click("Remove hall B")
   expect messages(tab) == ["Hand back {job} first."]
-  expect tab.stored(:local, "design") == before and tab.count(css(".permit")) == 1
+  expect tab.stored(:local, "design") == before and has_plan(tab)
 }
 
 test "jobs elsewhere go on as they were" {

@@ -3,7 +3,7 @@
 import json
 import random
 import test_tabs { BrowserTab, css, open_tab }
-import ./design { Design, Layout, Pattern }
+import ./design { Design, Pattern }
 import ./examples { Example, first_design }
 import ./jobs { first_in_the_way, has_possible_jobs, job_on }
 import ./link { read_link, write_link }

@@ -1,5 +1,5 @@
 import test_tabs { css, open_tab }
-import ./steps { enter, messages, roomy_with, start, toggle_valve, verdict }
+import ./steps { enter, equipment, messages, roomy_with, start, toggle_valve, verdict }
 
 with test_tabs
 
@@ -95,7 +95,7 @@ test "a click elsewhere gets the same one message, and does its own job" {
   tab.type("Chiller size in kW", "1500.5")
   tab.click("Add a pump")
   expect messages(tab) == [chiller_rule] and tab.value("Chiller size in kW") == "1200"
-  expect tab.texts(css("output")) == ["3", "4", "4"]
+  expect equipment(tab) == "3 chillers, 4 pumps, 4 halls"
 }
 
 test "a size can be typed with its comma" {
@@ -156,6 +156,6 @@ test "a change that would disturb a job leaves the plant and its controls as the
   tab.type("Valves", "No valves")
   expect messages(tab) == List.filled(3, Text("Hand back CH3 first."))
   expect tab.stored(:local, "design") == saved and tab.is_enabled("Redo")
-  expect tab.texts(css("output")) == ["3", "3", "4"] and tab.value("Valves") == "double"
+  expect equipment(tab) == "3 chillers, 3 pumps, 4 halls" and tab.value("Valves") == "double"
   expect tab.is_checked(css(".socket[aria-label^='Fit V-CH3-1']"))
 }

@@ -1,5 +1,5 @@
-import test_tabs { css, open_tab }
-import ./steps { verdict }
+import test_tabs { open_tab }
+import ./steps { equipment, has_plan, verdict }
 
 with test_tabs
 
@@ -16,7 +16,7 @@ test "a copied link opens the same plant in another browser, and only once" {
   expect verdict(theirs) == "Maintainable: All 142 repairs can be done while running."
   theirs.click("Add a pump")
   theirs.reload()
-  expect theirs.texts(css("output")) == ["3", "4", "4"] and not theirs.is_visible("Keep mine")
+  expect equipment(theirs) == "3 chillers, 4 pumps, 4 halls" and not theirs.is_visible("Keep mine")
 }
 
 test "a link asks before it replaces someone's own plant" {
@@ -24,16 +24,16 @@ test "a link asks before it replaces someone's own plant" {
   tab.click("Add a pump")
   tab.visit(small_plant)
   tab.click("Keep mine")
-  expect tab.texts(css("output")) == ["3", "4", "4"]
+  expect equipment(tab) == "3 chillers, 4 pumps, 4 halls"
   other = open_tab(small_plant)
   other.click("Open it")
-  expect other.texts(css("output")) == ["2", "1", "1"]
+  expect equipment(other) == "2 chillers, 1 pump, 1 hall"
 }
 
 test "a damaged link says so, and changes nothing" {
   tab = open_tab("/#branching_2_900")
   expect tab.is_visible("That link is damaged, so its plant couldn't be opened.")
-  expect tab.texts(css("output")) == ["3", "3", "4"]
+  expect equipment(tab) == "3 chillers, 3 pumps, 4 halls"
 }
 
 test "one link after another leaves Undo and the open repair alone" {
@@ -45,7 +45,7 @@ test "one link after another leaves Undo and the open repair alone" {
     tab.click("Keep mine")
   }
 
-  expect tab.count(css(".permit")) == 1
+  expect has_plan(tab)
   tab.click("Undo")
-  expect tab.texts(css("output")) == ["3", "3", "4"]
+  expect equipment(tab) == "3 chillers, 3 pumps, 4 halls"
 }

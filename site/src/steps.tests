@@ -22,6 +22,23 @@ pub fn messages(tab: BrowserTab) -> List<Text> {
 
 pub fn verdict(tab: BrowserTab) -> Text { tab.texts(css(".verdict h2, .verdict p")).join(": ") }
 
+// The numbers between the plus and minus buttons, as in "3 chillers, 1 pump, 4 halls".
+pub fn equipment(tab: BrowserTab) -> Text {
+  counts = tab.texts(css("output")).map(text => text.to_int() else panic("each is a number"))
+  [chillers, pumps, halls] = counts else panic("the page has three counts")
+  [
+    chillers.with_noun("chiller", "chillers"),
+    pumps.with_noun("pump", "pumps"),
+    halls.with_noun("hall", "halls"),
+  ].join(", ")
+}
+
+pub fn has_plan(tab: BrowserTab) -> Bool {
+  plans = tab.count(css(".permit"))
+  expect plans <= 1
+  plans == 1
+}
+
 pub fn loads(tab: BrowserTab) -> List<Text> {
   letters = ["A", "B", "C", "D", "E", "F"][..tab.count(css(".settings .hall"))]
   letters.map(letter => tab.value("Hall {letter} load in kW"))

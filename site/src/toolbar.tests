@@ -1,4 +1,5 @@
 import test_tabs { css, open_tab }
+import ./steps { equipment, has_plan }
 
 with test_tabs
 
@@ -9,12 +10,12 @@ test "changes can be undone and redone, by the buttons or the keys" {
   tab.click("Add a chiller")
   tab.click("Remove a hall")
   tab.click("Undo")
-  expect tab.texts(css("output")) == ["4", "3", "4"]
+  expect equipment(tab) == "4 chillers, 3 pumps, 4 halls"
   tab.press("control+z")
-  expect tab.texts(css("output")) == ["3", "3", "4"] and tab.is_disabled("Undo")
+  expect equipment(tab) == "3 chillers, 3 pumps, 4 halls" and tab.is_disabled("Undo")
   tab.press("control+shift+z")
   tab.click("Redo")
-  expect tab.texts(css("output")) == ["4", "3", "3"] and tab.is_disabled("Redo")
+  expect equipment(tab) == "4 chillers, 3 pumps, 3 halls" and tab.is_disabled("Redo")
 }
 
 test "an example replaces the plant, and Undo brings that back" {
@@ -24,10 +25,10 @@ test "an example replaces the plant, and Undo brings that back" {
   tab.click("Examples")
   tab.click("A maintainable campus")
   tab.click("Open it")
-  expect tab.texts(css("output")) == ["5", "4", "6"]
+  expect equipment(tab) == "5 chillers, 4 pumps, 6 halls"
   expect tab.is_visible("Maintainable") and tab.is_visible("All valves open")
   tab.click("Undo")
-  expect tab.texts(css("output")) == ["3", "4", "4"]
+  expect equipment(tab) == "3 chillers, 4 pumps, 4 halls"
 }
 
 test "someone who picks an example and then leaves still has their own plant" {
@@ -36,7 +37,7 @@ test "someone who picks an example and then leaves still has their own plant" {
   tab.click("Examples")
   tab.click("The lowest bid")
   tab.reload()
-  expect tab.texts(css("output")) == ["3", "4", "4"]
+  expect equipment(tab) == "3 chillers, 4 pumps, 4 halls"
 }
 
 test "one example follows another unasked, until it has been changed" {
@@ -45,10 +46,10 @@ test "one example follows another unasked, until it has been changed" {
     tab.click(label)
   }
 
-  expect tab.texts(css("output")) == ["2", "2", "3"]
+  expect equipment(tab) == "2 chillers, 2 pumps, 3 halls"
   for label in ["Add a pump", "Show me one", "Examples", "The lowest bid"] { tab.click(label) }
   expect tab.texts(css("dialog h2")) == ["Open this example plant?"]
   tab.click("Keep mine")
-  expect tab.texts(css("output")) == ["2", "3", "3"]
-  expect tab.count(css(".permit")) == 1 and tab.is_focused("Examples")
+  expect equipment(tab) == "2 chillers, 3 pumps, 3 halls"
+  expect has_plan(tab) and tab.is_focused("Examples")
 }

@@ -1,6 +1,6 @@
 // Undoes and redoes typing. That's the browser's own work, so these tests run in Chromium.
 import test_tabs { BrowserTab, css, open_tab }
-import ./steps { enter, loads, roomy_with, verdict }
+import ./steps { enter, equipment, loads, roomy_with, verdict }
 
 with test_tabs
 
@@ -22,7 +22,7 @@ test "Ctrl+Z in the search box leaves the loads alone" {
   click_background(tab)
   for _ in 0..2 {
     expect loads(tab) == ["1500", "600", "500", "400"]
-    expect tab.texts(css("output")) == ["3", "4", "4"]
+    expect equipment(tab) == "3 chillers, 4 pumps, 4 halls"
     expect verdict(tab) == "Not maintainable: 27 of 165 repairs can't be done while running."
     tab.reload()
   }
@@ -36,7 +36,7 @@ test "Ctrl+Z in one hall's field takes back just the typing there" {
   click_background(tab)
   expect loads(tab) == ["1500", "600", "500", "400"]
   tab.press("control+z")
-  expect tab.texts(css("output")) == ["3", "3", "4"]
+  expect equipment(tab) == "3 chillers, 3 pumps, 4 halls"
   expect verdict(tab) == "Not maintainable: 54 of 154 repairs can't be done while running."
 }
 

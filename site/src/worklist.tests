@@ -1,5 +1,5 @@
 import test_tabs { BrowserTab, css, open_tab }
-import ./steps { enter, listed_jobs, roomy_with, start, verdict }
+import ./steps { enter, equipment, has_plan, listed_jobs, roomy_with, start, verdict }
 
 with test_tabs
 
@@ -26,13 +26,13 @@ test "picking a job in the list shows its plan, and Escape leaves the jobs alone
   }
 
   if each(true, false) { tab.press("escape") } else { tab.click("Close the plan") }
-  expect tab.count(css(".permit")) == 0 and listed_jobs(tab) == ["P1", "CH1"]
+  expect not has_plan(tab) and listed_jobs(tab) == ["P1", "CH1"]
 }
 
 test "a warning names the halls that the jobs leave short, even after a change of design" {
   tab = open_tab(roomy_with(["CH3"]))
   tab.click("Add a pump")
-  expect tab.texts(css("output")) == ["3", "4", "4"] and summary(tab).size == 1
+  expect equipment(tab) == "3 chillers, 4 pumps, 4 halls" and summary(tab).size == 1
   enter(tab, "Hall A load in kW", "1000")
   expect summary(tab)[1] == "The work under way leaves hall D short by 100 kW."
   enter(tab, "Hall A load in kW", "700")
@@ -80,7 +80,7 @@ test "a plant that was saved before there were jobs opens with none" {
   tab = open_tab("/")
   tab.store(:local, "design", older_plant)
   tab.reload()
-  expect tab.texts(css("output")) == ["4", "3", "4"] and listed_jobs(tab) == []
+  expect equipment(tab) == "4 chillers, 3 pumps, 4 halls" and listed_jobs(tab) == []
 }
 
 test "a printout has each job with its valves" {

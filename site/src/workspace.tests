@@ -3,8 +3,8 @@ import test_tabs { BrowserTab, css, open_tab, wait }
 import ./examples { Example }
 import ./samples { roomy, with_jobs }
 import ./steps {
-  changed_elsewhere, copied_link, enter, loads, messages, roomy_with, toggle_valve, unreadable,
-  verdict,
+  changed_elsewhere, copied_link, enter, equipment, loads, messages, roomy_with, toggle_valve,
+  unreadable, verdict,
 }
 
 with test_tabs
@@ -22,8 +22,8 @@ test "two tabs work on one plant, and Undo can't erase the other's change" {
   second.click("Add a pump")
   expect first.is_disabled("Undo")
   first.click("Add a hall")
-  expect first.texts(css("output")) == ["4", "4", "5"]
-  expect second.texts(css("output")) == ["4", "4", "5"]
+  expect equipment(first) == "4 chillers, 4 pumps, 5 halls"
+  expect equipment(second) == "4 chillers, 4 pumps, 5 halls"
 }
 
 test "a saved plant that breaks the limits gives way to the first one" {
@@ -32,7 +32,7 @@ test "a saved plant that breaks the limits gives way to the first one" {
   text = tab.stored(:local, "design") else panic("each change is saved")
   tab.store(:local, "design", text.replace(`"chillers":3`, `"chillers":0`))
   tab.reload()
-  expect tab.texts(css("output")) == ["3", "3", "4"]
+  expect equipment(tab) == "3 chillers, 3 pumps, 4 halls"
 }
 
 // Returns a tab that has just opened with half of a saved plant.
@@ -47,11 +47,11 @@ fn tab_with_damaged_plant() -> BrowserTab {
 
 test "a saved plant that was cut short is reported, until the plant is changed" {
   tab = tab_with_damaged_plant()
-  expect tab.texts(css("output")) == ["3", "3", "4"] and tab.is_visible(unreadable)
+  expect equipment(tab) == "3 chillers, 3 pumps, 4 halls" and tab.is_visible(unreadable)
   tab.click("Add a pump")
   expect not tab.is_visible(unreadable)
   tab.reload()
-  expect tab.texts(css("output")) == ["3", "4", "4"] and not tab.is_visible(unreadable)
+  expect equipment(tab) == "3 chillers, 4 pumps, 4 halls" and not tab.is_visible(unreadable)
 }
 
 test "however a saved plant is damaged, the page says so until that's dismissed" {
@@ -76,7 +76,7 @@ test "however a saved plant is damaged, the page says so until that's dismissed"
     tab.store(:local, "design", bad)
     tab.reload()
     expect (bad, tab.is_visible(unreadable)) == (bad, true)
-    expect tab.texts(css("output")) == ["3", "3", "4"]
+    expect equipment(tab) == "3 chillers, 3 pumps, 4 halls"
     tab.click("Dismiss")
     expect not tab.is_visible(unreadable) and tab.stored(:local, "design") == bad
   }
@@ -98,7 +98,7 @@ test "a tab that still has its plant doesn't call that the starting plant" {
   tab = open_tab("/")
   tab.click("Add a pump")
   tab.store(:local, "design", "damaged")
-  expect tab.texts(css("output")) == ["3", "4", "4"] and not tab.is_visible(unreadable)
+  expect equipment(tab) == "3 chillers, 4 pumps, 4 halls" and not tab.is_visible(unreadable)
 }
 
 test "a first visit says nothing of a saved plant" {
@@ -119,7 +119,7 @@ test "Undo and Redo can't erase a change that this tab never heard of" {
   for label in ["Add a pump", "Add a hall", "Undo"] { tab.click(label) }
   miss_a_change(tab)
   tab.click(each("Undo", "Redo"))
-  expect tab.texts(css("output")) == ["2", "2", "3"]
+  expect equipment(tab) == "2 chillers, 2 pumps, 3 halls"
   expect tab.is_disabled("Undo") and tab.is_disabled("Redo")
   expect messages(tab) == [changed_elsewhere]
 }
@@ -128,7 +128,7 @@ test "a load isn't saved in a tab that has fallen behind, whether or not its hal
   tab = open_tab("/")
   miss_a_change(tab)
   enter(tab, "Hall {each("A", "D")} load in kW", "100")
-  expect tab.texts(css("output")) == ["2", "2", "3"] and tab.is_visible("1,800 kW in all")
+  expect equipment(tab) == "2 chillers, 2 pumps, 3 halls" and tab.is_visible("1,800 kW in all")
   expect messages(tab) == [changed_elsewhere]
 }
 
@@ -137,7 +137,7 @@ test "a remedy for the plant that was showing doesn't replace a newer one" {
   tab.click("Show me one")
   miss_a_change(tab)
   tab.click(each("Fix them all", "Do that"))
-  expect tab.texts(css("output")) == ["2", "2", "3"]
+  expect equipment(tab) == "2 chillers, 2 pumps, 3 halls"
   expect tab.is_visible(changed_elsewhere)
   expect not tab.screen().contains("The fix was")
 }
@@ -148,7 +148,7 @@ test "a link asks before it replaces a plant that this tab never heard of" {
   tab.visit("/#branching_2_900_1_40_500_machines__end")
   expect tab.texts(css("dialog button")) == ["Keep mine", "Open it"]
   tab.click("Keep mine")
-  expect tab.texts(css("output")) == ["2", "2", "3"]
+  expect equipment(tab) == "2 chillers, 2 pumps, 3 halls"
 }
 
 const without_hall_b = "ring_3_1200_3_50_700.500.400_double__end"
@@ -201,7 +201,7 @@ test "the press that shows the newer plant doesn't go on to change it, but the n
 
   expect tab.stored(:local, "design") == theirs and messages(tab) == [changed_elsewhere]
   if each(true, false) { tab.click("Add a pump") } else { tab.press_in("Add a pump", "enter") }
-  expect tab.texts(css("output")) == ["3", "4", "3"]
+  expect equipment(tab) == "3 chillers, 4 pumps, 3 halls"
 }
 
 // Returns a tab that has a fourth pump, and a fifth hall to redo, but couldn't save them.
@@ -217,7 +217,7 @@ test "changes that couldn't be saved are saved with the next one" {
   tab = tab_with_unsaved_work()
   tab.click("Add a chiller")
   tab.reload()
-  expect tab.texts(css("output")) == ["4", "4", "4"]
+  expect equipment(tab) == "4 chillers, 4 pumps, 4 halls"
 }
 
 test "a tab that couldn't save doesn't go on to save over another's work" {
@@ -226,6 +226,6 @@ test "a tab that couldn't save doesn't go on to save over another's work" {
   other.click("Add a chiller")
   tab.click(each("Remove a hall", "Undo", "Redo", "Fix them all"))
   other.reload()
-  expect other.texts(css("output")) == ["4", "3", "4"]
+  expect equipment(other) == "4 chillers, 3 pumps, 4 halls"
   expect tab.is_visible("Your changes couldn't be saved on this device.")
 }
