@@ -1,6 +1,7 @@
 import test_tabs { BrowserTab, css, open_tab }
 import ./steps {
-  copied_link, drawn, equipment, messages, pick, pick_by_key, roomy_with, toggle_valve, verdict,
+  copied_link, drawn, equipment, messages, pick, pick_by_key, roomy_with, saved_text, toggle_valve,
+  verdict,
 }
 
 with test_tabs
@@ -167,8 +168,8 @@ test "a remedy that would disturb a job is refused whole" {
   )
 
   tab = open_tab(link)
-  saved = tab.stored(:local, "design")
+  saved = saved_text(tab)
   pick(tab, "V-CH1-4")
   tab.click(button)
-  expect messages(tab) == ["Hand back {job} first."] and tab.stored(:local, "design") == saved
+  expect messages(tab) == ["Hand back {job} first."] and saved_text(tab) == saved
 }

@@ -1,6 +1,5 @@
 // What no control may do to someone's plant. The controls are found by pressing Tab, so that a new
 // one is tried as soon as it's on the page.
-import json
 import test_tabs { BrowserTab, css, open_tab }
 import ./design { Design }
 import ./examples { Example, first_design }
@@ -8,7 +7,9 @@ import ./isolation { isolate, items_inside }
 import ./link { write_link }
 import ./pipework { build }
 import ./samples { largest, sound, with_jobs }
-import ./steps { changed_elsewhere, loads, messages, unreadable }
+import ./steps {
+  changed_elsewhere, hear_of_a_change, loads, messages, miss_a_change, saved_plant, unreadable,
+}
 
 with test_tabs
 
@@ -72,12 +73,8 @@ fn Use.try_on(self, tab: BrowserTab) {
 // Shows this plant, with a blocked repair and its advice if there is one.
 fn start_from(tab: BrowserTab, design: Design) {
   for answer in ["Keep mine", "Cancel"] { Use.press(answer).try_on(tab) }
-  tab.store(:local, "design", json.encode(design))
+  hear_of_a_change(tab, design)
   Use.press("Show me one").try_on(tab)
-}
-
-fn saved_in(tab: BrowserTab) -> Design? {
-  json.try_decode<Design>(try tab.stored(:local, "design"))
 }
 
 // Its sizes are like no other plant's here, and its counts are at their limits.
@@ -112,9 +109,9 @@ test "a tab that has fallen behind saves nothing, and meets any edit with the ne
   var harmful = List<Use>()
   for use in every_use(behind) {
     for tab in [behind, up_to_date] { start_from(tab, shown) }
-    behind.store(:local, "design", json.encode(newer), is_heard: false)
+    miss_a_change(behind, newer)
     for tab in [behind, up_to_date] { use.try_on(tab) }
-    is_edit = saved_in(up_to_date) != shown
+    is_edit = saved_plant(up_to_date) != shown
     is_told = match use {
       :follow_link | :choose("Examples", _) => behind.is_visible("Keep mine")
       else => messages(behind) == [changed_elsewhere]
@@ -122,7 +119,7 @@ test "a tab that has fallen behind saves nothing, and meets any edit with the ne
 
     Use.press("Keep mine").try_on(behind)
     is_refused = is_told and settings_in(behind) == newer_settings
-    if saved_in(behind) != newer or (is_edit and not is_refused) { harmful.push(use) }
+    if saved_plant(behind) != newer or (is_edit and not is_refused) { harmful.push(use) }
     if not messages(behind).is_empty() { behind.reload() }
   }
 
@@ -148,7 +145,7 @@ test "nothing replaces more than one section of someone's own plant without aski
   for use in every_use(tab) {
     start_from(tab, own_plant)
     use.try_on(tab)
-    saved = saved_in(tab) else panic("a plant is saved")
+    saved = saved_plant(tab) else panic("a plant is saved")
     if sections_changed(own_plant, saved) > 1 { harmful.push(use) }
   }
 
@@ -165,7 +162,7 @@ test "the starting plant never passes for a saved one that couldn't be read, unt
     tab.reload()
     Use.press("Show me one").try_on(tab)
     use.try_on(tab)
-    is_unchanged = (saved_in(tab) else first_design) == first_design
+    is_unchanged = (saved_plant(tab) else first_design) == first_design
     if tab.is_visible(unreadable) != is_unchanged { misleading.push(use) }
   }
 
@@ -192,9 +189,9 @@ test "nothing alters a job's valves or what's inside them, even in a tab that ha
   is_seen = each(true, false)
   for use in every_use(tab) {
     start_from(tab, if is_seen { busy } else { idle })
-    tab.store(:local, "design", json.encode(busy), is_heard: false)
+    miss_a_change(tab, busy)
     use.try_on(tab)
-    saved = saved_in(tab) else panic("a plant is saved")
+    saved = saved_plant(tab) else panic("a plant is saved")
     if not work_in(saved).starts_with(work_in(busy)) { harmful.push(use) }
   }
 

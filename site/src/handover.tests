@@ -1,15 +1,10 @@
-import json
-import test_tabs { BrowserTab, css, open_tab }
-import ./design { Design }
+import test_tabs { css, open_tab }
 import ./samples { roomy, with_jobs }
-import ./steps { changed_elsewhere, drawn, messages, pick_by_key, roomy_with, start }
+import ./steps {
+  changed_elsewhere, drawn, messages, miss_a_change, pick_by_key, roomy_with, saved_jobs, start,
+}
 
 with test_tabs
-
-fn saved_jobs(tab: BrowserTab) -> List<Text> {
-  text = tab.stored(:local, "design") else panic("a plant is saved")
-  json.decode<Design>(text).jobs.map(item => item.tag())
-}
 
 test "a repair that clashes with a job can't be started, and says why" {
   tab = open_tab(roomy_with([]))
@@ -77,8 +72,7 @@ test "a job isn't started or handed back on a plan that another tab has made out
   (tag, button) = each(("CH1", "Start this job"), ("P1", "Hand back"))
   tab = open_tab(roomy_with(["P1"]))
   pick_by_key(tab, tag)
-  theirs = with_jobs(roomy, ["P1", "PT-P1", "CH2"])
-  tab.store(:local, "design", json.encode(theirs), is_heard: false)
+  miss_a_change(tab, with_jobs(roomy, ["P1", "PT-P1", "CH2"]))
   tab.click(button)
   expect saved_jobs(tab) == ["P1", "PT-P1", "CH2"] and messages(tab) == [changed_elsewhere]
 }

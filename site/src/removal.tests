@@ -1,12 +1,11 @@
 // Removes halls by the buttons in their rows.
-import json
 import test_tabs { BrowserTab, css, open_tab }
 import ./design { Design }
 import ./link { write_link }
 import ./samples { largest, roomy }
 import ./steps {
-  changed_elsewhere, copied_link, enter, has_plan, labeled, loads, messages, pick_by_key,
-  roomy_with, toggle_valve, verdict,
+  changed_elsewhere, copied_link, enter, has_plan, hear_of_a_change, labeled, loads, messages,
+  miss_a_change, pick_by_key, roomy_with, saved_plant, saved_text, toggle_valve, verdict,
 }
 
 with test_tabs
@@ -44,7 +43,7 @@ test "a cooler takes its valves along, and one Undo brings back the very same pl
   tab = open_tab(roomy_with([]))
   tab.click("Fit valves")
   for tag in ["V-B1-1", "V-C2-1", "V-CH1-3"] { toggle_valve(tab, tag) }
-  before = tab.stored(:local, "design")
+  before = saved_text(tab)
   tab.click("Remove hall B")
   expect fitted(tab, ["V-B1-1", "V-C2-1", "V-B2-1", "V-CH1-3"]) == [true, true, false, false]
   expect repair_count(tab) == 130
@@ -52,7 +51,7 @@ test "a cooler takes its valves along, and one Undo brings back the very same pl
   pick_by_key(tab, "B2")
   expect tab.texts(css(".to-close code")).sorted() == ["V-B2-2", "V-B2-3", "V-B2-4"]
   tab.click("Undo")
-  expect repair_count(tab) == 151 and tab.stored(:local, "design") == before
+  expect repair_count(tab) == 151 and saved_text(tab) == before
 }
 
 test "the mains' valves stay where they're drawn, and the next hall has just the pattern's" {
@@ -128,23 +127,23 @@ test "another tab, Undo or Redo puts any plan away just when it changes the numb
   tab = open_tab("/#ring_1_900_1_40_500.400.300_machines__end")
   for label in ["Add a hall", "Add a pump", "Remove hall A", "Remove a hall", "Branching"] {
     for tag in ["B1", "CH1"] {
-      before = tab.stored(:local, "design")
+      before = saved_plant(tab) else panic("a plant is saved")
       tab.click(label)
-      after = tab.stored(:local, "design")
+      after = saved_plant(tab) else panic("a plant is saved")
       if source == :redo { tab.click("Undo") }
       pick_by_key(tab, tag)
       halls = loads(tab).size
       match source {
-        :other_tab => tab.store(:local, "design", before)
+        :other_tab => hear_of_a_change(tab, before)
         :missed_tab => {
-          tab.store(:local, "design", before, is_heard: false)
+          miss_a_change(tab, before)
           tab.click("Add a chiller")
         }
         :undo => tab.click("Undo")
         :redo => tab.click("Redo")
       }
 
-      expect tab.stored(:local, "design") == if source == :redo { after } else { before }
+      expect saved_plant(tab) == if source == :redo { after } else { before }
       expect (label, tag, has_plan(tab)) == (label, tag, loads(tab).size == halls)
       if has_plan(tab) { tab.click("Reopen the valves") }
       if source == :redo { tab.click("Undo") }
@@ -163,10 +162,10 @@ test "a hall isn't removed from under a job, and then the plan stays open" {
   job = each("B1", "C2", "ST-C1", "SP-D1")
   tab = open_tab(roomy_with(["CH1", job]))
   pick_by_key(tab, "P1")
-  before = tab.stored(:local, "design")
+  before = saved_text(tab)
   tab.click("Remove hall B")
   expect messages(tab) == ["Hand back {job} first."]
-  expect tab.stored(:local, "design") == before and has_plan(tab)
+  expect saved_text(tab) == before and has_plan(tab)
 }
 
 test "jobs elsewhere go on as they were" {
@@ -177,8 +176,7 @@ test "jobs elsewhere go on as they were" {
 
 test "a tab that has fallen behind doesn't remove whichever hall now has that letter" {
   tab = open_tab(roomy_with([]))
-  theirs = Design { ..roomy, hall_loads: [600, 500, 400] }
-  tab.store(:local, "design", json.encode(theirs), is_heard: false)
+  miss_a_change(tab, Design { ..roomy, hall_loads: [600, 500, 400] })
   tab.click(each("Remove hall B", "Remove hall D"))
   expect loads(tab) == ["600", "500", "400"]
   expect messages(tab) == [changed_elsewhere]

@@ -1,6 +1,5 @@
 // Uses the page in every way that can change its plant, in shuffled orders. A plain model keeps
 // track of what the design should be, and the whole page is read back after each step.
-import json
 import random
 import test_tabs { BrowserTab, css, open_tab }
 import ./design { Design, Pattern }
@@ -13,7 +12,7 @@ import ./readback { answers_in, expect_page_shows, jobs_in }
 import ./remedy { allow_repair, make_maintainable, trim_valves }
 import ./samples { Sketch }
 import ./schedule { to_csv, with_answers }
-import ./steps { enter, labeled, messages, piece }
+import ./steps { copied_link, enter, hear_of_a_change, labeled, messages, piece }
 import ./survey { Survey }
 
 type Step =
@@ -146,11 +145,7 @@ fn Session.carry_out(edit self, step: Step) {
     :open_link => @follow_link(is_wanted: true)
     :refuse_link => @follow_link(is_wanted: false)
     :damaged_link => @tab.visit("/#ring_2_900")
-    :copy_link => {
-      @tab.click("Copy link")
-      copied = @tab.copied() else panic("the link was copied")
-      expect read_link(copied.cut('#').1 else "") == @design
-    }
+    :copy_link => expect read_link(copied_link(@tab)) == @design
     :reload => {
       @tab.reload()
       @forget_history()
@@ -158,7 +153,7 @@ fn Session.carry_out(edit self, step: Step) {
     }
     :other_tab => {
       _ = @be_given(@any_design())
-      @tab.store(:local, "design", json.encode(@design))
+      hear_of_a_change(@tab, @design)
       @forget_history()
     }
     :other_table => @tab.click(css("[role=tab][aria-selected=false]"))

@@ -1,5 +1,5 @@
 import test_tabs { css, open_tab }
-import ./steps { enter, equipment, messages, roomy_with, start, toggle_valve, verdict }
+import ./steps { enter, equipment, messages, roomy_with, saved_text, start, toggle_valve, verdict }
 
 with test_tabs
 
@@ -126,7 +126,7 @@ test "each field takes a whole number in its range, and answers all else with it
   field = css("input[aria-label='{label} in {unit}']")
   rule = "{label} has to be a whole number from 1 to {most.with_commas()} {unit}."
   enter(tab, field, "77")
-  saved = tab.stored(:local, "design")
+  saved = saved_text(tab)
   for number in [-1, 0, 1, most, most + 1, Int.max_value()] {
     for (typed, is_whole) in spellings(number) {
       tab.type(field, typed)
@@ -139,7 +139,7 @@ test "each field takes a whole number in its range, and answers all else with it
         enter(tab, field, "77")
       } else {
         expect (typed, messages(tab)) == (typed, [rule])
-        expect tab.value(field) == "77" and tab.stored(:local, "design") == saved
+        expect tab.value(field) == "77" and saved_text(tab) == saved
         tab.click(css(".toast button"))
       }
     }
@@ -150,12 +150,12 @@ test "a change that would disturb a job leaves the plant and its controls as the
   set_time_limit(120s)
   tab = open_tab(roomy_with(["CH3"]))
   for label in ["Add a pump", "Undo", "Fit valves"] { tab.click(label) }
-  saved = tab.stored(:local, "design")
+  saved = saved_text(tab)
   tab.click("Remove a chiller")
   toggle_valve(tab, "V-CH3-1")
   tab.type("Valves", "No valves")
   expect messages(tab) == List.filled(3, Text("Hand back CH3 first."))
-  expect tab.stored(:local, "design") == saved and tab.is_enabled("Redo")
+  expect saved_text(tab) == saved and tab.is_enabled("Redo")
   expect equipment(tab) == "3 chillers, 3 pumps, 4 halls" and tab.value("Valves") == "double"
   expect tab.is_checked(css(".socket[aria-label^='Fit V-CH3-1']"))
 }

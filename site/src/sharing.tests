@@ -1,5 +1,5 @@
 import test_tabs { open_tab }
-import ./steps { equipment, has_plan, verdict }
+import ./steps { copied_link, equipment, has_plan, verdict }
 
 with test_tabs
 
@@ -8,11 +8,7 @@ const small_plant = "/#branching_2_900_1_40_500_machines__end"
 test "a copied link opens the same plant in another browser, and only once" {
   mine = open_tab("/")
   mine.click("Fix them all")
-  mine.click("Copy link")
-  copied = mine.copied() else panic("the link was copied")
-  (address, fragment) = copied.cut('#')
-  expect address.starts_with("http")
-  theirs = open_tab("/#{fragment else ""}", browser: "theirs")
+  theirs = open_tab("/#{copied_link(mine)}", browser: "theirs")
   expect verdict(theirs) == "Maintainable: All 142 repairs can be done while running."
   theirs.click("Add a pump")
   theirs.reload()

@@ -1,5 +1,7 @@
 // Steps and readings for the page tests to share.
+import json
 import test_tabs { BrowserTab, css }
+import ./design { Design }
 import ./link { write_link }
 import ./pipework { build }
 import ./samples { largest, roomy, with_jobs }
@@ -44,10 +46,31 @@ pub fn loads(tab: BrowserTab) -> List<Text> {
   letters.map(letter => tab.value("Hall {letter} load in kW"))
 }
 
+// Presses "Copy link", and returns the part of the link that holds the plant.
 pub fn copied_link(tab: BrowserTab) -> Text {
   tab.click("Copy link")
   copied = tab.copied() else panic("the link was copied")
+  expect copied.starts_with("http")
   copied.cut('#').1 else panic("it has a plant")
+}
+
+pub fn saved_text(tab: BrowserTab) -> Text? { tab.stored(:local, "design") }
+
+pub fn saved_plant(tab: BrowserTab) -> Design? { json.try_decode<Design>(try saved_text(tab)) }
+
+pub fn saved_jobs(tab: BrowserTab) -> List<Text> {
+  design = saved_plant(tab) else panic("a plant is saved")
+  design.jobs.map(item => item.tag())
+}
+
+// Another tab saves this plant.
+pub fn hear_of_a_change(tab: BrowserTab, theirs: Design) {
+  tab.store(:local, "design", json.encode(theirs))
+}
+
+// Another tab saves this plant while this one is frozen, so it goes on showing the older one.
+pub fn miss_a_change(tab: BrowserTab, theirs: Design) {
+  tab.store(:local, "design", json.encode(theirs), is_heard: false)
 }
 
 pub fn listed_jobs(tab: BrowserTab) -> List<Text> { tab.texts(css(".work li b")) }

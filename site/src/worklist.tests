@@ -1,5 +1,5 @@
 import test_tabs { BrowserTab, css, open_tab }
-import ./steps { enter, equipment, has_plan, listed_jobs, roomy_with, start, verdict }
+import ./steps { copied_link, enter, equipment, has_plan, listed_jobs, roomy_with, start, verdict }
 
 with test_tabs
 
@@ -48,9 +48,7 @@ test "the jobs are there after a reload, in a second tab and in a copied link" {
   second = open_tab("/")
   for tag in ["P1", "CH1"] { start(tab, tag) }
   tab.reload()
-  tab.click("Copy link")
-  copied = tab.copied() else panic("the link was copied")
-  theirs = open_tab("/#{copied.cut('#').1 else ""}", browser: "theirs")
+  theirs = open_tab("/#{copied_link(tab)}", browser: "theirs")
   for shown in [tab, second, theirs] {
     expect listed_jobs(shown) == ["P1", "CH1"]
     expect summary(shown) == ["With 2 jobs under way, 40 of the other 152 repairs have to wait."]

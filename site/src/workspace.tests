@@ -3,8 +3,8 @@ import test_tabs { BrowserTab, css, open_tab, wait }
 import ./examples { Example }
 import ./samples { roomy, with_jobs }
 import ./steps {
-  changed_elsewhere, copied_link, enter, equipment, loads, messages, roomy_with, toggle_valve,
-  unreadable, verdict,
+  changed_elsewhere, copied_link, enter, equipment, loads, messages, miss_a_change, roomy_with,
+  saved_text, toggle_valve, unreadable, verdict,
 }
 
 with test_tabs
@@ -29,7 +29,7 @@ test "two tabs work on one plant, and Undo can't erase the other's change" {
 test "a saved plant that breaks the limits gives way to the first one" {
   tab = open_tab("/")
   tab.click("Add a pump")
-  text = tab.stored(:local, "design") else panic("each change is saved")
+  text = saved_text(tab) else panic("each change is saved")
   tab.store(:local, "design", text.replace(`"chillers":3`, `"chillers":0`))
   tab.reload()
   expect equipment(tab) == "3 chillers, 3 pumps, 4 halls"
@@ -39,7 +39,7 @@ test "a saved plant that breaks the limits gives way to the first one" {
 fn tab_with_damaged_plant() -> BrowserTab {
   tab = open_tab("/")
   tab.click("Add a hall")
-  text = tab.stored(:local, "design") else panic("each change is saved")
+  text = saved_text(tab) else panic("each change is saved")
   tab.store(:local, "design", text[..text.size / 2], is_heard: false)
   tab.reload()
   tab
@@ -78,7 +78,7 @@ test "however a saved plant is damaged, the page says so until that's dismissed"
     expect (bad, tab.is_visible(unreadable)) == (bad, true)
     expect equipment(tab) == "3 chillers, 3 pumps, 4 halls"
     tab.click("Dismiss")
-    expect not tab.is_visible(unreadable) and tab.stored(:local, "design") == bad
+    expect not tab.is_visible(unreadable) and saved_text(tab) == bad
   }
 }
 
@@ -108,16 +108,13 @@ test "a first visit says nothing of a saved plant" {
   expect not tab.is_visible(unreadable)
 }
 
-// Another tab saves a plant with two chillers, two pumps and three halls, while this one is frozen.
-fn miss_a_change(tab: BrowserTab) {
-  theirs = Design { ..Example.lowest_bid.design(), chiller_kw: 1300 }
-  tab.store(:local, "design", json.encode(theirs), is_heard: false)
-}
+// It has two chillers, two pumps and three halls, and isn't one of the examples.
+const newer_plant = Design { ..Example.lowest_bid.design(), chiller_kw: 1300 }
 
 test "Undo and Redo can't erase a change that this tab never heard of" {
   tab = open_tab("/")
   for label in ["Add a pump", "Add a hall", "Undo"] { tab.click(label) }
-  miss_a_change(tab)
+  miss_a_change(tab, newer_plant)
   tab.click(each("Undo", "Redo"))
   expect equipment(tab) == "2 chillers, 2 pumps, 3 halls"
   expect tab.is_disabled("Undo") and tab.is_disabled("Redo")
@@ -126,7 +123,7 @@ test "Undo and Redo can't erase a change that this tab never heard of" {
 
 test "a load isn't saved in a tab that has fallen behind, whether or not its hall is still there" {
   tab = open_tab("/")
-  miss_a_change(tab)
+  miss_a_change(tab, newer_plant)
   enter(tab, "Hall {each("A", "D")} load in kW", "100")
   expect equipment(tab) == "2 chillers, 2 pumps, 3 halls" and tab.is_visible("1,800 kW in all")
   expect messages(tab) == [changed_elsewhere]
@@ -135,7 +132,7 @@ test "a load isn't saved in a tab that has fallen behind, whether or not its hal
 test "a remedy for the plant that was showing doesn't replace a newer one" {
   tab = open_tab("/")
   tab.click("Show me one")
-  miss_a_change(tab)
+  miss_a_change(tab, newer_plant)
   tab.click(each("Fix them all", "Do that"))
   expect equipment(tab) == "2 chillers, 2 pumps, 3 halls"
   expect tab.is_visible(changed_elsewhere)
@@ -144,7 +141,7 @@ test "a remedy for the plant that was showing doesn't replace a newer one" {
 
 test "a link asks before it replaces a plant that this tab never heard of" {
   tab = open_tab("/")
-  miss_a_change(tab)
+  miss_a_change(tab, newer_plant)
   tab.visit("/#branching_2_900_1_40_500_machines__end")
   expect tab.texts(css("dialog button")) == ["Keep mine", "Open it"]
   tab.click("Keep mine")
@@ -156,8 +153,7 @@ const without_hall_b = "ring_3_1200_3_50_700.500.400_double__end"
 fn tab_that_missed_a_removal() -> BrowserTab {
   tab = open_tab(roomy_with([]))
   tab.click("Fit valves")
-  theirs = Design { ..roomy, hall_loads: [700, 500, 400] }
-  tab.store(:local, "design", json.encode(theirs), is_heard: false)
+  miss_a_change(tab, Design { ..roomy, hall_loads: [700, 500, 400] })
   tab
 }
 
@@ -190,7 +186,7 @@ test "the press that shows the newer plant doesn't go on to change it, but the n
   set_time_limit(120s)
   tab = tab_that_missed_a_removal()
   tab.resize(1440, 900)
-  theirs = tab.stored(:local, "design")
+  theirs = saved_text(tab)
   if each(true, false) {
     // The field is left as the button goes down, and the click comes as it goes up.
     tab.type("Hall B load in kW", "650")
@@ -199,7 +195,7 @@ test "the press that shows the newer plant doesn't go on to change it, but the n
     tab.double_click("Add a pump")
   }
 
-  expect tab.stored(:local, "design") == theirs and messages(tab) == [changed_elsewhere]
+  expect saved_text(tab) == theirs and messages(tab) == [changed_elsewhere]
   if each(true, false) { tab.click("Add a pump") } else { tab.press_in("Add a pump", "enter") }
   expect equipment(tab) == "3 chillers, 4 pumps, 3 halls"
 }
