@@ -1,4 +1,5 @@
 import test_tabs { BrowserTab, css, open_tab }
+import ./samples { roomy_link }
 import ./steps {
   copied_link, drawn, equipment, messages, pick, pick_by_key, roomy_with, saved_text, toggle_valve,
   verdict,
@@ -51,8 +52,6 @@ test "a chiller that's added has the pattern's valves, and needn't be repairable
   tab.click("Do that")
   expect verdict(tab) == "Not maintainable: 18 of 143 repairs can't be done while running."
 }
-
-const roomy_link = "ring_3_1200_3_50_700.600.500.400_double__end"
 
 fn toggle_valves(tab: BrowserTab, tags: [Text]) {
   tab.click("Fit valves")

@@ -3,9 +3,13 @@ import ./isolation { isolate }
 import ./pipework { build }
 import ./samples { Sketch, sound, tagged }
 
-fn shares(plant: Plant, lost: [Bool]) -> List<Int> {
-  flows = share_cooling(plant, lost)
+pub fn by_hall(plant: Plant, flows: [Flow]) -> List<Int> {
   List.filled_by(plant.halls.size, hall => received(flows, hall))
+}
+
+// The kW that each hall gets when these parts are lost.
+pub fn shares(plant: Plant, lost: [Bool]) -> List<Int> {
+  by_hall(plant, share_cooling(plant, lost))
 }
 
 fn during_repair(design: Design, tag: Str) -> List<Int> {
@@ -91,12 +95,15 @@ fn Model.serve(edit self, load: Int, coolers: [Machine]) -> Int {
   served
 }
 
+// What's lost in each of a sample of the plant's repairs.
+fn some_losses(sketch: Sketch, plant: Plant) -> List<List<Bool>> {
+  sketch.some_items(plant, one_in: 9).map(item => isolate(plant, item).lost)
+}
+
 test "each hall gets as much as a flow model can find for it" (sketch: Sketch) {
   set_time_limit(120s)
   plant = build(sketch.design())
-  items = plant.items()
-  for index in Int(sketch.seed) % 9..items.size by 9 {
-    lost = isolate(plant, items[index]).lost
+  for lost in some_losses(sketch, plant) {
     var model = Model(plant, lost), expected = List<Int>()
     for hall in plant.halls {
       expected.push(model.serve(hall.load, hall.coolers.filter(it => is_whole(it, lost))))
@@ -116,9 +123,8 @@ fn are_same_or_apart(a: Set<Machine>, b: Set<Machine>) -> Bool {
 test "each hall draws on one pool of pumps and one of chillers" (sketch: Sketch) {
   set_time_limit(120s)
   plant = build(sketch.design())
-  items = plant.items()
-  for index in Int(sketch.seed) % 9..items.size by 9 {
-    circuits = intact_circuits(plant, isolate(plant, items[index]).lost)
+  for lost in some_losses(sketch, plant) {
+    circuits = intact_circuits(plant, lost)
     var pools = List<Set<Machine>>()
     for hall in 0..plant.halls.size {
       own = circuits.filter(it => it.hall == hall)
@@ -138,9 +144,7 @@ pub fn fill_in_order(plant: Plant, lost: [Bool]) -> List<Flow> {
 test "during one repair, the machines are simply filled in order" (sketch: Sketch) {
   set_time_limit(120s)
   plant = build(sketch.design())
-  items = plant.items()
-  for index in Int(sketch.seed) % 9..items.size by 9 {
-    lost = isolate(plant, items[index]).lost
+  for lost in some_losses(sketch, plant) {
     expect share_cooling(plant, lost) == fill_in_order(plant, lost)
   }
 }

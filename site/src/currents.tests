@@ -1,9 +1,8 @@
 import ./cooling { share_cooling }
 import ./isolation { isolate, items_inside }
-import ./jobs { job_on }
 import ./outlook { outage_for }
 import ./pipework { build }
-import ./samples { Sketch, sound, tagged }
+import ./samples { Sketch, jobs_in, sound, tagged }
 
 fn supply_during(design: Design, tag: Str) -> Text {
   plant = build(design)
@@ -38,7 +37,7 @@ test "no water moves in or out of anything that's lost" (sketch: Sketch, main: M
 test "nor in or out of any of several jobs" (sketch: Sketch, main: Main) {
   design = sketch.at_work()
   plant = build(design)
-  jobs = design.jobs.map(item => job_on(plant, item))
+  jobs = jobs_in(design)
   lost = Set.of(jobs.flat_map(job => items_inside(plant, job.isolation)))
   for current in currents(design, main, lost, outage_for(plant, jobs).flows) {
     expect not lost.has(:part(:pipe(current.from)))

@@ -1,4 +1,4 @@
-import ./samples { Sketch, roomy, with_jobs }
+import ./samples { Sketch, roomy, roomy_link, with_jobs }
 
 test "a link reads back as the design that it was made from" (sketch: Sketch, pattern: Pattern) {
   design = Design { ..sketch.design(), pattern }
@@ -21,19 +21,20 @@ test "a link keeps its jobs in their order" (sketch: Sketch) {
   expect read_link(write_link(design)) == design
 }
 
-const roomy_link = "ring_3_1200_3_50_700.600.500.400_double_"
-
-test "a plant with no jobs has the link that it always had" {
-  expect write_link(roomy) == "{roomy_link}_end" and read_link("{roomy_link}_end") == roomy
+test "the link to a plant with no jobs has no word for them" {
+  expect write_link(roomy) == roomy_link and read_link(roomy_link) == roomy
 }
 
+fn link_with_jobs(word: Str) -> Text { roomy_link.replace("_end", "_{word}_end") }
+
 test "a link is refused if it's cut short, or its jobs repeat, clash or aren't in its plant" {
-  good = "{roomy_link}_P1.CH1_end"
+  good = link_with_jobs("P1.CH1")
   expect read_link(good) == with_jobs(roomy, ["P1", "CH1"])
   for size in 0..good.size { expect read_link(good[..size]) is none }
   for jobs in ["CH1.P1.CH1", "CH1.P1.V-CH1-1", "V-CH1-1.CH1", "CH4", "P1.", "", "P1_CH1"] {
-    expect (jobs, read_link("{roomy_link}_{jobs}_end")) == (jobs, none)
+    expect (jobs, read_link(link_with_jobs(jobs))) == (jobs, none)
   }
 
-  expect read_link("{roomy_link}V-CH1-5_V-CH1-5_end") is none
+  // The job is on a valve that has been taken out.
+  expect read_link(roomy_link.replace("__", "_V-CH1-5_V-CH1-5_")) is none
 }

@@ -1,29 +1,25 @@
+import ./cooling { by_hall }
 import ./design { Design }
 import ./examples { first_design }
 import ./isolation { isolate }
-import ./jobs { has_possible_jobs, job_on }
+import ./jobs { has_possible_jobs }
 import ./pipework { build }
 import ./review { plan_repair, review_plant }
-import ./samples { Sketch, roomy, tagged, with_jobs }
-
-fn jobs_of(design: Design) -> List<Job> {
-  plant = build(design)
-  design.jobs.map(item => job_on(plant, item))
-}
+import ./samples { Sketch, jobs_in, roomy, tagged, with_jobs }
 
 // Describes a repair as "its answer; what the halls get; the jobs that it waits for".
 fn prospect(design: Design, started: [Str], tag: Str) -> Text {
-  (plant, jobs) = (build(design), jobs_of(with_jobs(design, started)))
+  (plant, jobs) = (build(design), jobs_in(with_jobs(design, started)))
   repair = plan_repair(plant, tagged(plant, tag))
   Outlook { now, outage } = judge(plant, jobs, repair)
-  kw = List.filled_by(plant.halls.size, hall => "{received(outage.flows, hall)}")
+  kw = by_hall(plant, outage.flows).map(it => "{it}")
   awaited = if now == :wait { waits_for(plant, jobs, repair) } else { [] }
   "{now.label}; {kw.join(" ")}; {awaited.map(item => item.tag()).join(" ")}"
 }
 
 // How many repairs are Yes, Wait, No and Under way.
 fn tally(design: Design) -> List<Int> {
-  (plant, jobs) = (build(design), jobs_of(design))
+  (plant, jobs) = (build(design), jobs_in(design))
   answers = review_plant(plant).repairs.map(repair => judge(plant, jobs, repair).now)
   Now.all.map(now => Int(answers.count(answer => answer == now)))
 }
@@ -80,10 +76,9 @@ test "each answer is borne out by starting the repair" (sketch: Sketch, is_roomy
   set_time_limit(120s)
   drawn = sketch.at_work()
   design = if is_roomy { Design { ..drawn, chiller_kw: 99_999, pump_flow: 9_999 } } else { drawn }
-  (plant, jobs) = (build(design), jobs_of(design))
-  items = plant.items()
-  for index in Int(sketch.seed) % 19..items.size by 19 {
-    (item, repair) = (items[index], plan_repair(plant, items[index]))
+  (plant, jobs) = (build(design), jobs_in(design))
+  for item in sketch.some_items(plant, one_in: 19) {
+    repair = plan_repair(plant, item)
     now = judge(plant, jobs, repair).now
     expect (now == :under_way) == design.jobs.has(item)
     if now == :under_way { continue }

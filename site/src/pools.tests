@@ -1,15 +1,9 @@
 import random
-import ./cooling { Flow, fill_in_order, intact_circuits, received, share_cooling }
+import ./cooling { by_hall, fill_in_order, intact_circuits, shares }
 import ./design { Design, HallLoad, kw_per_liter }
 import ./names { End, Item, Main, Part }
 import ./pipework { build, pipes_along }
 import ./samples { roomy }
-
-fn by_hall(plant: Plant, flows: [Flow]) -> List<Int> {
-  List.filled_by(plant.halls.size, hall => received(flows, hall))
-}
-
-fn shares(plant: Plant, lost: [Bool]) -> List<Int> { by_hall(plant, share_cooling(plant, lost)) }
 
 fn without(design: Design, tags: [Str]) -> List<Int> {
   plant = build(design)

@@ -4,10 +4,11 @@ import test_tabs { BrowserTab, css }
 import ./cooling { received }
 import ./design { Design }
 import ./isolation { Isolation, items_inside }
-import ./jobs { Job, job_on }
+import ./jobs { job_on }
 import ./names { Item, hall_letter }
 import ./outlook { Now, judge, outage_for, waits_for }
 import ./review { Repair }
+import ./samples { jobs_in }
 import ./schedule { Entry }
 import ./sheet { Sheet }
 import ./steps { has_plan, labeled, listed_jobs, verdict }
@@ -28,19 +29,15 @@ pub fn expect_page_shows(tab: BrowserTab, survey: Survey, picked: Item?) {
   expect_open_table(tab, survey, answers)
 }
 
-pub fn jobs_in(survey: Survey) -> List<Job> {
-  survey.design.jobs.map(item => job_on(survey.plant, item))
-}
-
 // What the schedule's Now column should have, which is nothing if there are no jobs.
 pub fn answers_in(survey: Survey) -> Map<Item, Now> {
-  jobs = jobs_in(survey)
+  jobs = jobs_in(survey.design)
   if jobs.is_empty() { return Map() }
   Map.of(survey.review.repairs, repair => (repair.item, judge(survey.plant, jobs, repair).now))
 }
 
 fn expect_work(tab: BrowserTab, survey: Survey, answers: Map<Item, Now>) {
-  (plant, jobs) = (survey.plant, jobs_in(survey))
+  (plant, jobs) = (survey.plant, jobs_in(survey.design))
   waiting = survey.entries.filter(entry => answers.get(entry.item) == :wait)
   inside = Set.of(jobs.flat_map(job => items_inside(plant, job.isolation)))
   held = Set.of(jobs.flat_map(job => job.isolation.closed))
@@ -157,7 +154,7 @@ fn expect_rooms(tab: BrowserTab, survey: Survey, repair: Repair?) {
 fn expect_plan(tab: BrowserTab, survey: Survey, shown: Repair?) {
   expect has_plan(tab) == (shown is not none)
   repair = shown else return
-  jobs = jobs_in(survey)
+  jobs = jobs_in(survey.design)
   outlook = judge(survey.plant, jobs, repair)
   outcome = match outlook.now {
     :yes => Text("Can be done while running")

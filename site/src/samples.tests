@@ -1,7 +1,7 @@
 // Plants and names for the other tests to share.
 import random
 import ./design { Design, HallLoad, Layout, MachineCount }
-import ./jobs { has_possible_jobs }
+import ./jobs { Job, has_possible_jobs, job_on }
 import ./names { Arm, End, HallIndex, Item, Site, Tee, Unit }
 import ./pipework { build }
 import ./plant { Plant }
@@ -25,6 +25,8 @@ pub const roomy = Design {
   hall_loads: [700, 600, 500, 400],
 }
 
+pub const roomy_link = "ring_3_1200_3_50_700.600.500.400_double__end"
+
 pub const largest = Design { ..sound, chillers: 6, pumps: 6, hall_loads: List.filled(6, 700) }
 
 pub fn site(unit: Unit, end: End, arm: Arm) -> Site { Site { tee: Tee { unit, end }, arm } }
@@ -36,6 +38,11 @@ pub fn tagged(plant: Plant, tag: Str) -> Item {
 pub fn with_jobs(design: Design, tags: [Str]) -> Design {
   plant = build(design)
   Design { ..design, jobs: tags.map(tag => tagged(plant, tag)) }
+}
+
+pub fn jobs_in(design: Design) -> List<Job> {
+  plant = build(design)
+  design.jobs.map(item => job_on(plant, item))
 }
 
 pub type Hundreds = Int where 1 <= it <= 12
@@ -117,6 +124,15 @@ pub fn Sketch.at_work(self) -> Design {
   }
 
   design
+}
+
+// A plant has up to 264 repairs, which is too many to try on each of hundreds of plants. These are
+// spread evenly over its machines, tees, pipes and valves, and the seed varies which they are.
+pub fn Sketch.some_items(self, plant: Plant, one_in: Int) -> List<Item> {
+  items = plant.items()
+  var chosen = List<Item>()
+  for index in Int(@seed) % one_in..items.size by one_in { chosen.push(items[index]) }
+  chosen
 }
 
 fn scatter_sizes(edit design: Design, most_load: Int, edit rng: random.Rng) {

@@ -8,9 +8,9 @@ import ./jobs { first_in_the_way, has_possible_jobs, job_on }
 import ./link { read_link, write_link }
 import ./names { HallIndex, Item, hall_letter }
 import ./outlook { outage_for }
-import ./readback { answers_in, expect_page_shows, jobs_in }
+import ./readback { answers_in, expect_page_shows }
 import ./remedy { allow_repair, make_maintainable, trim_valves }
-import ./samples { Sketch }
+import ./samples { Sketch, jobs_in }
 import ./schedule { to_csv, with_answers }
 import ./steps { copied_link, enter, hear_of_a_change, labeled, messages, piece }
 import ./survey { Survey }
@@ -244,7 +244,7 @@ fn Session.start_job(edit self, survey: Survey) {
   expect @tab.is_enabled("Start this job") == has_possible_jobs(next)
   if not has_possible_jobs(next) { return }
   @tab.click("Start this job")
-  flows = outage_for(survey.plant, jobs_in(survey) + [job_on(survey.plant, item)]).flows
+  flows = outage_for(survey.plant, jobs_in(survey.design) + [job_on(survey.plant, item)]).flows
   if flows.sum(flow => Int(flow.kw)) < @design.load() { @tab.click("Start it") }
   @go_to(next)
 }

@@ -59,7 +59,7 @@ test "a link or an example asks first, and then replaces the jobs along with the
   tab = open_tab("/")
   start(tab, "CH1")
   if each(true, false) {
-    tab.visit("/#ring_3_1200_3_50_700.600.500.400_double__end")
+    tab.visit(roomy_with([]))
   } else {
     for label in ["Examples", "A ring that's nearly right"] { tab.click(label) }
   }
