@@ -111,7 +111,7 @@ test "rings have the pattern's valves if the advice adds them, and their old one
   expect verdict(tab).contains(" 150 repairs")
 }
 
-test "fixing them all is one step, which says what it did" {
+test "the fix for every blocked repair is one step of Undo, and says what it did" {
   tab = open_tab("/")
   tab.click("Branching")
   tab.click("Remove a pump")
@@ -125,7 +125,7 @@ test "fixing them all is one step, which says what it did" {
   expect verdict(tab) == before
 }
 
-test "unneeded valves can be taken out, but only once" {
+test "unneeded valves can be taken out, and a second try finds none" {
   tab = open_tab("/")
   tab.type("Valves", "Two between tees")
   tab.click("Take out unneeded valves")

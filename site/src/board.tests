@@ -25,7 +25,7 @@ test "taking a valve out widens an isolation, and a second click puts it back" {
   expect tab.value("Valves") == "single"
 }
 
-test "choosing the same pattern again takes back what was set by hand" {
+test "choosing the plant's own pattern takes back the valves that were set by hand" {
   tab = open_tab("/")
   tab.click("Fit valves")
   toggle_valve(tab, "V-P1-1")

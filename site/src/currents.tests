@@ -34,7 +34,7 @@ test "no water moves in or out of anything that's lost" (sketch: Sketch, main: M
   }
 }
 
-test "nor in or out of any of several jobs" (sketch: Sketch, main: Main) {
+test "no water moves in or out of any of several jobs" (sketch: Sketch, main: Main) {
   design = sketch.at_work()
   plant = build(design)
   jobs = jobs_in(design)

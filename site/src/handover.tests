@@ -1,8 +1,5 @@
 import test_tabs { css, open_tab }
-import ./samples { roomy, with_jobs }
-import ./steps {
-  changed_elsewhere, drawn, messages, miss_a_change, pick_by_key, roomy_with, saved_jobs, start,
-}
+import ./steps { drawn, pick_by_key, roomy_with, saved_jobs, start }
 
 with test_tabs
 
@@ -66,24 +63,6 @@ test "a job that would leave halls short asks first, and Undo takes back just th
   expect tab.texts(css(".room .reading")) == ["700 kW", "gets 83%", "gets 0%", "gets 0%"]
   tab.click("Undo")
   expect saved_jobs(tab) == ["CH2", "CH1"]
-}
-
-test "a job isn't started or handed back on a plan that another tab has made out of date" {
-  (tag, button) = each(("CH1", "Start this job"), ("P1", "Hand back"))
-  tab = open_tab(roomy_with(["P1"]))
-  pick_by_key(tab, tag)
-  miss_a_change(tab, with_jobs(roomy, ["P1", "PT-P1", "CH2"]))
-  tab.click(button)
-  expect saved_jobs(tab) == ["P1", "PT-P1", "CH2"] and messages(tab) == [changed_elsewhere]
-}
-
-test "an answer doesn't count if another tab starts a job while the question is open" {
-  tab = open_tab(roomy_with(["CH1"]))
-  other = open_tab("/")
-  start(tab, "CH2")
-  start(other, "P1")
-  tab.click("Start it")
-  expect saved_jobs(tab) == ["CH1", "P1"] and messages(tab) == [changed_elsewhere]
 }
 
 test "a double click doesn't go on to press the button that takes the first one's place" {

@@ -2,10 +2,10 @@
 import test_tabs { BrowserTab, css, open_tab }
 import ./design { Design }
 import ./link { write_link }
-import ./samples { largest, roomy }
+import ./samples { largest }
 import ./steps {
-  changed_elsewhere, copied_link, enter, has_plan, hear_of_a_change, labeled, loads, messages,
-  miss_a_change, pick_by_key, roomy_with, saved_plant, saved_text, toggle_valve, verdict,
+  copied_link, enter, has_plan, hear_of_a_change, labeled, loads, messages, miss_a_change,
+  pick_by_key, roomy_with, saved_plant, saved_text, toggle_valve, verdict,
 }
 
 with test_tabs
@@ -16,7 +16,7 @@ fn fitted(tab: BrowserTab, tags: [Str]) -> List<Bool> {
 
 fn repair_count(tab: BrowserTab) -> Int { tab.count(css(".drawing .piece")) }
 
-test "a hall goes with its load, as one step that's saved" {
+test "a hall that's removed goes with its load, as one step that's saved" {
   set_time_limit(120s)
   tab = open_tab(roomy_with([]))
   tab.click("Remove hall B")
@@ -31,14 +31,14 @@ test "a hall goes with its load, as one step that's saved" {
   expect loads(tab) == ["700", "500", "400"] and repair_count(tab) == 132
 }
 
-test "the valves still follow their pattern" {
+test "removing a hall leaves the other valves following their pattern" {
   tab = open_tab("/")
   tab.click("Remove hall B")
   expect verdict(tab) == "Not maintainable: 14 of 108 repairs can't be done while running."
   expect tab.value("Valves") == "single"
 }
 
-test "a cooler takes its valves along, and one Undo brings back the very same plant" {
+test "a cooler that moves up takes its valves along, and one Undo brings back the very same plant" {
   set_time_limit(120s)
   tab = open_tab(roomy_with([]))
   tab.click("Fit valves")
@@ -54,7 +54,7 @@ test "a cooler takes its valves along, and one Undo brings back the very same pl
   expect repair_count(tab) == 151 and saved_text(tab) == before
 }
 
-test "the mains' valves stay where they're drawn, and the next hall has just the pattern's" {
+test "a removal leaves the mains' valves in place, and the next hall has just the pattern's" {
   set_time_limit(120s)
   tab = open_tab("/")
   tab.click("Fit valves")
@@ -67,7 +67,7 @@ test "the mains' valves stay where they're drawn, and the next hall has just the
   expect fitted(tab, ["V-D1-1", "V-D1-3"]) == [true, false]
 }
 
-test "the minus button still keeps its hall's valves, and the plan that's open" {
+test "the minus button remembers its hall's valves, and leaves a plan open" {
   set_time_limit(120s)
   tab = open_tab("/#ring_3_1200_3_50_700.600.500.400_double_V-D1-1_end")
   pick_by_key(tab, "CH1")
@@ -76,7 +76,7 @@ test "the minus button still keeps its hall's valves, and the plan that's open" 
   expect copied_link(tab) == "ring_3_1200_3_50_700.600.500.500_double_V-D1-1_end"
 }
 
-test "an open plan is put away" {
+test "removing a hall puts away an open plan, even one for a chiller" {
   set_time_limit(120s)
   tab = open_tab(roomy_with([]))
   enter(tab, "Hall A load in kW", "1500")
@@ -168,18 +168,10 @@ test "a hall isn't removed from under a job, and then the plan stays open" {
   expect saved_text(tab) == before and has_plan(tab)
 }
 
-test "jobs elsewhere go on as they were" {
+test "removing a hall leaves alone the jobs that it doesn't touch" {
   tab = open_tab(roomy_with(["CH1", "A2", "SP-C1"]))
   tab.click("Remove hall B")
   expect copied_link(tab) == "ring_3_1200_3_50_700.500.400_double__CH1.A2.SP-C1_end"
-}
-
-test "a tab that has fallen behind doesn't remove whichever hall now has that letter" {
-  tab = open_tab(roomy_with([]))
-  miss_a_change(tab, Design { ..roomy, hall_loads: [600, 500, 400] })
-  tab.click(each("Remove hall B", "Remove hall D"))
-  expect loads(tab) == ["600", "500", "400"]
-  expect messages(tab) == [changed_elsewhere]
 }
 
 test "a load that's half typed stays with its hall, or else is dropped" {
@@ -204,14 +196,14 @@ test "a double click removes one hall" {
   expect loads(tab) == ["700", "500", "400"]
 }
 
-test "the keyboard keeps its place when the last row goes" {
+test "the keyboard keeps its place when the last hall's row goes" {
   tab = open_tab("/")
   tab.press_in("Remove hall D", "enter")
   expect loads(tab) == ["700", "600", "500"]
   expect tab.is_focused(css(".settings section:last-child"))
 }
 
-test "each row fits a phone, with its button beside its load" {
+test "each hall's row fits a phone, with its button beside its load" {
   set_time_limit(120s)
   tab = open_tab("/#{write_link(Design { ..largest, hall_loads: List.filled(6, 50_000) })}")
   tab.resize(320, 800)

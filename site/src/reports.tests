@@ -154,7 +154,7 @@ test "the blocked repairs and their download take no notice of jobs" {
   expect tab.downloads()[1].text() == tab.downloads()[0].text()
 }
 
-test "the column goes with the last job, even if the schedule is sorted by it" {
+test "the Now column goes with the last job, even if the schedule is sorted by it" {
   tab = open_tab(roomy_with(["P2"]))
   open_schedule(tab)
   for _ in 0..2 { tab.click("Now") }

@@ -89,7 +89,7 @@ test "a mistyped size or load is told what it has to be" {
   expect tab.value(field) == kept and tab.is_disabled("Undo")
 }
 
-test "a click elsewhere gets the same one message, and does its own job" {
+test "a click that leaves a mistyped size brings one message, and still presses its button" {
   tab = open_tab("/")
   tab.resize(1440, 900)
   tab.type("Chiller size in kW", "1500.5")

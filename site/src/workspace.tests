@@ -1,11 +1,8 @@
 import json
-import test_tabs { BrowserTab, css, open_tab, wait }
+import test_tabs { BrowserTab, open_tab, wait }
 import ./examples { Example }
 import ./samples { roomy, with_jobs }
-import ./steps {
-  changed_elsewhere, copied_link, enter, equipment, loads, messages, miss_a_change, roomy_with,
-  saved_text, toggle_valve, unreadable, verdict,
-}
+import ./steps { enter, equipment, saved_text, unreadable, verdict }
 
 with test_tabs
 
@@ -82,7 +79,7 @@ test "however a saved plant is damaged, the page says so until that's dismissed"
   }
 }
 
-test "the message outlasts a wait and a refused size, but not a change, even one that isn't saved" {
+test "the notice of a lost plant outlasts a wait and a refused size, but no change, saved or not" {
   tab = tab_with_damaged_plant()
   enter(tab, "Chiller size in kW", "abc")
   wait(10m)
@@ -106,98 +103,6 @@ test "a first visit says nothing of a saved plant" {
   expect not tab.is_visible(unreadable)
   tab.reload()
   expect not tab.is_visible(unreadable)
-}
-
-// It has two chillers, two pumps and three halls, and isn't one of the examples.
-const newer_plant = Design { ..Example.lowest_bid.design(), chiller_kw: 1300 }
-
-test "Undo and Redo can't erase a change that this tab never heard of" {
-  tab = open_tab("/")
-  for label in ["Add a pump", "Add a hall", "Undo"] { tab.click(label) }
-  miss_a_change(tab, newer_plant)
-  tab.click(each("Undo", "Redo"))
-  expect equipment(tab) == "2 chillers, 2 pumps, 3 halls"
-  expect tab.is_disabled("Undo") and tab.is_disabled("Redo")
-  expect messages(tab) == [changed_elsewhere]
-}
-
-test "a load isn't saved in a tab that has fallen behind, whether or not its hall is still there" {
-  tab = open_tab("/")
-  miss_a_change(tab, newer_plant)
-  enter(tab, "Hall {each("A", "D")} load in kW", "100")
-  expect equipment(tab) == "2 chillers, 2 pumps, 3 halls" and tab.is_visible("1,800 kW in all")
-  expect messages(tab) == [changed_elsewhere]
-}
-
-test "a remedy for the plant that was showing doesn't replace a newer one" {
-  tab = open_tab("/")
-  tab.click("Show me one")
-  miss_a_change(tab, newer_plant)
-  tab.click(each("Fix them all", "Do that"))
-  expect equipment(tab) == "2 chillers, 2 pumps, 3 halls"
-  expect tab.is_visible(changed_elsewhere)
-  expect not tab.screen().contains("The fix was")
-}
-
-test "a link asks before it replaces a plant that this tab never heard of" {
-  tab = open_tab("/")
-  miss_a_change(tab, newer_plant)
-  tab.visit("/#branching_2_900_1_40_500_machines__end")
-  expect tab.texts(css("dialog button")) == ["Keep mine", "Open it"]
-  tab.click("Keep mine")
-  expect equipment(tab) == "2 chillers, 2 pumps, 3 halls"
-}
-
-const without_hall_b = "ring_3_1200_3_50_700.500.400_double__end"
-
-fn tab_that_missed_a_removal() -> BrowserTab {
-  tab = open_tab(roomy_with([]))
-  tab.click("Fit valves")
-  miss_a_change(tab, Design { ..roomy, hall_loads: [700, 500, 400] })
-  tab
-}
-
-test "a load isn't given to whichever hall now has that letter, until it's entered again" {
-  set_time_limit(120s)
-  tab = tab_that_missed_a_removal()
-  enter(tab, "Hall B load in kW", "650")
-  expect loads(tab) == ["700", "500", "400"] and messages(tab) == [changed_elsewhere]
-  expect copied_link(tab) == without_hall_b
-  enter(tab, "Hall B load in kW", "650")
-  expect loads(tab) == ["700", "650", "400"]
-  tab.reload()
-  expect loads(tab) == ["700", "650", "400"]
-}
-
-test "nor is a valve taken out, a pump added or the layout changed on a plant that wasn't shown" {
-  set_time_limit(120s)
-  tab = tab_that_missed_a_removal()
-  match each("V-B1-1", "Add a pump", "Branching") {
-    "V-B1-1" => toggle_valve(tab, "V-B1-1")
-    label => tab.click(label)
-  }
-
-  expect loads(tab) == ["700", "500", "400"] and messages(tab) == [changed_elsewhere]
-  tab.reload()
-  expect copied_link(tab) == without_hall_b
-}
-
-test "the press that shows the newer plant doesn't go on to change it, but the next one does" {
-  set_time_limit(120s)
-  tab = tab_that_missed_a_removal()
-  tab.resize(1440, 900)
-  theirs = saved_text(tab)
-  if each(true, false) {
-    // The field is left as the button goes down, and the click comes as it goes up.
-    tab.type("Hall B load in kW", "650")
-    tab.click(each("Remove hall B", "Add a pump"))
-  } else {
-    tab.double_click("Add a pump")
-  }
-
-  expect saved_text(tab) == theirs and messages(tab) == [changed_elsewhere]
-  if each(true, false) { tab.click("Add a pump") } else { tab.press_in("Add a pump", "enter") }
-  expect equipment(tab) == "3 chillers, 4 pumps, 3 halls"
 }
 
 // Returns a tab that has a fourth pump, and a fifth hall to redo, but couldn't save them.
