@@ -46,6 +46,17 @@ test "the advice buys a spare only of the kind of machine that the repair takes 
   expect tab.is_visible("Can be done while running")
 }
 
+test "the advice makes the pumps larger when six are too few" {
+  set_time_limit(120s)
+  tab = open_tab("/#ring_3_1200_6_10_700.600.500.400_double__end")
+  pick(tab, "P1")
+  expect tab.texts(css(".meters .number"))
+    == ["700 of 700 kW", "550 of 600 kW", "0 of 500 kW", "0 of 400 kW"]
+  expect tab.texts(css(".advice p")) == ["To allow it, use 18 L/s pumps."]
+  tab.click("Do that")
+  expect verdict(tab) == "Maintainable: All 187 repairs can be done while running."
+}
+
 test "a chiller that's added has the pattern's valves, and needn't be repairable itself" {
   tab = open_tab("/#ring_1_1200_3_50_700.600.500.400_double__end")
   pick(tab, "P2")
@@ -80,6 +91,21 @@ test "a chiller has the pattern's valves if a remedy adds it, and its old ones i
   for label in ["Reopen the valves", "Undo", "Add a chiller"] { tab.click(label) }
   expect verdict(tab).contains(" 152 repairs")
   expect valves_to_close(tab, "CH3") == ["V-CH3-3", "V-CH3-4", "V-CH3-5", "V-CH3-6"]
+}
+
+test "a chiller that the advice doesn't add still comes back with the valves that it had" {
+  set_time_limit(120s)
+  tab = open_tab(roomy_with([]))
+  tab.click("Add a chiller")
+  toggle_valves(tab, ["V-CH4-1"])
+  for _ in 0..2 { tab.click("Remove a chiller") }
+  pick_by_key(tab, "CH1")
+  expect tab.texts(css(".advice p")) == ["To allow it, add 1 chiller."]
+  tab.click("Do that")
+  expect verdict(tab).contains(" 154 repairs") and tab.value("Valves") == "double"
+  tab.click("Add a chiller")
+  expect verdict(tab) == "Maintainable: All 164 repairs can be done while running."
+  expect valves_to_close(tab, "CH4") == ["V-CH4-2", "V-CH4-3", "V-CH4-4"]
 }
 
 test "the advice doesn't bring back valves that were once fitted by hand" {

@@ -6,7 +6,7 @@ import ./examples { Example }
 import ./samples { roomy, with_jobs }
 import ./steps {
   changed_elsewhere, copied_link, enter, equipment, loads, messages, miss_a_change, pick_by_key,
-  roomy_with, saved_jobs, saved_text, start, toggle_valve,
+  roomy_with, saved_jobs, saved_text, start, toggle_valve, verdict,
 }
 
 with test_tabs
@@ -82,6 +82,15 @@ test "a valve, a pump or the layout isn't changed on a plant that this tab hasn'
 
   expect loads(tab) == ["700", "500", "400"] and messages(tab) == [changed_elsewhere]
   tab.reload()
+  expect copied_link(tab) == without_hall_b
+}
+
+test "no valves are taken out of a plant that this tab hasn't shown" {
+  set_time_limit(120s)
+  tab = tab_that_missed_a_removal()
+  tab.click("Take out unneeded valves")
+  expect messages(tab) == [changed_elsewhere] and tab.is_disabled("Undo")
+  expect verdict(tab) == "Maintainable: All 132 repairs can be done while running."
   expect copied_link(tab) == without_hall_b
 }
 

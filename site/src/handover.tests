@@ -65,6 +65,20 @@ test "a job that would leave halls short asks first, and Undo takes back just th
   expect saved_jobs(tab) == ["CH2", "CH1"]
 }
 
+test "a job in a plant with no valves drains all of it, and adds three entries to the key" {
+  set_time_limit(120s)
+  tab = open_tab("/#ring_3_1200_3_50_700.600.500.400_bare__end")
+  key = tab.texts(css(".key li"))
+  expect key.size == 4
+  start(tab, "P1")
+  expect tab.texts(css("dialog p"))
+    == ["That would leave halls A, B, C and D short, by 2,200 kW in all."]
+  tab.click("Start it")
+  expect tab.texts(css(".work li small")) == ["The whole plant is drained."]
+  expect tab.texts(css(".handover p")) == ["Handing it back opens no valves."]
+  expect tab.texts(css(".key li")) == key + ["Held shut", "Out for a job", "Has to wait"]
+}
+
 test "a double click doesn't go on to press the button that takes the first one's place" {
   set_time_limit(120s)
   tab = open_tab(roomy_with([]))

@@ -47,6 +47,16 @@ test "the drawing marks the blocked repairs, and a button goes round them all" {
   expect marked.size == 16 and visited[..16].sorted() == marked and visited[16] == visited[0]
 }
 
+test "the verdict's button offers the next blocked repair only while one is open" {
+  tab = open_tab("/")
+  tab.click("Show me one")
+  expect tab.texts(css(".permit h2")) == ["Repairing V-P3-6"]
+  tab.click("Show the next")
+  expect tab.texts(css(".permit h2")) == ["Repairing V-P2-6"]
+  pick(tab, "CH1")
+  expect tab.texts(css(".verdict .primary")) == ["Show me one"]
+}
+
 test "with no valves, the whole plant has to be drained" {
   tab = open_tab("/")
   tab.type("Valves", "No valves")

@@ -1,11 +1,11 @@
 // Removes halls by the buttons in their rows.
 import test_tabs { BrowserTab, css, open_tab }
-import ./design { Design }
+import ./design { Design, HallLoad }
 import ./link { write_link }
-import ./samples { largest }
+import ./samples { largest, roomy }
 import ./steps {
-  copied_link, enter, has_plan, hear_of_a_change, labeled, loads, messages, miss_a_change,
-  pick_by_key, roomy_with, saved_plant, saved_text, toggle_valve, verdict,
+  choose_example, copied_link, enter, has_plan, hear_of_a_change, labeled, loads, messages,
+  miss_a_change, pick_by_key, roomy_with, saved_plant, saved_text, toggle_valve, verdict,
 }
 
 with test_tabs
@@ -117,6 +117,47 @@ test "a plan stays open when a load is undone" {
   tab.click("Undo")
   expect loads(tab) == ["700", "600", "500", "400"]
   expect tab.texts(css(".permit h2")) == ["Repairing CH1"]
+}
+
+test "a plan comes back with its chiller, unless a hall has been removed meanwhile" {
+  set_time_limit(120s)
+  tab = open_tab(roomy_with([]))
+  pick_by_key(tab, "CH3")
+  tab.click("Remove a chiller")
+  expect not has_plan(tab)
+  tab.click("Add a chiller")
+  expect tab.texts(css(".permit h2")) == ["Repairing CH3"]
+  for label in ["Remove a chiller", "Remove hall D", "Add a chiller"] { tab.click(label) }
+  expect not has_plan(tab)
+}
+
+test "a plan stays open when Undo brings back another plant with as many halls" {
+  set_time_limit(120s)
+  tab = open_tab(roomy_with([]))
+  choose_example(tab, "Spares, but no way round")
+  tab.click("Open it")
+  pick_by_key(tab, "B1")
+  tab.click("Undo")
+  expect tab.texts(css(".permit :is(h2, .outcome)"))
+    == ["Repairing B1", "Can be done while running"]
+  expect repair_count(tab) == 154
+}
+
+test "a plan is put away if its tab hears of a hall's removal and an addition, but not if it misses both" {
+  set_time_limit(120s)
+  tab = open_tab(roomy_with([]))
+  pick_by_key(tab, "B1")
+  tab.click("Add a hall")
+  is_heard = each(true, false)
+  tab.hide()
+  for hall_loads in [List<HallLoad>.filled(4, 300), List<HallLoad>.filled(5, 300)] {
+    theirs = Design { ..roomy, hall_loads }
+    if is_heard { hear_of_a_change(tab, theirs) } else { miss_a_change(tab, theirs) }
+  }
+
+  tab.show()
+  tab.click("Ring")
+  expect loads(tab) == List.filled(5, Text("300")) and has_plan(tab) == not is_heard
 }
 
 type Source = other_tab | missed_tab | undo | redo

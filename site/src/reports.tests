@@ -90,6 +90,15 @@ test "the download of the blocked repairs has only those" {
     == "V-P3-6,Valve,Pumped valve north of P3,,V-P2-2, V-P3-2, V-P2-6, V-CH3-4,No,B, C, D,950"
 }
 
+test "each download is named for its table" {
+  tab = open_tab("/")
+  tab.click("Download all as CSV")
+  open_schedule(tab)
+  tab.click("Download all as CSV")
+  expect tab.downloads().map(file => file.name)
+    == ["cooling-plant-blocked.csv", "cooling-plant-schedule.csv"]
+}
+
 test "a printed schedule has each of the valves in the drawing above it" {
   set_time_limit(120s)
   tab = open_tab("/")

@@ -73,6 +73,12 @@ pub fn miss_a_change(tab: BrowserTab, theirs: Design) {
   tab.store(:local, "design", json.encode(theirs), is_heard: false)
 }
 
+// Leaves any question unanswered.
+pub fn choose_example(tab: BrowserTab, title: Str) {
+  tab.click("Examples")
+  tab.click(title)
+}
+
 pub fn listed_jobs(tab: BrowserTab) -> List<Text> { tab.texts(css(".work li b")) }
 
 pub fn piece(tag: Str) -> Text { css(".drawing {labeled(tag)}") }

@@ -1,5 +1,5 @@
 import test_tabs { css, open_tab }
-import ./steps { equipment, has_plan }
+import ./steps { choose_example, equipment, has_plan, verdict }
 
 with test_tabs
 
@@ -22,8 +22,7 @@ test "an example replaces the plant, and Undo brings that back" {
   tab = open_tab("/")
   tab.click("Add a pump")
   tab.click("Show me one")
-  tab.click("Examples")
-  tab.click("A maintainable campus")
+  choose_example(tab, "A maintainable campus")
   tab.click("Open it")
   expect equipment(tab) == "5 chillers, 4 pumps, 6 halls"
   expect tab.is_visible("Maintainable") and tab.is_visible("All valves open")
@@ -34,8 +33,7 @@ test "an example replaces the plant, and Undo brings that back" {
 test "someone who picks an example and then leaves still has their own plant" {
   tab = open_tab("/")
   tab.click("Add a pump")
-  tab.click("Examples")
-  tab.click("The lowest bid")
+  choose_example(tab, "The lowest bid")
   tab.reload()
   expect equipment(tab) == "3 chillers, 4 pumps, 4 halls"
 }
@@ -52,4 +50,15 @@ test "one example follows another unasked, until it has been changed" {
   tab.click("Keep mine")
   expect equipment(tab) == "2 chillers, 3 pumps, 3 halls"
   expect has_plan(tab) and tab.is_focused("Examples")
+}
+
+test "the examples range from mostly blocked to maintainable" {
+  set_time_limit(120s)
+  tab = open_tab("/")
+  choose_example(tab, "The lowest bid")
+  expect verdict(tab) == "Not maintainable: 61 of 67 repairs can't be done while running."
+  choose_example(tab, "Spares, but no way round")
+  expect verdict(tab) == "Not maintainable: 95 of 145 repairs can't be done while running."
+  choose_example(tab, "A maintainable campus")
+  expect verdict(tab) == "Maintainable: All 231 repairs can be done while running."
 }

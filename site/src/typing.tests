@@ -1,6 +1,6 @@
 // Undoes and redoes typing. That's the browser's own work, so these tests run in Chromium.
 import test_tabs { BrowserTab, css, open_tab }
-import ./steps { enter, equipment, loads, roomy_with, verdict }
+import ./steps { choose_example, enter, equipment, loads, roomy_with, verdict }
 
 with test_tabs
 
@@ -99,7 +99,7 @@ test "outside the fields, the browser's undo and redo touch none of them" {
   if each(true, false) {
     tab.press("control+y")
   } else {
-    for label in ["Examples", "The lowest bid"] { tab.click(label) }
+    choose_example(tab, "The lowest bid")
     for _ in 0..3 { tab.press("control+z") }
     tab.click("Keep mine")
   }

@@ -1,5 +1,7 @@
 import test_tabs { BrowserTab, css, open_tab }
-import ./steps { copied_link, enter, equipment, has_plan, listed_jobs, roomy_with, start, verdict }
+import ./steps {
+  choose_example, copied_link, enter, equipment, has_plan, listed_jobs, roomy_with, start, verdict,
+}
 
 with test_tabs
 
@@ -61,7 +63,7 @@ test "a link or an example asks first, and then replaces the jobs along with the
   if each(true, false) {
     tab.visit(roomy_with([]))
   } else {
-    for label in ["Examples", "A ring that's nearly right"] { tab.click(label) }
+    choose_example(tab, "A ring that's nearly right")
   }
 
   tab.click("Open it")
