@@ -3,6 +3,7 @@ import icons { Icon }
 import widgets/toasts
 import ./names { Item }
 import ./remedy { allow_repair, make_maintainable, trim_valves }
+import ./saving
 import ./wording { describe_remedy }
 import ./workspace
 
@@ -11,7 +12,7 @@ pub view RepairAdvice(item: Item) {
 
   <div class="advice">
     <p>"To allow it, {describe_remedy(workspace.design, @better)}."</p>
-    <button class="small" on.click={workspace.replace_design(@better)}>"Do that"</button>
+    <button class="small" on.click={saving.submit(:change_design(@better))}>"Do that"</button>
   </div>
 }
 
@@ -19,7 +20,7 @@ pub view MendButton() {
   fn mend() {
     better = make_maintainable(workspace.design)
     fix = describe_remedy(workspace.design, better)
-    if workspace.replace_design(better) { toasts.show("The fix was to {fix}.") }
+    if saving.submit(:change_design(better)) { toasts.show("The fix was to {fix}.") }
   }
 
   <button on.click={mend()}>"Fix them all"</button>
@@ -28,7 +29,7 @@ pub view MendButton() {
 pub view TrimButton() {
   fn trim() {
     before = workspace.plant.valves().size
-    if not workspace.replace_design(trim_valves(workspace.design)) { return }
+    if not saving.submit(:change_design(trim_valves(workspace.design))) { return }
     saved = before - workspace.plant.valves().size
     toasts.show(
       if saved == 0 {

@@ -7,6 +7,7 @@ import ./board { Board }
 import ./offer { OfferDialog }
 import ./permit { Permit }
 import ./reports { Reports }
+import ./saving
 import ./settings { Settings }
 import ./toolbar { Toolbar, commands, run }
 import ./verdict { Verdict }
@@ -61,7 +62,7 @@ fn keep_undo_in_its_field(event: TextEvent) {
 view LostPlantNotice() {
   var is_dismissed = false
 
-  if workspace.has_lost_plant and not @is_dismissed {
+  if saving.has_lost_plant and not @is_dismissed {
     <div class="alert warning lost-plant" role="alert">
       <p>"Your saved plant couldn't be read, so this is the starting plant."</p>
       <button class="small" on.click={@is_dismissed = true}>"Dismiss"</button>

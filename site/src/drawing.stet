@@ -3,6 +3,8 @@ import ./backdrop { Backdrop }
 import ./currents { currents }
 import ./names { End, Item, Main, Site, Tee, Unit }
 import ./pipework { pipes_along, tees_along }
+import ./saving
+import ./selection
 import ./sheet { is_upright, path_through }
 import ./symbols { Line, MachineSymbol, ValveSymbol }
 import ./wording { describe }
@@ -109,7 +111,7 @@ view Valve(site: Site) {
 // It lies over a site, and fits a valve there or takes it out.
 view Socket(site: Site, has_valve: Bool) {
   fn toggle() {
-    workspace.change(design => design.set_valve(site, not has_valve))
+    saving.change_design(design => design.set_valve(site, not has_valve))
   }
 
   middle = workspace.sheet.site_at(site)
@@ -150,10 +152,10 @@ view Lock(site: Site, number: Int) {
 // All that's drawn for one item. Tab stops only at the machines, as there are hundreds of the rest.
 view Piece(item: Item, children: view(), ...g) {
   live label = "{item.tag()}: {describe(item)}"
-  live is_selected = workspace.selected == item
+  live is_selected = selection.selected == item
 
   fn pick() {
-    workspace.select(if @is_selected { none } else { item })
+    if @is_selected { selection.put_plan_away() } else { selection.select(item) }
   }
 
   <g

@@ -2,6 +2,8 @@
 import widgets/dialog
 import ./jobs { Job }
 import ./outlook { Outage }
+import ./saving
+import ./selection
 import ./wording { describe_clash, describe_shortage, in_words }
 import ./workspace
 
@@ -22,7 +24,7 @@ pub view StartJob(job: Job, outage: Outage) {
       if not is_wanted { return }
     }
 
-    workspace.start_job(item, seen)
+    saving.submit(:start_job(item), seen)
   }
 
   <section class="handover">
@@ -36,6 +38,12 @@ pub view StartJob(job: Job, outage: Outage) {
 pub view HandBack(job: Job) {
   live opened = job.valves_to_open(workspace.jobs).map(site => site.tag())
 
+  fn hand_back() {
+    // If its plan stayed open, it would be drawn as a repair that's being tried, with its valves
+    // shut.
+    if saving.submit(:hand_back(job.item)) { selection.put_plan_away() }
+  }
+
   <section class="handover">
     <p>
       "Handing it back opens {if @opened.is_empty() { "no valves" } else { in_words(@opened, "and") }}."
@@ -47,7 +55,7 @@ pub view HandBack(job: Job) {
     }
 
     // It takes the place of the button that starts the job, so it may get half of a double click.
-    <button on.click={if event.click_count < 2 { workspace.hand_back(job.item) }}>
+    <button on.click={if event.click_count < 2 { hand_back() }}>
       "Hand back"
     </button>
   </section>

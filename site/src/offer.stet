@@ -3,7 +3,8 @@
 import widgets/dialog
 import ./design { Design }
 import ./examples { Example }
-import ./workspace
+import ./saving
+import ./selection
 
 data Offer { design: Design, question: Text }
 
@@ -11,15 +12,15 @@ data Offer { design: Design, question: Text }
 var waiting: Offer? = none
 
 pub fn offer_plant(design: Design, question: Str) {
-  seen = copy workspace.design
-  mine = workspace.newest_design()
+  was_behind = not saving.is_newest(saving.design)
+  mine = saving.design
   has_own_work = mine != design and not Example.all.any(example => example.design() == mine)
-  if has_own_work or mine != seen { @waiting = Offer { design, question } } else { accept(design) }
+  if has_own_work or was_behind { @waiting = Offer { design, question } } else { accept(design) }
 }
 
 fn accept(design: Design) {
-  if not workspace.open_plant(design) { return }
-  workspace.select(none)
+  if not saving.submit(:replace_plant_and_jobs(design)) { return }
+  selection.put_plan_away()
   @waiting = none
 }
 

@@ -7,6 +7,7 @@ import ./isolation { items_inside }
 import ./names { Item, hall_letter }
 import ./outlook { Now, Outlook, as_job, waits_for }
 import ./review { Repair }
+import ./selection
 import ./wording { describe, describe_wait }
 import ./workspace
 
@@ -23,7 +24,7 @@ pub view Permit(repair: Repair, outlook: Outlook) {
       <button
         class="ghost icon"
         aria-label={if outlook.now == :under_way { "Close the plan" } else { "Reopen the valves" }}
-        on.click={workspace.select(none)}
+        on.click={selection.put_plan_away()}
       >
         <Icon name={icons.x}/>
       </button>

@@ -5,6 +5,7 @@ import extra/data_table { Column, DataTable, Query, column }
 import widgets/tabs
 import ./outlook { Now }
 import ./schedule { Entry, to_csv }
+import ./selection
 import ./workspace
 
 table Report | title: Str {
@@ -129,7 +130,7 @@ table tone_of(now: Now) -> Literal {
 
 view ShowButton(entry: Entry) {
   fn show() {
-    workspace.select(entry.item)
+    selection.select(entry.item)
     Window.scroll_into_view("board")
   }
 

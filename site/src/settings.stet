@@ -3,7 +3,9 @@ import icons { Icon }
 import widgets/toasts
 import ./design { Layout, Pattern, max_chiller_kw, max_hall_load, max_pump_flow }
 import ./names { HallIndex, hall_letter, max_halls, max_machines }
-import ./workspace { change }
+import ./saving { change_design }
+import ./selection
+import ./workspace
 
 pub view Settings() {
   <aside class="settings" aria-label="Design">
@@ -23,7 +25,10 @@ view PipeSettings() {
     <header><h2>"Pipework"</h2></header>
     <div class="segmented" role="group" aria-label="Layout">
       for layout in Layout.all {
-        <button aria-pressed={design.layout == layout} on.click={change(it => it.layout = layout)}>
+        <button
+          aria-pressed={design.layout == layout}
+          on.click={change_design(it => it.layout = layout)}
+        >
           {layout.label}
         </button>
       }
@@ -32,7 +37,7 @@ view PipeSettings() {
       "Valves"
       <select
         value={followed}
-        on.change={if value is some(pattern) { change(it => it.set_pattern(pattern)) }}
+        on.change={if value is some(pattern) { change_design(it => it.set_pattern(pattern)) }}
       >
         if is_by_hand { <option value="">"Chosen one by one"</option> }
         for pattern in Pattern.all { <option value={pattern.name}>{pattern.label}</option> }
@@ -51,7 +56,7 @@ view ChillerSettings() {
         noun="chiller"
         count={design.chillers}
         most={max_machines}
-        on.step={change(it => it.chillers += value)}
+        on.step={change_design(it => it.chillers += value)}
       />
       "×"
       <Amount
@@ -59,7 +64,7 @@ view ChillerSettings() {
         unit="kW"
         amount={design.chiller_kw}
         most={max_chiller_kw}
-        on.enter={change(it => it.chiller_kw = value)}
+        on.enter={change_design(it => it.chiller_kw = value)}
       />
     </div>
   </section>
@@ -75,7 +80,7 @@ view PumpSettings() {
         noun="pump"
         count={design.pumps}
         most={max_machines}
-        on.step={change(it => it.pumps += value)}
+        on.step={change_design(it => it.pumps += value)}
       />
       "×"
       <Amount
@@ -83,7 +88,7 @@ view PumpSettings() {
         unit="L/s"
         amount={design.pump_flow}
         most={max_pump_flow}
-        on.enter={change(it => it.pump_flow = value)}
+        on.enter={change_design(it => it.pump_flow = value)}
       />
     </div>
     <small>"Each moves {design.pump_kw().with_commas()} kW, at a 6 °C rise."</small>
@@ -101,7 +106,7 @@ view HallSettings() {
         noun="hall"
         count={design.hall_loads.size}
         most={max_halls}
-        on.step={change(it => it.set_hall_count(it.hall_loads.size + value))}
+        on.step={change_design(it => it.set_hall_count(it.hall_loads.size + value))}
       />
       <span class="muted">"{design.load().with_commas()} kW in all"</span>
     </div>
@@ -115,6 +120,10 @@ view HallSettings() {
 }
 
 view HallRow(hall: HallIndex, load: Int, count: Int) {
+  fn remove() {
+    if saving.submit(:remove_hall(hall)) { selection.put_plan_away() }
+  }
+
   <div class="setting hall">
     <label class="setting">
       "Hall {hall_letter(hall)}"
@@ -125,7 +134,7 @@ view HallRow(hall: HallIndex, load: Int, count: Int) {
         unit="kW"
         amount={load}
         most={max_hall_load}
-        on.enter={change(it => it.hall_loads[hall] = value)}
+        on.enter={change_design(it => it.hall_loads[hall] = value)}
       />
     </label>
 
@@ -134,7 +143,7 @@ view HallRow(hall: HallIndex, load: Int, count: Int) {
       class="ghost icon small"
       aria-label="Remove hall {hall_letter(hall)}"
       disabled={count == 1}
-      on.click={if event.click_count < 2 { workspace.remove_hall(hall) }}
+      on.click={if event.click_count < 2 { remove() }}
     >
       <Icon name={icons.x}/>
     </button>

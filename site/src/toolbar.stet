@@ -4,8 +4,9 @@ import widgets/menus
 import widgets/shortcuts { Command }
 import ./examples { Example }
 import ./offer { offer_plant }
+import ./saving
+import ./selection
 import ./sharing { Sharing }
-import ./workspace
 
 pub type Action = undo | redo | reopen
 
@@ -17,9 +18,9 @@ pub const commands = [
 
 pub fn run(command: Action) {
   match command {
-    :undo => workspace.undo_change()
-    :redo => workspace.redo_change()
-    :reopen => workspace.select(none)
+    :undo => saving.submit(:undo)
+    :redo => saving.submit(:redo)
+    :reopen => selection.put_plan_away()
   }
 }
 
@@ -29,7 +30,7 @@ pub view Toolbar() {
       class="ghost icon"
       aria-label="Undo"
       data-tip="Undo"
-      disabled={not workspace.history.can_undo()}
+      disabled={not saving.history.can_undo()}
       on.click={run(:undo)}
     >
       <Icon name={icons.undo_2}/>
@@ -38,7 +39,7 @@ pub view Toolbar() {
       class="ghost icon"
       aria-label="Redo"
       data-tip="Redo"
-      disabled={not workspace.history.can_redo()}
+      disabled={not saving.history.can_redo()}
       on.click={run(:redo)}
     >
       <Icon name={icons.redo_2}/>

@@ -1,5 +1,6 @@
 // The jobs that are under way, and what they mean for the other repairs and the halls.
 import ./jobs { Job }
+import ./selection
 import ./wording { describe, describe_shortage }
 import ./workspace
 
@@ -31,8 +32,8 @@ view JobLine(job: Job) {
   <li>
     <button
       class="plain"
-      aria-current={workspace.selected == job.item}
-      on.click={workspace.select(job.item)}
+      aria-current={selection.selected == job.item}
+      on.click={selection.select(job.item)}
     >
       <span><b>{job.item.tag()}</b>" {describe(job.item)}"</span>
       <small>
