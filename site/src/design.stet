@@ -81,6 +81,22 @@ pub fn Design.set_valve(edit self, site: Site, is_fitted: Bool) {
   if pattern_fits(@pattern, site.arm) != is_fitted { @exceptions.push(site) }
 }
 
+pub spec fn differs_only_in_valves(before: Design, after: Design) -> Bool {
+  after == Design { ..before, exceptions: after.exceptions }
+}
+
+pub fn Design.with_valves(take self, sites: [Site], is_fitted: Bool) -> Design {
+  claim differs_only_in_valves(old self, result)
+  claim every site: Site {
+    result.has_valve(site) == if sites.has(site) { is_fitted } else { (old self).has_valve(site) }
+  }
+
+  for site in sites { @set_valve(site, is_fitted) }
+  self
+}
+
+pub fn Design.without_valve(self, site: Site) -> Design { @with_valves([site], false) }
+
 pub fn Design.set_pattern(edit self, pattern: Pattern) {
   @pattern = pattern
   @exceptions.clear()

@@ -1,6 +1,6 @@
 // The plan for one repair: what to close, what goes with it, and how the halls fare.
 import icons { Icon }
-import ./advice { RepairAdvice }
+import ./remedy_buttons { RepairAdvice }
 import ./cooling { Flow, received }
 import ./handover { HandBack, StartJob }
 import ./isolation { items_inside }

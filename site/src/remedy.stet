@@ -1,14 +1,13 @@
 // Suggests changes to a design. Each search starts from a plant that has everything, and takes back
 // whatever turns out not to be needed. Its answer is then judged as any other design would be.
 import ./design { Design, kw_per_liter }
-import ./names { Item, Site, Tee, max_machines }
+import ./names { Item, Site, max_machines }
 import ./pipework { build }
 import ./plant { Plant }
-import ./remembered {
-  as_drawn, differs_only_in_valves, is_drawn, is_drawn_alike, is_given, remembering,
-}
-import ./review { plan_repair, review_plant }
+import ./remembered { as_drawn, is_drawn, is_drawn_alike, is_given, remembering }
+import ./review { plan_repair }
 import ./survey { Survey }
+import ./trim { is_maintainable, unneeded_valves }
 
 // The halls ask for just as much, the jobs are the same, and no machine or ring has gone or shrunk.
 spec fn keeps_equipment(before: Design, after: Design) -> Bool {
@@ -53,7 +52,7 @@ spec fn has_nothing_to_spare(before: Survey, picked: Item, after: Design) -> Boo
   })
     and (every site: Site {
       if after.has_valve(site) and not is_given(before.design, site) {
-        not serves(before, picked, without_valve(after, site))
+        not serves(before, picked, after.without_valve(site))
       }
     })
 }
@@ -92,7 +91,7 @@ pub fn allow_repair(survey: Survey, item: Item) -> Design {
   var watched: List<Item> = [item]
   if equipped != design { watched.append(blocked_among(equipped, possible)) }
   added = valves_worth_trying(plant, equipped, item)
-  lean = pare_down(design, with_valves(equipped, added, true), added, watched)
+  lean = pare_down(design, equipped.with_valves(added, true), added, watched)
   better = remembering(lean, survey.design.exceptions)
   prove every other in watched {
     other == item or any repair in review.repairs { repair.is_safe and repair.item == other }
@@ -124,7 +123,7 @@ fn pare_down(before: Design, take after: Design, added: [Site], items: [Item]) -
 
   claim every site: Site {
     if result.has_valve(site) and not before.has_valve(site) {
-      any item in items { not allows(without_valve(result, site), item) }
+      any item in items { not allows(result.without_valve(site), item) }
     }
   }
 
@@ -134,12 +133,10 @@ fn pare_down(before: Design, take after: Design, added: [Site], items: [Item]) -
     }
 
     fitted = added.filter(site => after.has_valve(site))
-    trials = fitted.map(site => without_valve(after, site)) + steps_back(before, after)
+    trials = fitted.map(site => after.without_valve(site)) + steps_back(before, after)
     after = trials.first_where(trial => allows_all(trial, items)) else return after
   }
 }
-
-fn without_valve(design: Design, site: Site) -> Design { with_valves(design, [site], false) }
 
 fn steps_back(before: Design, after: Design) -> List<Design> {
   proved require keeps_equipment(before, after)
@@ -221,63 +218,11 @@ pub fn make_maintainable(design: Design) -> Design {
 
   better = with_rings_and_spares(as_drawn(design))
   added = build(better).joints.filter(joint => not joint.has_valve).map(joint => joint.site)
-  lean = without_unneeded(with_valves(better, added, true), added)
+  complete = better.with_valves(added, true)
+  lean = complete.with_valves(unneeded_valves(complete, added), false)
   mended = remembering(lean, design.exceptions)
-  if not is_maintainable(mended) { panic("the valves of missing parts affect no repair") }
+  if not is_maintainable(mended) { panic("only valves that no repair needs were taken back") }
   mended
-}
-
-// Takes valves off a maintainable design's mains until it needs every one that's left there.
-// Another choice of valves might be smaller still.
-pub fn trim_valves(design: Design) -> Design {
-  claim is_maintainable(result)
-  claim differs_only_in_valves(design, result) and keeps_valves(result, design)
-
-  // A machine that could be shut off by its own inlet or outlet valve still can.
-  claim every tee: Tee {
-    own = Site { tee, arm: :branch }
-    result.has_valve(own) == design.has_valve(own)
-  }
-
-  sites = build(design).valves().map(joint => joint.site)
-  without_unneeded(design, sites.filter(site => site.arm != :branch))
-}
-
-fn is_maintainable(design: Design) -> Bool { review_plant(build(design)).is_maintainable() }
-
-fn without_unneeded(design: Design, sites: [Site]) -> Design {
-  claim is_maintainable(result)
-  claim differs_only_in_valves(design, result) and keeps_valves(result, design)
-  claim every site: Site {
-    sites.has(site) or result.has_valve(site) == design.has_valve(site)
-  }
-
-  var lean = design
-  for site in sites {
-    trial = without_valve(lean, site)
-    if allows_repairs_near(trial, site) { lean = trial }
-  }
-
-  if not is_maintainable(lean) { panic("only valves that no repair needs were taken out") }
-  lean
-}
-
-// Taking a valve out affects only the parts that it now lets water between, and their valves.
-fn allows_repairs_near(design: Design, site: Site) -> Bool {
-  plant = build(design)
-  merged = plan_repair(plant, :part(:tee(site.tee)))
-  merged.is_safe
-    and merged.isolation.closed.all(joint => plan_repair(plant, :valve(joint.site)).is_safe)
-}
-
-fn with_valves(take design: Design, sites: [Site], is_fitted: Bool) -> Design {
-  claim differs_only_in_valves(old design, result)
-  claim every site: Site {
-    result.has_valve(site) == if sites.has(site) { is_fitted } else { (old design).has_valve(site) }
-  }
-
-  for site in sites { design.set_valve(site, is_fitted) }
-  design
 }
 
 // Machines are only made larger if there's no room for enough of the present size.

@@ -142,7 +142,7 @@ test "nothing that the advice adds can be taken back" (sketch: Sketch, pattern: 
   ].filter(trial => trial != after)
   fresh = with_no_past(before)
   for joint in build(after).valves() {
-    if not fresh.has_valve(joint.site) { trials.push(without_valve(after, joint.site)) }
+    if not fresh.has_valve(joint.site) { trials.push(after.without_valve(joint.site)) }
   }
 
   expect trials.filter(trial => advised.blocked_in(trial).is_empty()) == []
@@ -192,19 +192,4 @@ test "a new chiller gets a valve of its own, where that does the job of those on
   added = build(better).valves().filter(joint => not design.has_valve(joint.site))
   expect better.chillers == 5
   expect added.map(joint => joint.site.tag()) == ["V-CH5-2", "V-CH5-6"]
-}
-
-test "a trimmed plant needs every valve that it has left on its mains" {
-  set_time_limit(120s)
-  lean = trim_valves(Design { ..sound, chillers: each(3, 5) })
-  for joint in build(lean).valves() {
-    if joint.site.arm != :branch { expect not is_maintainable(without_valve(lean, joint.site)) }
-  }
-}
-
-test "whatever the plant, no valve on its mains is left to spare after trimming" (sketch: Sketch) {
-  set_time_limit(120s)
-  lean = trim_valves(make_maintainable(sketch.design()))
-  on_mains = build(lean).valves().filter(joint => joint.site.arm != :branch)
-  expect not is_maintainable(without_valve(lean, on_mains[sketch.seed % on_mains.size].site))
 }

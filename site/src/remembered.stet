@@ -1,7 +1,7 @@
 // A design remembers the valves of parts that have been removed, so that a plus button or Ring can
 // bring them back. This tells those apart from the valves that are drawn.
 import ./blueprint { leads_to }
-import ./design { Design }
+import ./design { Design, differs_only_in_valves }
 import ./names { Part, Site }
 import ./pipework { build }
 
@@ -16,10 +16,6 @@ pub spec fn is_given(design: Design, site: Site) -> Bool {
   } else {
     Design { ..design, exceptions: [] }.has_valve(site)
   }
-}
-
-pub spec fn differs_only_in_valves(before: Design, after: Design) -> Bool {
-  after == Design { ..before, exceptions: after.exceptions }
 }
 
 pub spec fn is_drawn_alike(a: Design, b: Design) -> Bool {

@@ -9,11 +9,12 @@ import ./link { read_link, write_link }
 import ./names { HallIndex, Item, hall_letter }
 import ./outlook { outage_for }
 import ./readback { answers_in, expect_page_shows }
-import ./remedy { allow_repair, make_maintainable, trim_valves }
+import ./remedy { allow_repair, make_maintainable }
 import ./samples { Sketch, jobs_in }
 import ./schedule { to_csv, with_answers }
 import ./steps { copied_link, enter, hear_of_a_change, labeled, messages, piece }
 import ./survey { Survey }
+import ./trim { trim_valves }
 
 type Step =
   | layout

@@ -1,6 +1,6 @@
 // Says whether the plant is maintainable.
 import icons { Icon }
-import ./advice { MendButton, TrimButton }
+import ./remedy_buttons { MendButton, TrimButton }
 import ./selection
 import ./workspace
 

@@ -1,9 +1,10 @@
-// Offers the remedies.
+// The buttons that offer the advice, the fix and the trim.
 import icons { Icon }
 import widgets/toasts
 import ./names { Item }
-import ./remedy { allow_repair, make_maintainable, trim_valves }
+import ./remedy { allow_repair, make_maintainable }
 import ./saving
+import ./trim { trim_valves }
 import ./wording { describe_remedy }
 import ./workspace
 
