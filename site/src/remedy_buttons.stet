@@ -1,8 +1,9 @@
 // The buttons that offer the advice, the fix and the trim.
 import icons { Icon }
 import widgets/toasts
+import ./advice { allow_repair }
+import ./fix { make_maintainable }
 import ./names { Item }
-import ./remedy { allow_repair, make_maintainable }
 import ./saving
 import ./trim { trim_valves }
 import ./wording { describe_remedy }

@@ -2,14 +2,15 @@
 // track of what the design should be, and the whole page is read back after each step.
 import random
 import test_tabs { BrowserTab, css, open_tab }
+import ./advice { allow_repair }
 import ./design { Design, Pattern }
 import ./examples { Example, first_design }
+import ./fix { make_maintainable }
 import ./jobs { first_in_the_way, has_possible_jobs, job_on }
 import ./link { read_link, write_link }
 import ./names { HallIndex, Item, hall_letter }
 import ./outlook { outage_for }
 import ./readback { answers_in, expect_page_shows }
-import ./remedy { allow_repair, make_maintainable }
 import ./samples { Sketch, jobs_in }
 import ./schedule { to_csv, with_answers }
 import ./steps { copied_link, enter, hear_of_a_change, labeled, messages, piece }

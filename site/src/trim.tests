@@ -1,4 +1,4 @@
-import ./remedy { make_maintainable }
+import ./fix { make_maintainable }
 import ./samples { Sketch, sound }
 
 test "a trimmed plant needs every valve that it has left on its mains" {
