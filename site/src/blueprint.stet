@@ -114,6 +114,11 @@ pub spec fn leads_to(design: Design, site: Site, part: Part) -> Bool {
   }
 }
 
+// The design has a place for a valve here, whether or not one is fitted.
+pub spec fn calls_for_site(design: Design, site: Site) -> Bool {
+  any part: Part { leads_to(design, site, part) }
+}
+
 pub spec fn is_fitted(design: Design, parts: [Part], joint: Joint) -> Bool {
   parts.get(joint.a) == some(Part.tee(joint.site.tee))
     and joint.b < parts.size

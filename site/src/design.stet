@@ -44,7 +44,9 @@ pub data Design {
   pump_flow: LitersPerSecond,
   hall_loads: List<HallLoad>,
   pattern: Pattern,
-  // The sites that have a valve where the pattern has none, or none where it has one.
+  // The sites that have a valve where the pattern has none, or none where it has one. They include
+  // those of machines, halls and rings that have been removed, so that a plus button or Ring can
+  // bring those back with the valves that they had.
   exceptions: List<Site> = [],
   // The repairs that are under way, in the order that they were started.
   jobs: List<Item> = [],

@@ -1,20 +1,20 @@
 // What someone can count on, all the way from their design to its verdict and its schedule. These
 // are worded by the harm to avoid, and not by how the code avoids it.
-import ./blueprint { calls_for_part, is_installed, leads_to }
+import ./blueprint { calls_for_part, calls_for_site, is_installed }
 import ./cooling { Flow, is_intact, live_mains, total_through, total_to }
 import ./design { Design, HallLoad }
 import ./isolation { Isolation, isolates, items_inside }
 import ./jobs { Job }
-import ./names { Item, Part, Site, Tee }
+import ./names { Item, Site, Tee }
 import ./outlook { Outage, judge }
 import ./plant { Machine, Plant }
-import ./review { Repair, is_true_to }
+import ./review { Repair }
 import ./survey { Survey }
 
 spec fn calls_for(design: Design, item: Item) -> Bool {
   match item {
     :part(part) => calls_for_part(design, part)
-    :valve(site) => design.has_valve(site) and any part: Part { leads_to(design, site, part) }
+    :valve(site) => design.has_valve(site) and calls_for_site(design, site)
   }
 }
 

@@ -1,7 +1,8 @@
 // What the advice and the fix have in common.
+import ./blueprint { calls_for_site }
 import ./design { Design, kw_per_liter }
 import ./names { Site, max_machines }
-import ./remembered { is_drawn, is_given }
+import ./remembered { is_given }
 
 // The halls ask for just as much, the jobs are the same, and no machine or ring has gone or shrunk.
 pub spec fn keeps_equipment(before: Design, after: Design) -> Bool {
@@ -17,7 +18,7 @@ pub spec fn keeps_equipment(before: Design, after: Design) -> Bool {
 // No valve is taken out, and what's new has the pattern's. What's still missing keeps its own.
 pub spec fn has_given_valves(before: Design, after: Design) -> Bool {
   every site: Site {
-    if is_drawn(after, site) {
+    if calls_for_site(after, site) {
       if is_given(before, site) { after.has_valve(site) }
     } else {
       after.has_valve(site) == before.has_valve(site)

@@ -69,8 +69,8 @@ pub spec fn agrees_with_itself(entry: Entry) -> Bool {
 
 pub spec fn lists_each_valve_once(plant: Plant, entries: [Entry]) -> Bool {
   every site: Site {
-    is_drawn = any joint in plant.joints { joint.site == site and joint.has_valve }
-    entries.count(entry => entry.tag == site.tag()) == if is_drawn { 1 } else { 0 }
+    has_valve_there = any joint in plant.joints { joint.site == site and joint.has_valve }
+    entries.count(entry => entry.tag == site.tag()) == if has_valve_there { 1 } else { 0 }
   }
 }
 
