@@ -163,8 +163,7 @@ that the drawing and the words show the answers. That the code never panics is a
 - **The advice for one repair has nothing to spare** (remedy.stet). Take back any one machine or extra
   valve that it adds, or its rings, or 1 kW or 1 L/s of added size, and the picked repair or one that
   was possible is blocked. That doesn't make it the cheapest advice, and it doesn't cover **Fix them
-  all**, or the pattern's valves on a new machine or ring. It's proved of a design with the same
-  drawing as the one that you get, which may differ in the valves that it keeps for missing parts.
+  all**, or the pattern's valves on a new machine or ring.
 - **Answers with jobs out** (outlook.stet, promises.stet). What's lost is exactly what's inside the
   repair's valves or any job's, and the cooling found for that keeps all the rules above. Yes, Wait
   and No follow rule 9 for that cooling. So a Yes gives every hall its load, counts on no machine
@@ -223,7 +222,7 @@ A failure of any of these is a panic, and not a wrong answer.
 
 It's all in site/src. The rules have no vars or views, and read best in this order: names, design,
 plant, pipework, sites, groups, isolation, cooling, pools, simplex, review, jobs, outlook, schedule, survey,
-remembered, remedy, advice, trim and fix. blueprint and promises are only for the proofs. sheet, currents and duty work
+remedy, advice, trim and fix. blueprint and promises are only for the proofs. sheet, currents and duty work
 out what to draw. saving.stet keeps the plant and checks each change to it, selection.stet has the
 open plan, and workspace.stet derives what the views show. offer.stet opens links' and examples' plants,
 and app.stet puts the views together.

@@ -4,16 +4,9 @@ import ./design { Design }
 import ./names { Item, Site }
 import ./pipework { build }
 import ./plant { Plant }
-import ./remedy { has_given_valves, keeps_equipment, with_rings_and_spares }
-import ./remembered { as_drawn, is_drawn_alike, is_given, remembering }
+import ./remedy { Remedy, keeps_equipment, with_rings_and_spares }
 import ./review { plan_repair }
 import ./survey { Survey }
-
-spec fn keeps_valves(before: Design, after: Design) -> Bool {
-  every site: Site {
-    if before.has_valve(site) { after.has_valve(site) }
-  }
-}
 
 // The picked repair is possible, and so is every one that was before. What's new needn't be.
 spec fn serves(before: Survey, picked: Item, after: Design) -> Bool {
@@ -24,14 +17,12 @@ spec fn serves(before: Survey, picked: Item, after: Design) -> Bool {
 
 // Nothing that was added can be taken back. The pattern's valves at a new machine or ring are part
 // of it.
-spec fn has_nothing_to_spare(before: Survey, picked: Item, after: Design) -> Bool {
+spec fn has_nothing_to_spare(before: Survey, picked: Item, remedy: Remedy) -> Bool {
   (every lesser: Design {
-    if is_a_step_back(before.design, after, lesser) { not serves(before, picked, lesser) }
+    if is_a_step_back(before.design, remedy.after, lesser) { not serves(before, picked, lesser) }
   })
-    and (every site: Site {
-      if after.has_valve(site) and not is_given(before.design, site) {
-        not serves(before, picked, after.without_valve(site))
-      }
+    and (every site in remedy.extra_valves {
+      not serves(before, picked, remedy.after.without_valve(site))
     })
 }
 
@@ -50,69 +41,56 @@ spec fn is_a_step_back(before: Design, after: Design, lesser: Design) -> Bool {
     and lesser.exceptions == after.exceptions
 }
 
-// Returns the design with what it needs for this repair to be done while running, and for the
-// repairs that were possible to stay so.
-pub fn allow_repair(survey: Survey, item: Item) -> Design {
-  claim serves(survey, item, result)
-  claim any alike: Design {
-    is_drawn_alike(alike, result) and has_nothing_to_spare(survey, item, alike)
-  }
+// Adds what the design needs for this repair to be done while running, and for the repairs that
+// were possible to stay so.
+pub fn allow_repair(survey: Survey, item: Item) -> Remedy {
+  claim result.before == survey.design
+  claim serves(survey, item, result.after)
+  claim has_nothing_to_spare(survey, item, result)
 
-  claim keeps_equipment(survey.design, result) and has_given_valves(survey.design, result)
-
-  Survey { plant, review, .. } = survey
-  design = as_drawn(survey.design)
+  Survey { design, plant, review, .. } = survey
   possible = review.repairs.filter(repair => repair.is_safe).map(repair => repair.item)
   equipped = with_equipment_for(design, item)
+  var remedy = Remedy(design, equipped)
 
   // A valve never blocks a repair, so only those that new equipment blocks have to be watched.
   var watched: List<Item> = [item]
-  if equipped != design { watched.append(blocked_among(equipped, possible)) }
-  added = valves_worth_trying(plant, equipped, item)
-  lean = pare_down(design, equipped.with_valves(added, true), added, watched)
-  better = remembering(lean, survey.design.exceptions)
+  if equipped != design { watched.append(blocked_among(remedy.after, possible)) }
+  remedy.fit(valves_worth_trying(plant, equipped, item))
+  pare_down(edit remedy, watched)
   prove every other in watched {
     other == item or any repair in review.repairs { repair.is_safe and repair.item == other }
   }
 
-  prove is_drawn_alike(lean, better) and has_nothing_to_spare(survey, item, lean)
-  if not allows_all(better, [item] + possible) {
+  if not allows_all(remedy.after, [item] + possible) {
     panic("valves round a repair and round all that's new allow it, and block nothing")
   }
 
-  better
+  remedy
 }
 
-// Takes back what `after` adds to `before`, until the items' repairs need all that's left. Its
-// added valves are at the sites in `added`, and the first of those are the first to go.
-fn pare_down(before: Design, take after: Design, added: [Site], items: [Item]) -> Design {
-  proved require keeps_equipment(before, after) and keeps_valves(before, after)
-  proved require every site: Site {
-    added.has(site) == (after.has_valve(site) and not before.has_valve(site))
-  }
-
-  claim keeps_equipment(before, result) and keeps_valves(before, result)
-  claim result.pattern == (old after).pattern
+// Takes back what a remedy adds, until the items' repairs need all that's left. The valves that
+// were fitted first are the first to go.
+fn pare_down(edit remedy: Remedy, items: [Item]) {
+  claim remedy.before == old remedy.before
   claim every lesser: Design {
-    if is_a_step_back(before, result, lesser) {
+    if is_a_step_back(remedy.before, remedy.after, lesser) {
       any item in items { not allows(lesser, item) }
     }
   }
 
-  claim every site: Site {
-    if result.has_valve(site) and not before.has_valve(site) {
-      any item in items { not allows(result.without_valve(site), item) }
-    }
+  claim every site in remedy.extra_valves {
+    any item in items { not allows(remedy.after.without_valve(site), item) }
   }
 
   loop {
-    invariant every site: Site {
-      if after.has_valve(site) { before.has_valve(site) or added.has(site) }
+    Remedy { before, after, extra_valves } = remedy
+    if extra_valves.first_where(it => allows_all(after.without_valve(it), items)) is some(site) {
+      remedy.take_back_valves([site])
+    } else {
+      lesser = steps_back(before, after).first_where(it => allows_all(it, items)) else return
+      remedy.take_back_equipment(lesser)
     }
-
-    fitted = added.filter(site => after.has_valve(site))
-    trials = fitted.map(site => after.without_valve(site)) + steps_back(before, after)
-    after = trials.first_where(trial => allows_all(trial, items)) else return after
   }
 }
 
@@ -153,18 +131,15 @@ fn with_equipment_for(design: Design, item: Item) -> Design {
   Design { ..better, pattern: design.pattern, exceptions: design.exceptions }
 }
 
-// The empty sites nearest to the item, and those at new machines and pipes, which would otherwise
-// let water between parts that were apart. They're in the order to do without them, so a new
-// machine keeps valves of its own rather than some on the mains.
+// The sites nearest to the item, and those at new machines and pipes, which would otherwise let
+// water between parts that were apart. They're in the order to do without them, so a new machine
+// keeps valves of its own rather than some on the mains.
 fn valves_worth_trying(before: Plant, equipped: Design, item: Item) -> List<Site> {
-  claim every site in result { not equipped.has_valve(site) }
-
   complete = build(Design { ..equipped, pattern: :double, exceptions: [] })
   nearest = plan_repair(complete, item).isolation.closed.map(joint => joint.site)
   known = Set.of(before.joints.map(joint => joint.site) + nearest)
   fresh = complete.joints.map(joint => joint.site).filter(site => not known.has(site))
-  sites = fresh.sorted_by(site => site.arm == :branch) + nearest
-  sites.filter(site => not equipped.has_valve(site))
+  fresh.sorted_by(site => site.arm == :branch) + nearest
 }
 
 fn allows(design: Design, item: Item) -> Bool { plan_repair(build(design), item).is_safe }

@@ -4,7 +4,7 @@ import ./samples { Sketch, sound, tagged }
 import ./wording { describe_remedy }
 
 fn advice(design: Design, tag: Str) -> Text {
-  describe_remedy(design, allow_repair(Survey(design), tagged(build(design), tag)))
+  describe_remedy(allow_repair(Survey(design), tagged(build(design), tag)))
 }
 
 test "the advice for a repair names only what that repair needs" {
@@ -32,7 +32,7 @@ fn advise(sketch: Sketch, pattern: Pattern) -> Advised? {
   if blocked.is_empty() { return none }
   picked = blocked[sketch.seed % blocked.size].item
   wanted = possible_tags(before) + [picked.tag()]
-  Advised { wanted, after: allow_repair(survey, picked), before }
+  Advised { wanted, after: allow_repair(survey, picked).after, before }
 }
 
 fn Advised.blocked_in(self, design: Design) -> List<Text> {
@@ -108,7 +108,7 @@ test "a new chiller gets a valve of its own, where that does the job of those on
   }
 
   design = with_pattern(sketch, :bare)
-  better = allow_repair(Survey(design), tagged(build(design), "V-CH4-5"))
+  better = allow_repair(Survey(design), tagged(build(design), "V-CH4-5")).after
   added = build(better).valves().filter(joint => not design.has_valve(joint.site))
   expect better.chillers == 5
   expect added.map(joint => joint.site.tag()) == ["V-CH5-2", "V-CH5-6"]

@@ -1,20 +1,16 @@
 // The fix for every blocked repair. It fits every valve, and takes back those that aren't needed.
 import ./design { Design }
 import ./pipework { build }
-import ./remedy { has_given_valves, keeps_equipment, with_rings_and_spares }
-import ./remembered { as_drawn, remembering }
+import ./remedy { Remedy, with_rings_and_spares }
 import ./trim { is_maintainable, unneeded_valves }
 
-// Returns the design with what it needs for every repair. Nothing is taken out of it.
-pub fn make_maintainable(design: Design) -> Design {
-  claim is_maintainable(result)
-  claim keeps_equipment(design, result) and has_given_valves(design, result)
+// Adds what the design needs for every repair.
+pub fn make_maintainable(design: Design) -> Remedy {
+  claim result.before == design and is_maintainable(result.after)
 
-  better = with_rings_and_spares(as_drawn(design))
-  added = build(better).joints.filter(joint => not joint.has_valve).map(joint => joint.site)
-  complete = better.with_valves(added, true)
-  lean = complete.with_valves(unneeded_valves(complete, added), false)
-  mended = remembering(lean, design.exceptions)
-  if not is_maintainable(mended) { panic("only valves that no repair needs were taken back") }
-  mended
+  var remedy = Remedy(design, with_rings_and_spares(design))
+  remedy.fit(build(remedy.after).joints.map(joint => joint.site))
+  remedy.take_back_valves(unneeded_valves(remedy.after, remedy.extra_valves))
+  if not is_maintainable(remedy.after) { panic("only valves that no repair needs were taken back") }
+  remedy
 }

@@ -11,6 +11,6 @@ test "the smallest plant can be made to carry the largest load" {
     hall_loads: List.filled(6, 50_000),
   }
 
-  expect describe_remedy(tiny, make_maintainable(tiny))
+  expect describe_remedy(make_maintainable(tiny))
     == "add 5 chillers, use 60,000 kW chillers, add 5 pumps and use 2,400 L/s pumps"
 }

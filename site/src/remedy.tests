@@ -16,8 +16,8 @@ test "there's a remedy for any design, and it takes nothing away" (sketch: Sketc
   set_time_limit(120s)
   design = sketch.design()
   items = build(design).items()
-  expect only_adds(design, allow_repair(Survey(design), items[sketch.seed % items.size]))
-  expect only_adds(design, make_maintainable(design))
+  expect only_adds(design, allow_repair(Survey(design), items[sketch.seed % items.size]).after)
+  expect only_adds(design, make_maintainable(design).after)
 }
 
 // The sketch's plant, in which a new machine or ring would come with the pattern's valves. For half
@@ -40,7 +40,7 @@ pub fn with_no_past(design: Design) -> Design {
 }
 
 // What the fix makes of a design, and the advice for one of its repairs.
-fn remedies(design: Design, seed: Int) -> List<Design> {
+fn remedies(design: Design, seed: Int) -> List<Remedy> {
   items = build(design).items()
   [make_maintainable(design), allow_repair(Survey(design), items[seed % items.size])]
 }
@@ -53,10 +53,11 @@ test "a remedy adds the same things to the same drawn plant, and names or counts
   before = with_pattern(Sketch { ..sketch, seed: sketch.seed / 2 * 2 }, pattern)
   fresh = with_no_past(before)
   wanted = remedies(fresh, sketch.seed)
-  for index, after in remedies(before, sketch.seed) {
-    expect build(after) == build(wanted[index])
-    words = describe_remedy(before, after)
-    expect words == describe_remedy(fresh, wanted[index])
+  for index, remedy in remedies(before, sketch.seed) {
+    after = remedy.after
+    expect build(after) == build(wanted[index].after)
+    words = describe_remedy(remedy)
+    expect words == describe_remedy(wanted[index])
     joints = build(after).joints
     expect joints.all(joint => joint.has_valve or not fresh.has_valve(joint.site))
     match joints.filter(joint => joint.has_valve and not fresh.has_valve(joint.site)) {

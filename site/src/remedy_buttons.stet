@@ -10,19 +10,19 @@ import ./wording { describe_remedy }
 import ./workspace
 
 pub view RepairAdvice(item: Item) {
-  live better = allow_repair(workspace.survey, item)
+  live remedy = allow_repair(workspace.survey, item)
 
   <div class="advice">
-    <p>"To allow it, {describe_remedy(workspace.design, @better)}."</p>
-    <button class="small" on.click={saving.submit(:change_design(@better))}>"Do that"</button>
+    <p>"To allow it, {describe_remedy(@remedy)}."</p>
+    <button class="small" on.click={saving.submit(:change_design(@remedy.after))}>"Do that"</button>
   </div>
 }
 
 pub view MendButton() {
   fn mend() {
-    better = make_maintainable(workspace.design)
-    fix = describe_remedy(workspace.design, better)
-    if saving.submit(:change_design(better)) { toasts.show("The fix was to {fix}.") }
+    remedy = make_maintainable(workspace.design)
+    fix = describe_remedy(remedy)
+    if saving.submit(:change_design(remedy.after)) { toasts.show("The fix was to {fix}.") }
   }
 
   <button on.click={mend()}>"Fix them all"</button>

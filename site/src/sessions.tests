@@ -119,12 +119,12 @@ fn Session.carry_out(edit self, step: Step) {
       item = @picked else panic("a blocked repair is showing")
       if @design.jobs.has(item) { return }
       @tab.click("Do that")
-      @change_to(allow_repair(survey, item))
+      @change_to(allow_repair(survey, item).after)
     }
     :mend_or_trim => {
       if not survey.review.is_maintainable() {
         @tab.click("Fix them all")
-        mended = make_maintainable(@design)
+        mended = make_maintainable(@design).after
         @change_to(mended)
         if @design != mended { return }
         @expect_shown()

@@ -1,12 +1,10 @@
 // Describes things in a cooling team's words.
 import ./cooling { received }
-import ./design { Design }
 import ./jobs { Job }
 import ./names { Item, Unit, hall_letter }
 import ./outlook { Outage }
-import ./pipework { build }
 import ./plant { Plant }
-import ./remembered { as_drawn }
+import ./remedy { Remedy }
 import ./sheet { side_of_tee }
 
 pub fn describe(item: Item) -> Text {
@@ -31,7 +29,8 @@ fn describe_machine(unit: Unit) -> Text {
 }
 
 // Says what a remedy adds to a design, as in "close the mains into rings and add 1 pump".
-pub fn describe_remedy(before: Design, after: Design) -> Text {
+pub fn describe_remedy(remedy: Remedy) -> Text {
+  Remedy { before, after, extra_valves } = remedy
   var steps = List<Text>()
   if after.layout != before.layout { steps.push("close the mains into rings") }
   if after.chillers > before.chillers {
@@ -50,11 +49,9 @@ pub fn describe_remedy(before: Design, after: Design) -> Text {
     steps.push("use {after.pump_flow.with_commas()} L/s pumps")
   }
 
-  // A new machine or pipe comes with the valves of the pattern, and these are beyond those.
-  given = as_drawn(before)
-  match build(after).valves().filter(joint => not given.has_valve(joint.site)) {
+  match extra_valves {
     [] => {}
-    [only] => steps.push("fit {only.site.tag()} ({describe(:valve(only.site))})")
+    [only] => steps.push("fit {only.tag()} ({describe(:valve(only))})")
     several => steps.push("fit {several.size} extra valves")
   }
 
