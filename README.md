@@ -221,7 +221,7 @@ A failure of any of these is a panic, and not a wrong answer.
 ## The code
 
 It's all in site/src. The rules have no vars or views, and read best in this order: names, design,
-plant, pipework, sites, groups, isolation, cooling, pools, simplex, review, jobs, outlook, schedule, survey,
+plant, pipework, sites, groups, isolation, cooling, pools, simplex, shortage, review, jobs, outlook, schedule, survey,
 remedy, advice, trim and fix. blueprint and promises are only for the proofs. sheet, currents and duty work
 out what to draw. saving.stet keeps the plant and checks each change to it, selection.stet has the
 open plan, and workspace.stet derives what the views show. offer.stet opens links' and examples' plants,

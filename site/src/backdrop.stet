@@ -47,7 +47,7 @@ view Total() {
 
   <g
     class="total"
-    class.short={@delivered < @load}
+    class.short={not workspace.shortage.is_empty()}
     transform="translate({(ring.left + ring.right) / 2} {workspace.sheet.height / 2})"
   >
     <text class="heading" y="-44">
@@ -67,13 +67,14 @@ view Total() {
 view Room(hall: HallIndex, load: Int) {
   middle = workspace.sheet.hall_at(hall)
   kw = received(workspace.flows, hall)
+  is_short = workspace.shortage.halls.has(hall)
 
-  <g class="room" class.short={kw < load} transform="translate({middle.x} {middle.y})">
+  <g class="room" class.short={is_short} transform="translate({middle.x} {middle.y})">
     <rect class="walls" x="-98" y="-46" width="196" height="92" rx="8"/>
     <text class="heading" y="-27">"Hall {hall_letter(hall)}"</text>
     <Racks/>
     <text class="reading" y="30">
-      if kw < load { "gets {kw * 100 / load}%" } else { "{load.with_commas()} kW" }
+      if is_short { "gets {kw * 100 / load}%" } else { "{load.with_commas()} kW" }
     </text>
   </g>
 }

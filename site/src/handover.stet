@@ -1,22 +1,22 @@
 // The part of a plan that starts its job, or hands that back.
 import widgets/dialog
 import ./jobs { Job }
-import ./outlook { Outage }
 import ./saving
 import ./selection
+import ./shortage { Shortage }
 import ./wording { describe_clash, describe_shortage, in_words }
 import ./workspace
 
-// `outage` has this job and all the others out together.
-pub view StartJob(job: Job, outage: Outage) {
+// `shortage` is with this job and all the others out together.
+pub view StartJob(job: Job, shortage: Shortage) {
   live clashing = workspace.jobs.filter(other => other.clashes_with(job))
 
   fn start() {
     (seen, item) = (copy workspace.design, job.item)
-    if describe_shortage(workspace.plant, outage) is some(shortage) {
+    if describe_shortage(shortage) is some(harm) {
       is_wanted = await dialog.confirm(
         "Start {item.tag()} anyway?",
-        detail: "That would leave {shortage}.",
+        detail: "That would leave {harm}.",
         accept: "Start it",
         is_destructive: true,
       )

@@ -1,9 +1,10 @@
 // Judges each repair with all the jobs out too.
-import ./cooling { Flow, is_shared_in_turn, is_workable, received, share_cooling, total_to }
+import ./cooling { Flow, is_shared_in_turn, is_workable, share_cooling }
 import ./jobs { Job, clash }
 import ./names { Item }
 import ./plant { Plant }
-import ./review { Repair, cools_every_hall, is_enough }
+import ./review { Repair }
+import ./shortage { cools_every_hall, shortage_of }
 
 pub table Now | label: Str {
   yes         | "Yes"
@@ -31,20 +32,6 @@ pub fn outage_for(plant: Plant, jobs: [Job]) -> Outage {
   Outage { flows: share_cooling(plant, lost), lost }
 }
 
-// The positions of the halls that get less than their loads.
-pub fn Outage.short_halls(self, plant: Plant) -> List<Size> {
-  claim every index, hall in plant.halls {
-    result.has(index) == (total_to(@flows, index) < hall.load)
-  }
-
-  var short = List<Size>()
-  for index, hall in plant.halls {
-    if received(@flows, index) < hall.load { short.push(index) }
-  }
-
-  short
-}
-
 // `outage` has the repair and all the jobs out together.
 pub data Outlook { now: Now, outage: Outage }
 
@@ -67,7 +54,8 @@ pub fn judge(plant: Plant, jobs: [Job], repair: Repair) -> Outlook {
   outage = outage_for(plant, jobs + [tried])
   now: Now = if jobs.any(job => job.item == repair.item) {
     :under_way
-  } else if is_enough(plant, outage.flows) and not jobs.any(job => job.clashes_with(tried)) {
+  } else if shortage_of(plant, outage.flows).is_empty()
+      and not jobs.any(job => job.clashes_with(tried)) {
     :yes
   } else if repair.is_safe {
     :wait

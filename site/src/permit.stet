@@ -1,7 +1,7 @@
 // The plan for one repair: what to close, what goes with it, and how the halls fare.
 import icons { Icon }
 import ./remedy_buttons { RepairAdvice }
-import ./cooling { Flow, received }
+import ./cooling { received }
 import ./handover { HandBack, StartJob }
 import ./isolation { items_inside }
 import ./names { Item, hall_letter }
@@ -30,13 +30,13 @@ pub view Permit(repair: Repair, outlook: Outlook) {
       </button>
     </header>
     <Outcome repair={repair} now={outlook.now}/>
-    <HallMeters flows={outlook.outage.flows}/>
+    <HallMeters/>
     if outlook.now == :no { <RepairAdvice item={repair.item}/> }
     <ValvesToClose repair={repair} is_started={outlook.now == :under_way}/>
     if outlook.now == :under_way {
       <HandBack job={as_job(repair)}/>
     } else {
-      <StartJob job={as_job(repair)} outage={outlook.outage}/>
+      <StartJob job={as_job(repair)} shortage={workspace.shortage}/>
     }
     <Tags class="also-lost" heading="Lost along with it" items={@also_lost}/>
     <Tags class="left-idle" heading="Outside the valves, but cut off" items={@cut_off}/>
@@ -60,11 +60,11 @@ view Outcome(repair: Repair, now: Now) {
   </p>
 }
 
-view HallMeters(flows: [Flow]) {
+view HallMeters() {
   <ul class="meters">
     for index, hall in workspace.plant.halls key index {
-      kw = received(flows, index)
-      <li class.short={kw < hall.load}>
+      kw = received(workspace.flows, index)
+      <li class.short={workspace.shortage.halls.has(index)}>
         <b>"Hall {hall_letter(index)}"</b>
         <span class="meter"><span style.width="{kw * 100 / hall.load}%"></span></span>
         <span class="number">"{kw.with_commas()} of {hall.load.with_commas()} kW"</span>

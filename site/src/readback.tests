@@ -11,6 +11,7 @@ import ./review { Repair }
 import ./samples { jobs_in }
 import ./schedule { Entry }
 import ./sheet { Sheet }
+import ./shortage { shortage_of }
 import ./steps { has_plan, labeled, listed_jobs, verdict }
 import ./survey { Survey }
 import ./wording { describe_shortage, describe_wait }
@@ -52,7 +53,7 @@ fn expect_work(tab: BrowserTab, survey: Survey, answers: Map<Item, Now>) {
     lines.push(
       "With {jobs.size.with_noun("job", "jobs")} under way, {counted} repairs have to wait."
     )
-    if describe_shortage(plant, outage_for(plant, jobs)) is some(shortage) {
+    if describe_shortage(shortage_of(plant, outage_for(plant, jobs).flows)) is some(shortage) {
       lines.push("The work under way leaves {shortage}.")
     }
   }

@@ -1,17 +1,12 @@
 // Tries every repair, and says whether the plant is maintainable.
-import ./cooling {
-  Flow, is_shared_in_turn, is_workable, live_mains, received, share_cooling, total_to,
-}
+import ./cooling { Flow, is_shared_in_turn, is_workable, live_mains, share_cooling }
 import ./isolation { Isolation, isolate, isolates }
 import ./names { Item }
 import ./plant { Plant }
+import ./shortage { cools_every_hall, shortage_of }
 
 // `is_safe` says that every hall stays cool, so the repair can be done while the plant is running.
 pub data Repair { item: Item, isolation: Isolation, flows: List<Flow>, is_safe: Bool }
-
-pub spec fn cools_every_hall(plant: Plant, flows: [Flow]) -> Bool {
-  every index, hall in plant.halls { total_to(flows, index) >= hall.load }
-}
 
 pub spec fn is_true_to(plant: Plant, repair: Repair) -> Bool {
   isolates(plant, repair.item, repair.isolation)
@@ -45,17 +40,7 @@ pub fn plan_repair(plant: Plant, item: Item) -> Repair {
 
   isolation = isolate(plant, item)
   flows = share_cooling(plant, isolation.lost)
-  Repair { item, isolation, flows, is_safe: is_enough(plant, flows) }
-}
-
-pub fn is_enough(plant: Plant, flows: [Flow]) -> Bool {
-  claim result == cools_every_hall(plant, flows)
-
-  for index, hall in plant.halls {
-    if received(flows, index) < hall.load { return false }
-  }
-
-  true
+  Repair { item, isolation, flows, is_safe: shortage_of(plant, flows).is_empty() }
 }
 
 // `blocked` has those of the repairs that can't be done while running.

@@ -1,12 +1,12 @@
 // The equipment schedule, which has a line for everything that's drawn.
 import csv
 import fields
-import ./cooling { received, total_to }
 import ./design { kw_per_liter }
 import ./names { Item, Site, hall_letter, tags_differ }
 import ./outlook { Now }
 import ./plant { Plant }
 import ./review { Repair, is_true_to }
+import ./shortage { left_short, missing_from, shortage_of }
 import ./wording { describe }
 
 pub data Entry {
@@ -24,15 +24,6 @@ pub data Entry {
 }
 
 pub Entry is fields.Fields
-
-spec fn missing_from(plant: Plant, repair: Repair, hall: Int) -> Int {
-  (plant.halls.get(hall)?.load else 0) - total_to(repair.flows, hall)
-}
-
-// The letters of the halls that go short, among the first `count`.
-spec fn letters_left_short(plant: Plant, repair: Repair, count: Int) -> [[u8]] {
-  range_list(0, count).filter(hall => missing_from(plant, repair, hall) > 0).map(letter_of)
-}
 
 spec fn letter_of(hall: Int) -> [u8] {
   match hall {
@@ -56,9 +47,10 @@ pub spec fn reports(plant: Plant, repair: Repair, entry: Entry) -> Bool {
     } else {
       entry.to_close == closed.map(joint => joint.site.tag()).join(", ")
     })
-    and entry.short_halls == letters_left_short(plant, repair, plant.halls.size).join(", ")
+    and entry.short_halls
+      == left_short(plant, repair.flows, plant.halls.size).map(letter_of).join(", ")
     and entry.shortfall
-      == range_list(0, plant.halls.size).sum(hall => missing_from(plant, repair, hall))
+      == range_list(0, plant.halls.size).sum(hall => missing_from(plant, repair.flows, hall))
 }
 
 // A line never says Yes beside a hall that's short, or No without saying who is and by how much.
@@ -141,16 +133,7 @@ fn entry_for(plant: Plant, repair: Repair) -> Entry {
   claim reports(plant, repair, result)
   claim if is_true_to(plant, repair) { agrees_with_itself(result) }
 
-  var short_halls = List<Text>(), shortfall = 0
-  for index, hall in plant.halls {
-    invariant short_halls == letters_left_short(plant, repair, index)
-    invariant shortfall == range_list(0, index).sum(earlier => missing_from(plant, repair, earlier))
-
-    missing = hall.load - received(repair.flows, index)
-    if missing > 0 { short_halls.push(hall_letter(index)) }
-    shortfall += missing
-  }
-
+  shortage = shortage_of(plant, repair.flows)
   valves = repair.isolation.closed.map(joint => joint.site.tag())
   Entry {
     item: repair.item,
@@ -160,8 +143,8 @@ fn entry_for(plant: Plant, repair: Repair) -> Entry {
     rating: rating_of(plant, repair.item),
     to_close: if valves.is_empty() { "Drain the whole plant" } else { valves.join(", ") },
     is_safe: repair.is_safe,
-    short_halls: short_halls.join(", "),
-    shortfall,
+    short_halls: shortage.halls.map(hall => hall_letter(hall)).join(", "),
+    shortfall: shortage.kw,
   }
 }
 

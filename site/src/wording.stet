@@ -1,11 +1,9 @@
 // Describes things in a cooling team's words.
-import ./cooling { received }
 import ./jobs { Job }
 import ./names { Item, Unit, hall_letter }
-import ./outlook { Outage }
-import ./plant { Plant }
 import ./remedy { Remedy }
 import ./sheet { side_of_tee }
+import ./shortage { Shortage }
 
 pub fn describe(item: Item) -> Text {
   match item {
@@ -80,10 +78,9 @@ pub fn describe_clash(tried: Job, job: Job) -> Text {
 }
 
 // As in "halls C and D short, by 500 kW in all". It's none if every hall gets its load.
-pub fn describe_shortage(plant: Plant, outage: Outage) -> Text? {
-  short = outage.short_halls(plant)
-  missing = short.sum(hall => plant.halls[hall].load - received(outage.flows, hall)).with_commas()
-  match short.map(hall => Text(hall_letter(hall))) {
+pub fn describe_shortage(shortage: Shortage) -> Text? {
+  missing = shortage.kw.with_commas()
+  match shortage.halls.map(hall => Text(hall_letter(hall))) {
     [] => none
     [only] => "hall {only} short by {missing} kW"
     several => "halls {in_words(several, "and")} short, by {missing} kW in all"

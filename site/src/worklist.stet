@@ -16,7 +16,7 @@ pub view WorkList() {
     <p role="status">
       "With {under_way} under way, {workspace.waiting_items.size} of the other {others} repairs have to wait."
     </p>
-    if describe_shortage(workspace.plant, workspace.jobs_outage) is some(shortage) {
+    if describe_shortage(workspace.jobs_shortage) is some(shortage) {
       <p class="alert danger" role="alert">"The work under way leaves {shortage}."</p>
     }
     <h2>"Work under way"</h2>

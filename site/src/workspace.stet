@@ -8,6 +8,7 @@ import ./outlook { Now, judge, outage_for }
 import ./saving
 import ./selection
 import ./sheet { Sheet }
+import ./shortage { shortage_of }
 import ./survey { Survey }
 
 pub live design = saving.design
@@ -21,7 +22,8 @@ pub live blocked_items = Set.of(@review.blocked.map(blocked => blocked.item))
 pub live jobs = @design.jobs.map(item => job_on(@plant, item))
 pub live job_items = Set.of(@jobs.flat_map(job => items_inside(@plant, job.isolation)))
 pub live held_sites = Set.of(@jobs.flat_map(job => job.isolation.closed.map(joint => joint.site)))
-pub live jobs_outage = outage_for(@plant, @jobs)
+live jobs_outage = outage_for(@plant, @jobs)
+pub live jobs_shortage = shortage_of(@plant, @jobs_outage.flows)
 
 // Each repair's answer with the jobs out, in the review's order. It's empty if there are no jobs.
 pub live answers: Map<Item, Now> = if @jobs.is_empty() {
@@ -37,6 +39,7 @@ pub live repair = @review.repairs.first_where(it => it.item == selection.selecte
 pub live outlook = @repair.map(it => judge(@plant, @jobs, it))
 live outage = @outlook?.outage else @jobs_outage
 pub live flows = @outage.flows
+pub live shortage = shortage_of(@plant, @flows)
 pub live isolation = @repair?.isolation else Isolation.nothing(@plant)
 pub live lost_items = Set.of(items_inside(@plant, @isolation))
 live circuits = intact_circuits(@plant, @outage.lost)
