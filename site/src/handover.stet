@@ -1,6 +1,7 @@
 // The part of a plan that starts its job, or hands that back.
 import widgets/dialog
 import ./jobs { Job }
+import ./presses { SingleClickButton }
 import ./saving
 import ./selection
 import ./shortage { Shortage }
@@ -54,9 +55,7 @@ pub view HandBack(job: Job) {
       <p>"{joint.site.tag()} stays shut for {in_words(others, "and")}."</p>
     }
 
-    // It takes the place of the button that starts the job, so it may get half of a double click.
-    <button on.click={if event.click_count < 2 { hand_back() }}>
-      "Hand back"
-    </button>
+    // It takes the place of the button that starts the job.
+    <SingleClickButton on.press={hand_back()}>"Hand back"</SingleClickButton>
   </section>
 }

@@ -14,3 +14,11 @@ task drop_clicks_until_the_next_press {
     capture: true,
   )
 }
+
+// A button that can take the place of one that has just been clicked, and so ignores the second
+// half of a double click.
+pub view SingleClickButton(children: view(), on.press, ...button) {
+  <button on.click={if event.click_count < 2 { on.press() }} ...>
+    children()
+  </button>
+}

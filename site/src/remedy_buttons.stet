@@ -4,6 +4,7 @@ import widgets/toasts
 import ./advice { allow_repair }
 import ./fix { make_maintainable }
 import ./names { Item }
+import ./presses { SingleClickButton }
 import ./saving
 import ./trim { trim_valves }
 import ./wording { describe_remedy }
@@ -42,8 +43,8 @@ pub view TrimButton() {
     )
   }
 
-  // It takes the place of MendButton, so it may get the second half of a double click.
-  <button on.click={if event.click_count < 2 { trim() }}>
+  // It takes the place of MendButton.
+  <SingleClickButton on.press={trim()}>
     <Icon name={icons.scissors}/>"Take out unneeded valves"
-  </button>
+  </SingleClickButton>
 }

@@ -13,25 +13,27 @@ table Report | title: Str {
   schedule   | "Equipment schedule"
 }
 
-const blocked_columns = [
+const item_columns = [
   column("tag", "Tag"),
   column("kind", "Kind", filter: true),
   column("description", "Description"),
-  column("to_close", "Valves to close", sortable: false, searchable: false),
+]
+
+const valves_column = column("to_close", "Valves to close", sortable: false, searchable: false)
+
+const blocked_columns = item_columns[..] + [
+  valves_column,
   column("short_halls", "Halls left short", searchable: false),
   column("shortfall", "Short by", searchable: false),
 ]
 
-const schedule_columns = [
-  column("tag", "Tag"),
-  column("kind", "Kind", filter: true),
-  column("description", "Description"),
+const schedule_columns = item_columns[..] + [
   column("rating", "Size", sortable: false),
-  column("to_close", "Valves to close", sortable: false, searchable: false),
+  valves_column,
   column("is_safe", "Repair while running", searchable: false),
 ]
 
-const columns_with_now = schedule_columns[..] + [column("now", "Now", searchable: false)]
+const columns_with_now = schedule_columns + [column("now", "Now", searchable: false)]
 
 live schedule_entries = schedule.with_answers(workspace.entries, workspace.answers)
 live blocked_entries = schedule.blocked_among(workspace.entries)

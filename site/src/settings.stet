@@ -3,15 +3,34 @@ import icons { Icon }
 import widgets/toasts
 import ./design { Layout, Pattern, max_chiller_kw, max_hall_load, max_pump_flow }
 import ./names { HallIndex, hall_letter, max_halls, max_machines }
+import ./presses { SingleClickButton }
 import ./saving { change_design }
 import ./selection
 import ./workspace
 
 pub view Settings() {
+  design = workspace.design
+
   <aside class="settings" aria-label="Design">
     <PipeSettings/>
-    <ChillerSettings/>
-    <PumpSettings/>
+    <MachineSettings
+      kind={:chiller}
+      count={design.chillers}
+      needed={design.chillers_needed()}
+      size={design.chiller_kw}
+      on.step={change_design(it => it.chillers += value)}
+      on.resize={change_design(it => it.chiller_kw = value)}
+    />
+    <MachineSettings
+      kind={:pump}
+      count={design.pumps}
+      needed={design.pumps_needed()}
+      size={design.pump_flow}
+      on.step={change_design(it => it.pumps += value)}
+      on.resize={change_design(it => it.pump_flow = value)}
+    >
+      <small>"Each moves {design.pump_kw().with_commas()} kW, at a 6 °C rise."</small>
+    </MachineSettings>
     <HallSettings/>
   </aside>
 }
@@ -46,52 +65,34 @@ view PipeSettings() {
   </section>
 }
 
-view ChillerSettings() {
-  design = workspace.design
-
-  <section>
-    <header><h2>"Chillers"</h2><Spares count={design.chillers - design.chillers_needed()}/></header>
-    <div class="setting">
-      <Stepper
-        noun="chiller"
-        count={design.chillers}
-        most={max_machines}
-        on.step={change_design(it => it.chillers += value)}
-      />
-      "×"
-      <Amount
-        label="Chiller size"
-        unit="kW"
-        amount={design.chiller_kw}
-        most={max_chiller_kw}
-        on.enter={change_design(it => it.chiller_kw = value)}
-      />
-    </div>
-  </section>
+table MachineKind | label: Str | unit: Str | max_size: Int {
+  chiller         | "Chiller"  | "kW"      | max_chiller_kw
+  pump            | "Pump"     | "L/s"     | max_pump_flow
 }
 
-view PumpSettings() {
-  design = workspace.design
-
+view MachineSettings(
+  kind: MachineKind,
+  count: Int,
+  needed: Int,
+  size: Int,
+  children: view(),
+  on.step: Int,
+  on.resize: Int,
+) {
   <section>
-    <header><h2>"Pumps"</h2><Spares count={design.pumps - design.pumps_needed()}/></header>
+    <header><h2>"{kind.label}s"</h2><Spares count={count - needed}/></header>
     <div class="setting">
-      <Stepper
-        noun="pump"
-        count={design.pumps}
-        most={max_machines}
-        on.step={change_design(it => it.pumps += value)}
-      />
+      <Stepper noun={kind.name} count={count} most={max_machines} on.step={on.step(value)}/>
       "×"
       <Amount
-        label="Pump size"
-        unit="L/s"
-        amount={design.pump_flow}
-        most={max_pump_flow}
-        on.enter={change_design(it => it.pump_flow = value)}
+        label="{kind.label} size"
+        unit={kind.unit}
+        amount={size}
+        most={kind.max_size}
+        on.enter={on.resize(value)}
       />
     </div>
-    <small>"Each moves {design.pump_kw().with_commas()} kW, at a 6 °C rise."</small>
+    children()
   </section>
 }
 
@@ -138,15 +139,15 @@ view HallRow(hall: HallIndex, load: Int, count: Int) {
       />
     </label>
 
-    // The next hall takes this one's place, so it may get the second half of a double click.
-    <button
+    // The next hall takes this one's place.
+    <SingleClickButton
       class="ghost icon small"
       aria-label="Remove hall {hall_letter(hall)}"
       disabled={count == 1}
-      on.click={if event.click_count < 2 { remove() }}
+      on.press={remove()}
     >
       <Icon name={icons.x}/>
-    </button>
+    </SingleClickButton>
   </div>
 }
 
