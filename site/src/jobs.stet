@@ -77,7 +77,8 @@ fn has_clash(jobs: [Job]) -> Bool {
 spec fn is_undisturbed(before: Plant, after: Plant, item: Item, removed_hall: HallIndex?) -> Bool {
   (was, now) = (job_on(before, item), job_on(after, item))
   after.items().has(item)
-    and not (removed_hall is some(hall) and loses_a_cooler(before, was, hall))
+    and not (removed_hall is some(hall)
+      and touches_a_cooler_that_goes_or_moves_up(before, was, hall))
     and (every site: Site { was.holds(site) == now.holds(site) })
     and (every other: Item {
       items_inside(before, was.isolation).has(other)
@@ -85,8 +86,13 @@ spec fn is_undisturbed(before: Plant, after: Plant, item: Item, removed_hall: Ha
     })
 }
 
-// A cooler that goes or moves up is inside the job's valves, or the job holds its inlet or outlet.
-spec fn loses_a_cooler(plant: Plant, job: Job, removed_hall: HallIndex) -> Bool {
+// The removed hall's coolers go, and later halls' move up a letter. One of those is inside the
+// job's valves, or the job holds its inlet or outlet valve.
+spec fn touches_a_cooler_that_goes_or_moves_up(
+  plant: Plant,
+  job: Job,
+  removed_hall: HallIndex,
+) -> Bool {
   (any item in items_inside(plant, job.isolation) {
     item is :part(:machine(:cooler(hall, _))) and hall >= removed_hall
   })
@@ -148,7 +154,7 @@ fn leaves_alone(before: Plant, after: Plant, item: Item, removed_hall: HallIndex
 
 fn has_cooler_from(plant: Plant, job: Job, first_hall: HallIndex) -> Bool {
   require job.isolation.lost.size == plant.parts.size
-  claim result == loses_a_cooler(plant, job, first_hall)
+  claim result == touches_a_cooler_that_goes_or_moves_up(plant, job, first_hall)
 
   branches = job.isolation.closed.filter(joint => joint.site.arm == :branch)
   branches.any(joint => is_cooler_from(joint.site.tee.unit, first_hall))

@@ -5,6 +5,8 @@ import ./jobs { has_possible_jobs }
 import ./names { Site, max_halls }
 import ./pipework { build }
 
+const design_words = 8
+
 pub fn write_link(design: Design) -> Text {
   machines = "{design.chillers}_{design.chiller_kw}_{design.pumps}_{design.pump_flow}"
   loads = design.hall_loads.map(load => "{load}").join(".")
@@ -16,10 +18,16 @@ pub fn write_link(design: Design) -> Text {
 }
 
 pub fn read_link(text: Str) -> Design? {
-  var words = text.split('_').list()
-  jobs: Str? = if words.size == 10 { words.remove(8) } else { none }
-  [layout, chillers, chiller_kw, pumps, pump_flow, loads, pattern, tags, "end"] =
+  words = text.split('_').list()
+  [layout, chillers, chiller_kw, pumps, pump_flow, loads, pattern, tags, .., "end"] =
     words else return none
+
+  // The jobs' word is optional, and is all that can come between the design's words and "end".
+  jobs: Str? = match words[design_words..words.size - 1] {
+    [] => none
+    [word] => word
+    else => return none
+  }
 
   var hall_loads = List<HallLoad>(), exceptions = List<Site>()
   for load in loads.split('.') { hall_loads.push(try HallLoad.of(try load.to_int())) }
