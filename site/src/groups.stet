@@ -28,21 +28,6 @@ pub spec fn is_grouping(joints: [Joint], groups: [Int]) -> Bool {
 pub fn group_parts(count: Size, joints: [Joint]) -> List<Int> {
   require every joint in joints { joint.a < count and joint.b < count }
   claim result.size == count
-  claim every joint in joints { result[joint.a] == result[joint.b] }
-  claim every a in 0..count {
-    every b in 0..count {
-      if result[a] == result[b] { are_joined(joints, a, b) }
-    }
-  }
-
-  claim every a in 0..count {
-    every b in 0..count {
-      if result[a] != result[b] { not are_joined(joints, a, b) }
-    }
-  } by {
-    fence_off(joints, result, a, b)
-  }
-
   claim is_grouping(joints, result)
 
   var groups = List.filled_by(count, part => Int(part))
@@ -51,6 +36,23 @@ pub fn group_parts(count: Size, joints: [Joint]) -> List<Int> {
     for edit group in groups {
       if group == merged { group = kept }
     }
+  }
+
+  // Groups are only merged at a joint, so the parts in one have a way between them.
+  prove every a in 0..count {
+    every b in 0..count {
+      if groups[a] == groups[b] { are_joined(joints, a, b) }
+    }
+  }
+
+  // No joint leads out of a group, so parts in different groups have no way between them.
+  prove every joint in joints { groups[joint.a] == groups[joint.b] }
+  prove every a in 0..count {
+    every b in 0..count {
+      if groups[a] != groups[b] { not are_joined(joints, a, b) }
+    }
+  } by {
+    fence_off(joints, groups, a, b)
   }
 
   groups

@@ -59,6 +59,7 @@ pub spec fn agrees_with_itself(entry: Entry) -> Bool {
     and if entry.is_safe { entry.shortfall == 0 } else { entry.shortfall > 0 }
 }
 
+// Each fitted valve's tag is on exactly one line, and no other valve's is on any.
 pub spec fn lists_each_valve_once(plant: Plant, entries: [Entry]) -> Bool {
   every site: Site {
     has_valve_there = any joint in plant.joints { joint.site == site and joint.has_valve }
@@ -74,21 +75,23 @@ pub fn entries_for(plant: Plant, repairs: [Repair]) -> List<Entry> {
     if is_true_to(plant, repairs[index]) { agrees_with_itself(entry) }
   }
 
-  // The drawing has a symbol for each of `plant.valves()`. Each is listed once, and no other is.
-  claim every joint in plant.valves() {
-    result.count(entry => entry.item == :valve(joint.site)) == 1
+  claim lists_each_valve_once(plant, result)
+
+  entries = repairs.map(repair => entry_for(plant, repair))
+
+  // Each fitted valve is the item of one line, and no other valve is that of any.
+  prove entries.map(entry => entry.item) == plant.items()
+  prove every joint in plant.valves() {
+    entries.count(entry => entry.item == :valve(joint.site)) == 1
   }
 
-  claim every entry in result {
+  prove every entry in entries {
     if entry.item is :valve(site) {
       any joint in plant.valves() { joint.site == site }
     }
   }
 
-  // The same goes for the tags, which are what a person reads.
-  claim lists_each_valve_once(plant, result)
-
-  entries = repairs.map(repair => entry_for(plant, repair))
+  // What holds of the items then holds of the tags, which are what a person reads.
   prove every site: Site {
     entries.count(entry => entry.tag == site.tag())
       == entries.count(entry => entry.item == :valve(site))
