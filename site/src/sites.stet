@@ -82,8 +82,6 @@ proof fn a_pipe_leaves(design: Design, from: Tee, other: Tee) {
   } by {
     a_pipe_leaves(design, from, nearer)
   }
-
-  prove is_piped(design, from, other) or has_pipe_from(design, from)
 }
 
 // If a main comes from another tee, then a pipe leads from that one or from a nearer one.
@@ -100,6 +98,4 @@ proof fn a_pipe_arrives(design: Design, other: Tee, to: Tee) {
   } by {
     a_pipe_arrives(design, nearer, to)
   }
-
-  prove is_piped(design, other, to) or has_pipe_to(design, to)
 }
