@@ -16,6 +16,22 @@ test "the first plant is drawn with its machines, halls and valves" {
   expect tab.count(css(".drawing .valve")) == 14 * 4
 }
 
+test "a newcomer can mend a first repair by the steps in README.md" {
+  set_time_limit(120s)
+  tab = open_tab("/")
+  expect tab.is_visible("16 of 126 repairs can't be done while running.")
+  tab.click("Show me one")
+  expect tab.texts(css(".permit h2")) == ["Repairing V-P3-6"]
+  expect tab.texts(css(".left-idle li")) == ["P2", "P3"]
+  expect tab.texts(css(".meters .short .number")) == ["550 of 600 kW", "0 of 500 kW", "0 of 400 kW"]
+  expect tab.is_visible("To allow it, fit V-P2-5 (Pumped valve south of P2).")
+  tab.click("Do that")
+  expect tab.is_visible("Can be done while running")
+  expect tab.is_visible("15 of 127 repairs can't be done while running.")
+  tab.click("Fix them all")
+  expect tab.is_visible("Maintainable")
+}
+
 const largest_plant = "/#branching_6_2000_6_80_1600.1600.1200.1200.1000.1000_bare__end"
 
 test "the largest plant can be taken from no valves to maintainable" {
